@@ -1,0 +1,65 @@
+// Runs of whole days, and cutting one where others begin and end.
+import time { Date }
+
+// Both ends are included.
+pub data Span { from: Date, through: Date } where from <= through
+
+// No date is later, so a span that runs through this one never ends.
+pub const end_of_time = Date { year: 9999, month: 12, day: 31 }
+
+pub fn Span.has(self, day: Date) -> Bool { @from <= day <= @through }
+
+pub fn Span.day_count(self) -> Int { time.days_between(@from, @through) + 1 }
+
+// Whether `other` holds either all of this span's days or none of them.
+pub spec fn Span.is_uncut_by(self, other: Span) -> Bool {
+  other.from <= @from and @through <= other.through
+    or other.through < @from
+    or @through < other.from
+}
+
+// Whether each span ends before all the later ones begin.
+pub spec fn are_in_order(spans: [Span]) -> Bool {
+  every i in 0..spans.size {
+    every j in 0..i { spans[j].through < spans[i].from }
+  }
+}
+
+// Cuts this span wherever one of `others` begins or ends. Anything that depends only on which of
+// `others` hold a day can then be worked out once for each piece, and not for each day.
+pub fn Span.cut_by(self, others: [Span]) -> List<Span> {
+  claim every day: Date { @has(day) == result.any(piece => piece.has(day)) }
+  claim are_in_order(result)
+
+  claim every piece in result {
+    every other in others { piece.is_uncut_by(other) }
+  }
+
+  var pieces = List<Span>(), rest = self
+  loop {
+    invariant @from <= rest.from and rest.through == @through
+    invariant every day: Date { (@from <= day < rest.from) == pieces.any(done => done.has(day)) }
+    invariant every done in pieces { done.through < rest.from }
+    invariant are_in_order(pieces)
+    piece = rest.first_piece(others)
+    pieces.push(piece)
+    if piece.through == @through { return pieces }
+    rest.from = piece.through.plus_days(1) else panic("a later day is left")
+  }
+}
+
+fn Span.first_piece(self, others: [Span]) -> Span {
+  claim result.from == @from and result.through <= @through
+  claim every other in others { result.is_uncut_by(other) }
+
+  var piece = self
+  for other in others {
+    if other.has(@from) {
+      piece.through = min(piece.through, other.through)
+    } else if piece.has(other.from) {
+      piece.through = other.from.plus_days(-1) else panic("this span begins earlier")
+    }
+  }
+
+  piece
+}
