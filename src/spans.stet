@@ -38,9 +38,13 @@ pub fn Span.cut_by(self, others: [Span]) -> List<Span> {
   var pieces = List<Span>(), rest = self
   loop {
     invariant @from <= rest.from and rest.through == @through
-    invariant every day: Date { (@from <= day < rest.from) == pieces.any(done => done.has(day)) }
+    invariant every day: Date {
+      (@from <= day < rest.from) == pieces.any(done => done.has(day))
+    }
+
     invariant every done in pieces { done.through < rest.from }
     invariant are_in_order(pieces)
+
     piece = rest.first_piece(others)
     pieces.push(piece)
     if piece.through == @through { return pieces }

@@ -1,0 +1,94 @@
+// What the mutual knows about one member: where they worked, and what insured them.
+import json { Json }
+import time { Date }
+import ./spans { Span, end_of_time }
+
+pub type Id = Text where not it.is_blank(), "can't be blank"
+
+// Every list may be in any order, and every range of dates includes both of its ends.
+pub data History {
+  member: Text,
+  born: Date,
+  jobs: List<Job>,
+  policies: List<Policy>,
+  leave: List<Leave> = [],
+  retired_after: Date? = none,  // The last day of practice.
+}
+
+pub History is Json
+
+// With no `through`, a job goes on until retirement, or for good if it began after that.
+pub data Job { id: Id, from: Date, through: Date? = none }
+  where from <= (through else end_of_time), "ends before it begins"
+
+// With no `job`, it's leave from all of them.
+pub data Leave { from: Date, through: Date? = none, job: Id? = none }
+  where from <= (through else end_of_time), "ends before it begins"
+
+pub data Policy {
+  id: Id,
+  issuer: Issuer,
+  from: Date,
+  through: Date,           // If it was canceled, this is the last day that it was really in force.
+  earliest_covered: Date,  // Insurers call this the retroactive date.
+  only_jobs: List<Id>? = none,
+  tails: List<Tail> = [],
+}
+  where from <= through, "ends before it begins",
+    earliest_covered <= through, "ends before its earliest covered date"
+
+// The mutual's terms don't apply to another insurer's policy, such as an employer's.
+pub type Issuer = mutual | other
+
+pub data Tail { bought: Date, reporting: Deadline }
+  where bought <= reporting.last_day(), "ends before it was bought"
+
+// This isn't an optional date, so that leaving one out can't grant unlimited cover.
+pub type Deadline = unlimited | through(Date)
+
+pub fn Deadline.last_day(self) -> Date {
+  match self {
+    :unlimited => end_of_time
+    :through(day) => day
+  }
+}
+
+pub fn Policy.term(self) -> Span { Span { from: @from, through: @through } }
+
+pub fn Policy.insures(self, job: Str) -> Bool {
+  ids = @only_jobs else return true
+  ids.any(id => id == job)
+}
+
+pub fn Leave.span(self) -> Span { Span { from: @from, through: @through else end_of_time } }
+
+fn Leave.excuses(self, job: Job, day: Date) -> Bool {
+  @span().has(day) and (@job is none or @job == job.id)
+}
+
+// The days on which the member holds this job, including those on leave.
+pub fn History.employment(self, job: Job) -> Span {
+  last_day = match (job.through, @retired_after) {
+    (some(ended), _) => ended
+    (none, some(retired)) if job.from <= retired => retired
+    else => end_of_time
+  }
+
+  Span { from: job.from, through: last_day }
+}
+
+pub fn History.practices(self, job: Job, day: Date) -> Bool {
+  claim result
+    == (job.from <= day
+      and (if job.through is some(ended) { day <= ended })
+      and (if job.through is none and @retired_after is some(retired) {
+        not job.from <= retired < day
+      })
+      and every leave in @leave {
+        day < leave.from
+          or leave.through is some(last) and last < day
+          or leave.job is some(id) and id != job.id
+      })
+
+  @employment(job).has(day) and not @leave.any(leave => leave.excuses(job, day))
+}

@@ -1,0 +1,60 @@
+import ./samples { date, doctor, job, span }
+
+test "retirement ends an open job, but not one that begins afterward" {
+  history = History { ..doctor(), retired_after: date("2024-06-30") }
+  expect history.employment(job("clinic", "2015-01-01")) == span("2015-01-01", "2024-06-30")
+  expect history.employment(job("locum", "2024-07-01")) == span("2024-07-01", "9999-12-31")
+}
+
+test "leave from one job leaves the others practiced" {
+  clinic = job("clinic", "2015-01-01")
+  nights = job("nights", "2015-01-01")
+  history = History {
+    ..doctor(),
+    jobs: [clinic, nights],
+    leave: [
+      Leave { from: date("2020-03-01"), through: date("2020-03-31"), job: "clinic" },
+      Leave { from: date("2021-01-01") },
+    ],
+  }
+
+  expect not history.practices(clinic, date(each("2020-03-01", "2020-03-31", "2030-01-01")))
+  expect history.practices(clinic, date(each("2020-02-29", "2020-04-01")))
+  expect history.practices(nights, date("2020-03-15"))
+  expect not history.practices(nights, date("2021-01-01"))
+}
+
+const sample = """
+  \{"member": "Dr. Rao", "born": "1965-06-15",
+   "jobs": [\{"id": "clinic", "from": "2015-01-01", "through": "2024-06-30"}],
+   "leave": [\{"from": "2020-03-01", "through": "2020-03-31"}],
+   "policies": [\{"id": "M1", "issuer": "mutual", "from": "2016-01-01", "through": "2021-12-31",
+     "earliest_covered": "2015-02-01",
+     "tails": [\{"bought": "2022-01-15", "reporting": \{"through": "2026-12-31"}}]}]}
+  """
+
+// What's wrong with the sample once `part` has been replaced.
+fn error_after(part: Str, replacement: Str) -> Text? {
+  _ = json.decode_strict<History>(sample.replace(part, replacement)) catch e {
+    return "{e.path}: {e.reason}"
+  }
+
+  none
+}
+
+test "dates that run backward are refused as they're read" {
+  expect error_after("2024-06-30", "2015-01-01") is none
+  expect error_after("2024-06-30", "2014-12-31") == "jobs[0]: ends before it begins"
+  expect error_after("2020-03-31", "2020-02-29") == "leave[0]: ends before it begins"
+  expect error_after("2021-12-31", "2015-12-31") == "policies[0]: ends before it begins"
+  expect error_after("2015-02-01", "2022-01-01")
+    == "policies[0]: ends before its earliest covered date"
+  expect error_after("2026-12-31", "2022-01-14")
+    == "policies[0].tails[0]: ends before it was bought"
+}
+
+test "a tail is only unlimited if it says so" {
+  expect error_after(`{"through": "2026-12-31"}`, `"unlimited"`) is none
+  expect error_after(`, "reporting": {"through": "2026-12-31"}`, "")
+    == "policies[0].tails[0].reporting: is needed"
+}
