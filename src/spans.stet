@@ -7,6 +7,11 @@ pub data Span { from: Date, through: Date } where from <= through
 // No date is later, so a span that runs through this one never ends.
 pub const end_of_time = Date { year: 9999, month: 12, day: 31 }
 
+// Returns none if there are no such days.
+pub fn Span.between(from: Date, through: Date) -> Span? {
+  if from <= through { Span { from, through } } else { none }
+}
+
 pub fn Span.has(self, day: Date) -> Bool { @from <= day <= @through }
 
 pub fn Span.day_count(self) -> Int { time.days_between(@from, @through) + 1 }

@@ -1,0 +1,62 @@
+// The ways in which one policy can answer a claim. None of them depends on today's date.
+import time { Date }
+import ./history { Policy, Tail }
+import ./spans { Span, end_of_time }
+import ./terms { Terms }
+
+// Why a policy takes a report.
+pub type Basis = in_force | purchased_tail | grace_period
+
+// A policy answers if the work was done within `work`, and the report arrives within `reporting`.
+pub data Window { policy: Text, basis: Basis, work: Span, reporting: Span }
+
+pub fn Window.admits(self, worked: Date, reported: Date) -> Bool {
+  @work.has(worked) and @reporting.has(reported)
+}
+
+spec fn extends_to(tail: Tail, day: Date) -> Bool {
+  tail.bought <= day and (if tail.reporting is :through(last_day) { day <= last_day })
+}
+
+// The rule of cover, in the policy's own terms. The code is proved against this.
+pub spec fn is_in_time(policy: Policy, terms: Terms, worked: Date, reported: Date) -> Bool {
+  policy.earliest_covered <= worked <= policy.through
+    and policy.from <= reported
+    and (reported <= policy.through
+      or policy.tails.any(tail => extends_to(tail, reported))
+      or policy.issuer is :mutual
+        and time.days_between(policy.through, reported) <= terms.grace_days)
+}
+
+pub fn windows_of(policy: Policy, terms: Terms) -> List<Window> {
+  claim every window in result { window.policy == policy.id }
+  claim every worked: Date {
+    every reported: Date {
+      result.any(window => window.admits(worked, reported))
+        == is_in_time(policy, terms, worked, reported)
+    }
+  }
+
+  work = Span { from: policy.earliest_covered, through: policy.through }
+  in_force = Window { policy: policy.id, basis: :in_force, work, reporting: policy.term() }
+  var windows: List<Window> = [in_force]
+  for at, tail in policy.tails {
+    invariant every window in windows { window.policy == policy.id and window.work == work }
+    invariant every day: Date {
+      windows.any(window => window.reporting.has(day))
+        == (policy.from <= day
+          and (day <= policy.through or policy.tails[..at].any(done => extends_to(done, day))))
+    }
+
+    reporting = Span.between(max(tail.bought, policy.from), tail.reporting.last_day()) else continue
+    windows.push(Window { ..in_force, basis: :purchased_tail, reporting })
+  }
+
+  if policy.issuer is :mutual and terms.grace_days > 0 {
+    last_day = policy.through.plus_days(terms.grace_days) else end_of_time
+    reporting = Span { from: policy.through, through: last_day }
+    windows.push(Window { ..in_force, basis: :grace_period, reporting })
+  }
+
+  windows
+}
