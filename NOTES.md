@@ -3,7 +3,7 @@
 ## Open questions
 SPEC.md is a brief, so these are decisions that the mutual should confirm.
 
-1. **Which of several policies answers?** One that is in force, then the one that leaves the longest time to report, then the one that began last, then the lowest id. "Other insurance" clauses and limits of liability aren't modelled.
+1. **Which of several policies answers?** One that is in force, then the one that leaves the longest time to report, then the one that covers the latest work, then the lowest id. "Other insurance" clauses and limits of liability aren't modelled.
 2. **What is "properly reported"?** The policy that received the report would have answered a claim on the day that it arrived. The report's contents aren't judged.
 3. **What becomes of an incident whose reports were all improper?** It's treated like any other work of that day. A real policy may exclude incidents that the doctor already knew of, so each refused report is shown with its reason.
 4. **Is the free tail earned by anything but retirement?** No. Death and disability aren't modelled, and a record holds one retirement.
