@@ -1,0 +1,107 @@
+// The days practiced in one job, as periods that each have one answer.
+import time { Date }
+import ./answers { Answer, answer, ranked_windows }
+import ./history { History, Job }
+import ./spans { Span }
+import ./terms { Terms }
+
+pub data Period { days: Span, answer: Answer }
+
+// Whether the periods hold each day practiced up to today exactly once, and no other day.
+pub spec fn list_each_day_once(periods: [Period], history: History, job: Job, today: Date) -> Bool {
+  (every day: Date {
+    periods.any(period => period.days.has(day)) == (day <= today and history.practices(job, day))
+  }) and are_in_order(periods)
+}
+
+spec fn are_in_order(periods: [Period]) -> Bool {
+  every i in 0..periods.size {
+    every j in 0..i { periods[j].days.through < periods[i].days.from }
+  }
+}
+
+pub spec fn are_answered_right(
+  periods: [Period],
+  history: History,
+  terms: Terms,
+  job: Job,
+  today: Date,
+) -> Bool {
+  every period in periods {
+    every day: Date {
+      if period.days.has(day) { period.answer.is_right(history, terms, job.id, day, today) }
+    }
+  }
+}
+
+pub fn periods_of(history: History, terms: Terms, job: Job, today: Date) -> List<Period> {
+  claim list_each_day_once(result, history, job, today)
+  claim are_answered_right(result, history, terms, job, today)
+
+  employment = history.employment(job)
+  so_far = Span.between(employment.from, min(employment.through, today)) else return []
+  windows = ranked_windows(history, terms, job.id, today)
+  edges = windows.map(window => window.work) + history.leave.map(leave => leave.span())
+  var periods = List<Period>()
+  pieces = so_far.cut_by(edges)
+  for at, piece in pieces {
+    invariant every day: Date {
+      periods.any(period => period.days.has(day))
+        == (history.practices(job, day) and pieces[..at].any(done => done.has(day)))
+    }
+
+    invariant if at < pieces.size {
+      every period in periods { period.days.through < pieces[at].from }
+    }
+
+    invariant are_in_order(periods) and are_answered_right(periods, history, terms, job, today)
+
+    prove every window in windows { piece.is_uncut_by(window.work) }
+    prove every leave in history.leave { piece.is_uncut_by(leave.span()) }
+    prove every day: Date {
+      if piece.has(day) {
+        history.practices(job, day) == history.practices(job, piece.from)
+      }
+    }
+
+    prove every day: Date {
+      if piece.has(day) {
+        answer(windows, day, today) == answer(windows, piece.from, today)
+      }
+    }
+
+    if not history.practices(job, piece.from) { continue }
+    append(edit periods, Period { days: piece, answer: answer(windows, piece.from, today) })
+  }
+
+  periods
+}
+
+// Lengthens the last period if the next one only continues it.
+fn append(edit periods: List<Period>, take next: Period) {
+  proved require are_in_order(periods),
+    every period in periods { period.days.through < next.days.from }
+  claim are_in_order(periods)
+  claim every period in periods { period.days.through <= (old next).days.through }
+  claim every day: Date {
+    periods.any(period => period.days.has(day))
+      == ((old next).days.has(day) or (old periods).any(period => period.days.has(day)))
+  }
+
+  claim every period in periods {
+    every day: Date {
+      if period.days.has(day) {
+        ((old next).days.has(day) and period.answer == (old next).answer)
+          or (old periods).any(earlier => earlier.days.has(day) and earlier.answer == period.answer)
+      }
+    }
+  }
+
+  if edit periods.last() is some(last)
+      and last.answer == next.answer
+      and last.days.through.plus_days(1) == next.days.from {
+    last.days.through = next.days.through
+  } else {
+    periods.push(next)
+  }
+}
