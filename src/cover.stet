@@ -1,0 +1,58 @@
+// The library's entry point. It uses no ports, so the caller says what day it is.
+import json { Json }
+import time { Date }
+import ./history { History }
+import ./periods { Period, are_answered_right, list_each_day_once, periods_of }
+import ./problems
+import ./terms { Terms }
+
+pub data Assessment {
+  member: Text,
+  today: Date,
+  jobs: List<JobPeriods>,  // In the order of the history's jobs.
+}
+
+pub Assessment is Json
+
+pub data JobPeriods { job: Text, periods: List<Period> }
+
+pub fn JobPeriods.practiced_days(self) -> Int { @periods.sum(period => period.days.day_count()) }
+
+pub fn JobPeriods.uncovered_days(self) -> Int {
+  @periods.sum(period => if period.answer is :covered(_) { 0 } else { period.days.day_count() })
+}
+
+// Works out who would answer for each part of the member's practice if a claim arrived today.
+// Fails with a `problems.Problem` if the history contradicts itself.
+pub fn assess(history: History, terms: Terms, today: Date) -> Assessment {
+  claim if succeeds {
+    result.jobs.size == history.jobs.size and every at, job in history.jobs {
+      result.jobs[at].job == job.id
+        and list_each_day_once(result.jobs[at].periods, history, job, today)
+        and are_answered_right(result.jobs[at].periods, history, terms, job, today)
+    }
+  }
+
+  // A policy never answers for work before its earliest covered date, or after it has ended.
+  claim if succeeds {
+    every listed in result.jobs {
+      every period in listed.periods {
+        if period.answer is :covered(cover) {
+          every policy in history.policies {
+            if policy.id == cover.policy {
+              policy.earliest_covered <= period.days.from and period.days.through <= policy.through
+            }
+          }
+        }
+      }
+    }
+  }
+
+  problems.check(history)
+  jobs = history.jobs.map(job => JobPeriods {
+    job: job.id,
+    periods: periods_of(history, terms, job, today),
+  })
+
+  Assessment { member: history.member, today, jobs }
+}

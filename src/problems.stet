@@ -1,0 +1,58 @@
+// Finds the places where a history contradicts itself. Guessing past one could hide a gap.
+import ./history { History, Id }
+
+pub type Problem = repeated_id(Text) | unknown_job(Text) | job_outlasts_retirement(Text)
+
+pub Problem is Shown {
+  fn text(self) -> Text {
+    match self {
+      :repeated_id(id) => "the id '{id}' is used twice"
+      :unknown_job(id) => "there's no job '{id}'"
+      :job_outlasts_retirement(id) =>
+        "job '{id}' runs past retirement; record a return to practice as a new job"
+    }
+  }
+}
+
+// Fails with the first Problem that it finds.
+pub fn check(history: History) {
+  // Answers name a policy by its id, so that has to be enough.
+  claim if succeeds {
+    every a in history.policies {
+      every b in history.policies {
+        if a.id == b.id { a == b }
+      }
+    }
+  }
+
+  jobs = distinct(history.jobs.map(job => job.id))
+  _ = distinct(history.policies.map(policy => policy.id))
+  named_jobs = history.policies.flat_map(policy => policy.only_jobs else [])
+    + history.leave.filter_map(leave => leave.job)
+  for id in named_jobs {
+    if not jobs.has(id) { fail Problem.unknown_job(id) }
+  }
+
+  retired = history.retired_after else return
+  for job in history.jobs {
+    if job.from <= retired < history.employment(job).through {
+      fail Problem.job_outlasts_retirement(job.id)
+    }
+  }
+}
+
+fn distinct(ids: [Id]) -> Set<Text> {
+  claim if succeeds {
+    every i in 0..ids.size {
+      every j in 0..i { ids[i] != ids[j] }
+    }
+  }
+
+  var seen = Set<Text>()
+  for id in ids {
+    if seen.has(id) { fail Problem.repeated_id(id) }
+    seen.add(id)
+  }
+
+  seen
+}

@@ -1,0 +1,29 @@
+import ./history { Job, Leave, Policy }
+import ./samples { date, doctor, job, policy }
+
+fn annual() -> Policy {
+  policy("M1", "2020-01-01", "2020-12-31", earliest: "2015-01-01")
+}
+
+test "jobs and policies need ids of their own" {
+  expect check(doctor([annual(), annual()])) fails :repeated_id("M1")
+  jobs: List<Job> = [job("clinic", "2015-01-01"), job("clinic", "2020-01-01")]
+  expect check(History { ..doctor(), jobs }) fails :repeated_id("clinic")
+}
+
+test "a misspelled job is refused" {
+  expect check(doctor([Policy { ..annual(), only_jobs: ["clinic", "clinc"] }])) fails :unknown_job(
+    "clinc"
+  )
+  leave = Leave { from: date("2020-01-01"), job: "clinc" }
+  expect check(History { ..doctor(), leave: [leave] }) fails :unknown_job("clinc")
+}
+
+test "a job may end with retirement or begin after it, but not run through it" {
+  retired = History { ..doctor(), retired_after: date("2024-06-30") }
+  check(History { ..retired, jobs: [job("a", "2015-01-01", "2024-06-30"), job("b", "2024-07-01")] })
+  expect check(History {
+    ..retired,
+    jobs: [job("a", "2024-06-30", "2024-07-01")],
+  }) fails :job_outlasts_retirement("a")
+}
