@@ -1,4 +1,5 @@
 // Which policy would answer a claim that arrived today, for one day's work.
+import json { Json }
 import time { Date }
 import ./history { Deadline, History, Policy }
 import ./spans { end_of_time }
@@ -9,6 +10,8 @@ pub type Answer =
   | covered(Cover)
   | too_late(Lapse)  // A policy insured the work, but its time to report has run out.
   | uninsured        // No policy that has begun reaches this work.
+
+pub Answer is Json { tag = :member("status") }
 
 pub data Cover { policy: Text, basis: Basis, reporting: Deadline }
 

@@ -92,3 +92,12 @@ pub fn History.practices(self, job: Job, day: Date) -> Bool {
 
   @employment(job).has(day) and not @leave.any(leave => leave.excuses(job, day))
 }
+
+// Leave from one job doesn't make this true while the member practices in another.
+pub fn History.is_away(self, day: Date) -> Bool {
+  @leave.any(leave => leave.span().has(day)) and not @jobs.any(job => @practices(job, day))
+}
+
+pub fn History.is_member(self, day: Date) -> Bool {
+  @policies.any(policy => policy.issuer is :mutual and policy.term().has(day))
+}

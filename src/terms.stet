@@ -8,3 +8,11 @@ pub data Terms {
 }
 
 pub Terms is Json
+
+// What it takes to earn, on retirement, unlimited time to report at no cost.
+pub data FreeTailTerms {
+  years: u16,  // Of continuous membership.
+  min_age: u16,
+  max_lapse_days: Days = 0,  // A longer time without one of its policies restarts the count.
+  leave_counts: Bool = false,
+}

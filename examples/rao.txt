@@ -1,0 +1,13 @@
+Dr. Asha Rao, if a claim arrived on 2027-01-08
+
+Job hospital: 2,191 days practiced, 0 uncovered
+  2012-07-01 to 2018-06-30  covered  H-12, purchased tail with no deadline
+
+Job clinic: 2,930 days practiced, 915 uncovered
+  2018-07-01 to 2020-12-31  UNCOVERED  M-18 took reports only through 2025-06-30
+  2021-01-01 to 2024-02-29  covered    M-23, in force through 2027-12-31
+  2024-09-01 to 2027-01-08  covered    M-23, in force through 2027-12-31
+
+Job urgent-care: 1,095 days practiced, 1,095 uncovered
+  2017-01-01 to 2018-06-30  UNCOVERED  no policy reaches this work
+  2018-07-01 to 2019-12-31  UNCOVERED  M-18 took reports only through 2025-06-30

@@ -1,0 +1,1 @@
+{ "grace_days": 30 }

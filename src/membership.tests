@@ -1,0 +1,63 @@
+import ./history { Leave, Policy }
+import ./samples { date, doctor, job, policy }
+
+const five_years = FreeTailTerms { years: 5, min_age: 55, max_lapse_days: 30 }
+
+fn insured(from: Str, through: Str) -> Policy {
+  policy(from, from, through, earliest: "2015-01-01")
+}
+
+fn count(history: History, day: Str, terms: FreeTailTerms = five_years) -> (Text, Int)? {
+  membership_on(history, terms, date(day)).map(found => ("{found.since}", found.days_counted))
+}
+
+test "five years are complete on the eve of the fifth anniversary" {
+  expect membership_on(
+    doctor([insured("2020-01-01", "2030-12-31")]),
+    five_years,
+    date("2024-12-31"),
+  ) == Membership { since: date("2020-01-01"), days_counted: 1827, days_needed: 1827 }
+}
+
+test "overlapping policies count once, and another insurer's don't count" {
+  employers = Policy { ..insured("2019-01-01", "2019-12-31"), issuer: :other }
+  history =
+    doctor([insured("2020-01-10", "2020-12-31"), insured("2020-01-01", "2020-01-20"), employers])
+  expect count(history, "2020-01-31") == ("2020-01-01", 31)
+  expect count(history, "2019-12-31") is none
+}
+
+test "a short lapse pauses the count, and a longer one restarts it" {
+  january = insured("2021-01-01", "2021-01-31")
+  expect count(doctor([january]), "2021-03-02") == ("2021-01-01", 31)
+  expect count(doctor([january]), "2021-03-03") is none
+  expect count(doctor([january, insured("2021-03-03", "2021-12-31")]), "2021-03-04")
+    == ("2021-01-01", 33)
+  expect count(doctor([january, insured("2021-03-04", "2021-12-31")]), "2021-03-04")
+    == ("2021-03-04", 1)
+}
+
+test "leave pauses the count, unless the terms count it or another job goes on" {
+  leave = Leave { from: date("2021-01-11"), through: date("2021-06-30"), job: "clinic" }
+  history = History { ..doctor([insured("2021-01-01", "2021-12-31")]), leave: [leave] }
+  expect count(history, "2021-07-01") == ("2021-01-01", 11)
+  expect count(history, "2021-07-01", FreeTailTerms { ..five_years, leave_counts: true })
+    == ("2021-01-01", 182)
+  moonlighting = History {
+    ..history,
+    jobs: history.jobs + [job("nights", "2021-02-01", "2021-02-05")],
+  }
+
+  expect count(moonlighting, "2021-07-01") == ("2021-01-01", 16)
+}
+
+expect days_in_years(date("2020-02-29"), 1) == 366
+expect days_in_years(date("2020-02-29"), 4) == 1461
+expect days_in_years(date("2096-02-29"), 4) == 1461
+expect days_in_years(date("9999-12-31"), 1) == 366
+
+test "an anniversary falls on the same day of the year" (start: Date, years: u8) {
+  if Date.of(Int(start.year) + years, start.month, start.day) is some(anniversary) {
+    expect start.plus_days(days_in_years(start, years)) == anniversary
+  }
+}
