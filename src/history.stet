@@ -101,3 +101,9 @@ pub fn History.is_away(self, day: Date) -> Bool {
 pub fn History.is_member(self, day: Date) -> Bool {
   @policies.any(policy => policy.issuer is :mutual and policy.term().has(day))
 }
+
+// In a common year, someone who was born on February 29 turns a year older on March 1.
+pub fn History.age_on(self, day: Date) -> Int {
+  years = Int(day.year) - @born.year
+  if (day.month, day.day) < (@born.month, @born.day) { years - 1 } else { years }
+}

@@ -15,4 +15,5 @@ pub data FreeTailTerms {
   min_age: u16,
   max_lapse_days: Days = 0,  // A longer time without one of its policies restarts the count.
   leave_counts: Bool = false,
+  survives_return: Bool = false,  // Whether the tail is kept after a return to practice.
 }

@@ -1,0 +1,113 @@
+// The tail that long membership earns on retirement, and a member's progress toward it.
+import json { Json }
+import time { Date }
+import ./history { History }
+import ./membership { Membership, days_in_years, membership_on }
+import ./spans { Span, end_of_time }
+import ./terms { FreeTailTerms }
+
+pub data Progress {
+  as_of: Date,  // Today, or the last day of practice if the member has retired.
+  stage: Stage,
+  membership: Membership?,
+  unmet: List<Condition>,
+}
+
+pub type Stage =
+  | earning(Outlook)
+  | ready  // Retiring today would earn it.
+  | granted
+  | missed  // The member retired with a condition unmet.
+  | forfeited(Return)
+
+pub Stage is Json { tag = :member("status") }
+
+// The date supposes that there's no lapse or leave from now on. It's none if there's no policy in
+// force to go on from, or if it's past the end of the calendar.
+pub data Outlook { earliest_retirement: Date? }
+
+pub data Return { returned_on: Date }
+
+pub type Condition = policy_in_force | years | age
+
+// The days on which the free tail takes reports, if retirement earns it. They begin with the last
+// day of practice.
+pub fn reporting_days(history: History, terms: FreeTailTerms) -> Span? {
+  claim (result is not none)
+    == (history.retired_after is some(retired) and qualifies(history, terms, retired))
+  claim if result is some(days) { days.from == history.retired_after }
+
+  // Unless the terms allow it, nobody keeps the free tail after starting a new job.
+  claim if result is some(days) and not terms.survives_return {
+    every job in history.jobs { job.from <= days.from or days.through < job.from }
+  }
+
+  retired = try history.retired_after
+  if not unmet_on(history, terms, retired).is_empty() { return none }
+  returned = forfeited_on(history, terms, retired)
+    else return Span { from: retired, through: end_of_time }
+  Span { from: retired, through: returned.plus_days(-1) else panic("retirement came earlier") }
+}
+
+pub spec fn qualifies(history: History, terms: FreeTailTerms, retired: Date) -> Bool {
+  age = retired.year
+    - history.born.year
+    - if retired.month < history.born.month
+        or retired.month == history.born.month and retired.day < history.born.day {
+          1
+        } else {
+          0
+        }
+
+  age >= terms.min_age
+    and history.policies.any(
+      policy => policy.issuer is :mutual and policy.from <= retired <= policy.through
+    )
+    and membership_on(history, terms, retired) is some(membership)
+    and membership.days_counted >= membership.days_needed
+}
+
+pub fn progress(history: History, terms: FreeTailTerms, today: Date) -> Progress {
+  as_of = min(history.retired_after else today, today)
+  membership = membership_on(history, terms, as_of)
+  unmet = unmet_on(history, terms, as_of)
+  stage: Stage = if history.retired_after != as_of {
+    if unmet.is_empty() {
+      :ready
+    } else {
+      :earning(Outlook { earliest_retirement: earliest_retirement(history, terms, today) })
+    }
+  } else if not unmet.is_empty() {
+    :missed
+  } else if forfeited_on(history, terms, as_of) is some(returned_on) and returned_on <= today {
+    :forfeited(Return { returned_on })
+  } else {
+    :granted
+  }
+
+  Progress { as_of, stage, membership, unmet }
+}
+
+// What would stand in the way if `day` were the last day of practice.
+fn unmet_on(history: History, terms: FreeTailTerms, day: Date) -> List<Condition> {
+  var unmet = List<Condition>()
+  if not history.is_member(day) { unmet.push(:policy_in_force) }
+  has_years = membership_on(history, terms, day) is some(membership)
+    and membership.days_counted >= membership.days_needed
+  if not has_years { unmet.push(:years) }
+  if history.age_on(day) < terms.min_age { unmet.push(:age) }
+  unmet
+}
+
+fn earliest_retirement(history: History, terms: FreeTailTerms, today: Date) -> Date? {
+  if not history.is_member(today) { return none }
+  membership = try membership_on(history, terms, today)
+  has_years = try today.plus_days(max(membership.days_needed - membership.days_counted, 0))
+  is_old_enough = try history.born.plus_days(days_in_years(history.born, terms.min_age))
+  max(has_years, is_old_enough)
+}
+
+fn forfeited_on(history: History, terms: FreeTailTerms, retired: Date) -> Date? {
+  if terms.survives_return { return none }
+  history.jobs.map(job => job.from).filter(began => began > retired).min()
+}
