@@ -11,3 +11,7 @@ Job clinic: 2,930 days practiced, 915 uncovered
 Job urgent-care: 1,095 days practiced, 1,095 uncovered
   2017-01-01 to 2018-06-30  UNCOVERED  no policy reaches this work
   2018-07-01 to 2019-12-31  UNCOVERED  M-18 took reports only through 2025-06-30
+
+Free tail: not yet earned; with no more leave or lapses, retiring on 2028-07-02 would earn it
+  1,285 days counted since 2023-01-01, of 1,826 needed
+  Missing: the years of membership

@@ -3,8 +3,7 @@ import json { Json }
 import time { Date }
 import ./history { Deadline, History, Policy }
 import ./spans { end_of_time }
-import ./terms { Terms }
-import ./windows { Basis, Window, is_in_time, windows_of }
+import ./windows { Basis, Benefits, Window, is_in_time, windows_of }
 
 pub type Answer =
   | covered(Cover)
@@ -18,32 +17,38 @@ pub data Cover { policy: Text, basis: Basis, reporting: Deadline }
 // Of the policies that insured the work, this one took reports the longest.
 pub data Lapse { policy: Text, last_report_day: Date }
 
-pub spec fn takes_claim(policy: Policy, terms: Terms, job: Str, worked: Date, today: Date) -> Bool {
-  policy.insures(job) and is_in_time(policy, terms, worked, today)
+pub spec fn takes_claim(
+  policy: Policy,
+  benefits: Benefits,
+  job: Str,
+  worked: Date,
+  today: Date,
+) -> Bool {
+  policy.insures(job) and is_in_time(policy, benefits, worked, today)
 }
 
 // Whether the answer names a policy that takes this claim, or else no policy takes it.
 pub spec fn Answer.is_right(
   self,
   history: History,
-  terms: Terms,
+  benefits: Benefits,
   job: Str,
   worked: Date,
   today: Date,
 ) -> Bool {
   if self is :covered(cover) {
     history.policies.any(
-      policy => policy.id == cover.policy and takes_claim(policy, terms, job, worked, today)
+      policy => policy.id == cover.policy and takes_claim(policy, benefits, job, worked, today)
     )
   } else {
-    not history.policies.any(policy => takes_claim(policy, terms, job, worked, today))
+    not history.policies.any(policy => takes_claim(policy, benefits, job, worked, today))
   }
 }
 
 // Lists the windows of the policies that insure a job, with those that answer first at the front.
-pub fn ranked_windows(history: History, terms: Terms, job: Str, today: Date) -> List<Window> {
+pub fn ranked_windows(history: History, benefits: Benefits, job: Str, today: Date) -> List<Window> {
   claim every worked: Date {
-    answer(result, worked, today).is_right(history, terms, job, worked, today)
+    answer(result, worked, today).is_right(history, benefits, job, worked, today)
   }
 
   var windows = List<Window>()
@@ -52,7 +57,7 @@ pub fn ranked_windows(history: History, terms: Terms, job: Str, today: Date) -> 
       every window in windows {
         if window.admits(worked, today) {
           history.policies.any(
-            done => done.id == window.policy and takes_claim(done, terms, job, worked, today)
+            done => done.id == window.policy and takes_claim(done, benefits, job, worked, today)
           )
         }
       }
@@ -60,13 +65,13 @@ pub fn ranked_windows(history: History, terms: Terms, job: Str, today: Date) -> 
 
     invariant every worked: Date {
       every done in history.policies[..at] {
-        if takes_claim(done, terms, job, worked, today) {
+        if takes_claim(done, benefits, job, worked, today) {
           windows.any(window => window.admits(worked, today))
         }
       }
     }
 
-    if policy.insures(job) { windows.append(windows_of(policy, terms)) }
+    if policy.insures(job) { windows.append(windows_of(policy, benefits)) }
   }
 
   windows.sort_by(

@@ -4,7 +4,7 @@ import ./samples { date, doctor, policy }
 // The answer on 2025-06-01, for work at the clinic.
 fn answer_for(policies: List<Policy>, worked: Str) -> Answer {
   today = date("2025-06-01")
-  answer(ranked_windows(doctor(policies), Terms {}, "clinic", today), date(worked), today)
+  answer(ranked_windows(doctor(policies), Benefits {}, "clinic", today), date(worked), today)
 }
 
 fn with_tail(insured: Policy, reporting: Deadline) -> Policy {

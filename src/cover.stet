@@ -1,15 +1,18 @@
 // The library's entry point. It uses no ports, so the caller says what day it is.
 import json { Json }
 import time { Date }
+import ./free_tail
 import ./history { History }
 import ./periods { Period, are_answered_right, list_each_day_once, periods_of }
 import ./problems
 import ./terms { Terms }
+import ./windows { Benefits }
 
 pub data Assessment {
   member: Text,
   today: Date,
-  jobs: List<JobPeriods>,  // In the order of the history's jobs.
+  jobs: List<JobPeriods>,          // In the order of the history's jobs.
+  free_tail: free_tail.Progress?,  // This is none if the terms don't offer one.
 }
 
 pub Assessment is Json
@@ -29,7 +32,13 @@ pub fn assess(history: History, terms: Terms, today: Date) -> Assessment {
     result.jobs.size == history.jobs.size and every at, job in history.jobs {
       result.jobs[at].job == job.id
         and list_each_day_once(result.jobs[at].periods, history, job, today)
-        and are_answered_right(result.jobs[at].periods, history, terms, job, today)
+        and are_answered_right(
+          result.jobs[at].periods,
+          history,
+          benefits_of(history, terms),
+          job,
+          today,
+        )
     }
   }
 
@@ -49,10 +58,23 @@ pub fn assess(history: History, terms: Terms, today: Date) -> Assessment {
   }
 
   problems.check(history)
+  benefits = benefits_of(history, terms)
   jobs = history.jobs.map(job => JobPeriods {
     job: job.id,
-    periods: periods_of(history, terms, job, today),
+    periods: periods_of(history, benefits, job, today),
   })
 
-  Assessment { member: history.member, today, jobs }
+  progress = terms.free_tail.map(offer => free_tail.progress(history, offer, today))
+  Assessment { member: history.member, today, jobs, free_tail: progress }
+}
+
+fn benefits_of(history: History, terms: Terms) -> Benefits {
+  Benefits {
+    grace_days: terms.grace_days,
+    free_tail: if terms.free_tail is some(offer) {
+      free_tail.reporting_days(history, offer)
+    } else {
+      none
+    },
+  }
 }

@@ -1,4 +1,6 @@
+import ./answers { Cover }
 import ./history { Policy }
+import ./terms { FreeTailTerms }
 import ./samples { date, doctor, job, policy }
 
 test "a day in two jobs can be covered in one and uncovered in the other" {
@@ -21,4 +23,25 @@ test "a day in two jobs can be covered in one and uncovered in the other" {
 test "a history that contradicts itself isn't assessed" {
   annual = policy("M1", "2020-01-01", "2020-12-31", earliest: "2015-01-01")
   expect assess(doctor([annual, annual]), Terms {}, date("2024-12-31")) fails :repeated_id("M1")
+}
+
+test "the free tail keeps the last policy's work covered, and mends no earlier gap" {
+  history = History {
+    ..doctor([
+      policy("old", "2015-01-01", "2019-12-31", earliest: "2015-01-01"),
+      policy("last", "2020-01-01", "2022-12-31", earliest: "2018-01-01"),
+    ]),
+    jobs: [job("clinic", "2015-01-01"), job("locum", "2022-10-01", "2022-10-31")],
+    retired_after: date("2022-06-30"),
+  }
+
+  terms = Terms { free_tail: FreeTailTerms { years: 5, min_age: 55, survives_return: true } }
+  jobs = assess(history, terms, date("2040-01-01")).jobs
+  expect jobs[0].periods.map(period => "{period.days.through}") == ["2017-12-31", "2022-06-30"]
+  expect jobs[0].periods[0].answer is :too_late(_)
+  expect jobs[0].periods[1].answer
+    == :covered(Cover { policy: "last", basis: :free_tail, reporting: :unlimited })
+
+  // The policy insured this later work while it was in force, but the free tail doesn't.
+  expect jobs[1].uncovered_days() == 31
 }

@@ -35,6 +35,21 @@ test "the JSON names each period's status" with scenarios {
   })
 }
 
+test "the report says what retirement did for the free tail" with scenarios {
+  with_tool(() => {
+    missed = run_changed(`"born"`, `"retired_after": "2026-12-31", "born"`).stdout
+    expect missed.contains("Free tail: not earned by retirement, 2026-12-31\n")
+    write_file("terms", `{"free_tail": {"years": 3, "min_age": 55}}`)
+    expect run_command("terms rao --today 2027-01-08").stdout
+      .contains("Free tail: retiring today would earn it\n")
+    expect run_command("terms changed --today 2028-01-01").stdout.ends_with("""
+      Free tail: granted on retirement, 2026-12-31
+        1,277 days counted since 2023-01-01, of 1,096 needed
+
+      """)
+  })
+}
+
 test "a wrong history exits with 1, and says what's wrong" with scenarios {
   with_tool(() => {
     expect run_changed("M-23", "M-18")

@@ -3,7 +3,7 @@ import time { Date }
 import ./answers { Answer, answer, ranked_windows }
 import ./history { History, Job }
 import ./spans { Span }
-import ./terms { Terms }
+import ./windows { Benefits }
 
 pub data Period { days: Span, answer: Answer }
 
@@ -23,24 +23,26 @@ spec fn are_in_order(periods: [Period]) -> Bool {
 pub spec fn are_answered_right(
   periods: [Period],
   history: History,
-  terms: Terms,
+  benefits: Benefits,
   job: Job,
   today: Date,
 ) -> Bool {
   every period in periods {
     every day: Date {
-      if period.days.has(day) { period.answer.is_right(history, terms, job.id, day, today) }
+      if period.days.has(day) {
+        period.answer.is_right(history, benefits, job.id, day, today)
+      }
     }
   }
 }
 
-pub fn periods_of(history: History, terms: Terms, job: Job, today: Date) -> List<Period> {
+pub fn periods_of(history: History, benefits: Benefits, job: Job, today: Date) -> List<Period> {
   claim list_each_day_once(result, history, job, today)
-  claim are_answered_right(result, history, terms, job, today)
+  claim are_answered_right(result, history, benefits, job, today)
 
   employment = history.employment(job)
   so_far = Span.between(employment.from, min(employment.through, today)) else return []
-  windows = ranked_windows(history, terms, job.id, today)
+  windows = ranked_windows(history, benefits, job.id, today)
   edges = windows.map(window => window.work) + history.leave.map(leave => leave.span())
   var periods = List<Period>()
   pieces = so_far.cut_by(edges)
@@ -54,7 +56,7 @@ pub fn periods_of(history: History, terms: Terms, job: Job, today: Date) -> List
       every period in periods { period.days.through < pieces[at].from }
     }
 
-    invariant are_in_order(periods) and are_answered_right(periods, history, terms, job, today)
+    invariant are_in_order(periods) and are_answered_right(periods, history, benefits, job, today)
 
     prove every window in windows { piece.is_uncut_by(window.work) }
     prove every leave in history.leave { piece.is_uncut_by(leave.span()) }

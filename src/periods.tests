@@ -3,7 +3,7 @@ import ./history { Leave }
 import ./samples { date, doctor, policy, span }
 
 fn periods_on(today: Str, history: History) -> List<Period> {
-  periods_of(history, Terms {}, history.jobs[0], date(today))
+  periods_of(history, Benefits {}, history.jobs[0], date(today))
 }
 
 fn in_force(id: Str, through: Str) -> Answer {

@@ -3,11 +3,13 @@ import printf
 import unicode
 import ./answers { Answer }
 import ./cover { Assessment, JobPeriods }
+import ./free_tail { Condition, Progress }
 import ./windows { Basis }
 
 pub fn text_of(assessment: Assessment) -> Text {
   var sections: List<Text> = [line("{assessment.member}, if a claim arrived on {assessment.today}")]
   for listed in assessment.jobs { sections.push(job_section(listed)) }
+  if assessment.free_tail is some(progress) { sections.push(free_tail_section(progress)) }
   sections.join("\n")
 }
 
@@ -18,6 +20,32 @@ fn job_section(listed: JobPeriods) -> Text {
     listed.periods.map(period => row("{period.days.from} to {period.days.through}", period.answer))
   line("Job {listed.job}: {practiced} practiced, {uncovered} uncovered")
     + unicode.format_table(rows, [])
+}
+
+fn free_tail_section(progress: Progress) -> Text {
+  stage: Text = match progress.stage {
+    :earning(outlook) => match outlook.earliest_retirement {
+      some(day) => "not yet earned; with no more leave or lapses, retiring on {day} would earn it"
+      none => "not yet earned"
+    }
+    :ready => "retiring today would earn it"
+    :granted => "granted on retirement, {progress.as_of}"
+    :missed => "not earned by retirement, {progress.as_of}"
+    :forfeited(forfeit) => "forfeited by returning to practice on {forfeit.returned_on}"
+  }
+
+  var section = line("Free tail: {stage}")
+  if progress.membership is some(membership) {
+    counted = membership.days_counted.with_noun("day", "days")
+    needed = membership.days_needed.with_commas()
+    section += line("  {counted} counted since {membership.since}, of {needed} needed")
+  }
+
+  if not progress.unmet.is_empty() {
+    section += line("  Missing: {progress.unmet.map(condition_name).join(", ")}")
+  }
+
+  section
 }
 
 fn row(subject: Str, answer: Answer) -> List<Text> {
@@ -44,7 +72,14 @@ fn explain(answer: Answer) -> (Text, Text) {
 table basis_name(basis: Basis) -> Str {
   :in_force       => "in force"
   :purchased_tail => "purchased tail"
+  :free_tail      => "free tail"
   :grace_period   => "grace period"
+}
+
+table condition_name(condition: Condition) -> Str {
+  :policy_in_force => "a policy of the mutual's in force"
+  :years           => "the years of membership"
+  :age             => "the minimum age"
 }
 
 // Names come from a file, so they mustn't be able to forge a line or control the terminal.

@@ -2,10 +2,16 @@
 import time { Date }
 import ./history { Policy, Tail }
 import ./spans { Span, end_of_time }
-import ./terms { Terms }
+import ./terms { Days }
 
 // Why a policy takes a report.
-pub type Basis = in_force | purchased_tail | grace_period
+pub type Basis = in_force | purchased_tail | free_tail | grace_period
+
+// What the mutual's terms add to its own policies, for one member.
+pub data Benefits {
+  grace_days: Days = 0,
+  free_tail: Span? = none,  // The days on which it takes reports, from the last day of practice.
+}
 
 // A policy answers if the work was done within `work`, and the report arrives within `reporting`.
 pub data Window { policy: Text, basis: Basis, work: Span, reporting: Span }
@@ -19,21 +25,26 @@ spec fn extends_to(tail: Tail, day: Date) -> Bool {
 }
 
 // The rule of cover, in the policy's own terms. The code is proved against this.
-pub spec fn is_in_time(policy: Policy, terms: Terms, worked: Date, reported: Date) -> Bool {
+pub spec fn is_in_time(policy: Policy, benefits: Benefits, worked: Date, reported: Date) -> Bool {
   policy.earliest_covered <= worked <= policy.through
     and policy.from <= reported
     and (reported <= policy.through
       or policy.tails.any(tail => extends_to(tail, reported))
       or policy.issuer is :mutual
-        and time.days_between(policy.through, reported) <= terms.grace_days)
+        and time.days_between(policy.through, reported) <= benefits.grace_days
+      or policy.issuer is :mutual
+        and benefits.free_tail is some(days)
+        and policy.term().has(days.from)
+        and worked <= days.from
+        and days.has(reported))
 }
 
-pub fn windows_of(policy: Policy, terms: Terms) -> List<Window> {
+pub fn windows_of(policy: Policy, benefits: Benefits) -> List<Window> {
   claim every window in result { window.policy == policy.id }
   claim every worked: Date {
     every reported: Date {
       result.any(window => window.admits(worked, reported))
-        == is_in_time(policy, terms, worked, reported)
+        == is_in_time(policy, benefits, worked, reported)
     }
   }
 
@@ -52,8 +63,16 @@ pub fn windows_of(policy: Policy, terms: Terms) -> List<Window> {
     windows.push(Window { ..in_force, basis: :purchased_tail, reporting })
   }
 
-  if policy.issuer is :mutual and terms.grace_days > 0 {
-    last_day = policy.through.plus_days(terms.grace_days) else end_of_time
+  if policy.issuer is :other { return windows }
+
+  if benefits.free_tail is some(reporting)
+      and policy.term().has(reporting.from)
+      and Span.between(policy.earliest_covered, reporting.from) is some(until_retirement) {
+    windows.push(Window { policy: policy.id, basis: :free_tail, work: until_retirement, reporting })
+  }
+
+  if benefits.grace_days > 0 {
+    last_day = policy.through.plus_days(benefits.grace_days) else end_of_time
     reporting = Span { from: policy.through, through: last_day }
     windows.push(Window { ..in_force, basis: :grace_period, reporting })
   }

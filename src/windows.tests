@@ -5,7 +5,7 @@ fn year_2020() -> Policy {
 }
 
 fn bases(insured: Policy, worked: Str, reported: Str, grace_days: Int = 0) -> List<Basis> {
-  windows_of(insured, Terms { grace_days })
+  windows_of(insured, Benefits { grace_days })
     .filter(window => window.admits(date(worked), date(reported)))
     .map(window => window.basis)
 }
