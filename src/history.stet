@@ -12,6 +12,7 @@ pub data History {
   jobs: List<Job>,
   policies: List<Policy>,
   leave: List<Leave> = [],
+  incidents: List<Incident> = [],
   retired_after: Date? = none,  // The last day of practice.
 }
 
@@ -45,6 +46,13 @@ pub data Tail { bought: Date, reporting: Deadline }
 
 // This isn't an optional date, so that leaving one out can't grant unlimited cover.
 pub type Deadline = unlimited | through(Date)
+
+// Something that happened in a day's work, and that may lead to a claim.
+pub data Incident { id: Id, job: Id, occurred: Date, notices: List<Notice> = [] }
+  where notices.all(notice => occurred <= notice.received), "was reported before it occurred"
+
+// A report of an incident to one policy, ahead of any claim.
+pub data Notice { policy: Id, received: Date }
 
 pub fn Deadline.last_day(self) -> Date {
   match self {

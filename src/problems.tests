@@ -1,4 +1,4 @@
-import ./history { Job, Leave, Policy }
+import ./history { Incident, Job, Leave, Notice, Policy }
 import ./samples { date, doctor, job, policy }
 
 fn annual() -> Policy {
@@ -26,4 +26,25 @@ test "a job may end with retirement or begin after it, but not run through it" {
     ..retired,
     jobs: [job("a", "2024-06-30", "2024-07-01")],
   }) fails :job_outlasts_retirement("a")
+}
+
+test "an incident belongs to a practiced day, and is reported to a known policy" {
+  fall = Incident { id: "fall", job: "clinic", occurred: date("2015-01-01") }
+  check(History { ..doctor(), incidents: [fall] })
+  expect check(History { ..doctor(), incidents: [fall, fall] }) fails :repeated_id("fall")
+  expect check(History {
+    ..doctor(),
+    incidents: [Incident { ..fall, job: "x" }],
+  }) fails :unknown_job("x")
+
+  expect check(History {
+    ..doctor(),
+    incidents: [Incident { ..fall, occurred: date("2014-12-31") }],
+  }) fails :incident_outside_practice("fall")
+
+  notice = Notice { policy: "M2", received: date("2020-01-01") }
+  expect check(History {
+    ..doctor([annual()]),
+    incidents: [Incident { ..fall, notices: [notice] }],
+  }) fails :unknown_policy("M2")
 }

@@ -73,6 +73,7 @@ table basis_name(basis: Basis) -> Str {
   :in_force       => "in force"
   :purchased_tail => "purchased tail"
   :free_tail      => "free tail"
+  :advance_report => "reported in advance, so it stays there"
   :grace_period   => "grace period"
 }
 

@@ -4,8 +4,8 @@ import ./history { Policy, Tail }
 import ./spans { Span, end_of_time }
 import ./terms { Days }
 
-// Why a policy takes a report.
-pub type Basis = in_force | purchased_tail | free_tail | grace_period
+// Why a policy takes a claim. An advance report is about one incident, so no window has that basis.
+pub type Basis = in_force | purchased_tail | free_tail | grace_period | advance_report
 
 // What the mutual's terms add to its own policies, for one member.
 pub data Benefits {

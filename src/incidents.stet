@@ -1,0 +1,144 @@
+// Which policy would answer for a known incident. A report holds that incident alone, and covers
+// none of the day's other work.
+import time { Date }
+import ./answers { Answer, Cover, answer, ranked_windows, takes_claim }
+import ./history { History, Incident, Notice }
+import ./windows { Benefits, windows_of }
+
+pub data Outcome {
+  incident: Text,
+  job: Text,
+  occurred: Date,
+  answer: Answer,
+  refused: List<Refusal>,  // The reports received by today that weren't proper.
+}
+
+pub data Refusal { notice: Notice, reason: Reason }
+
+pub type Reason = job_not_insured | work_outside_dates | report_outside_dates
+
+// A report is proper if the policy that received it would have taken a claim on that day.
+pub spec fn is_proper(
+  notice: Notice,
+  incident: Incident,
+  history: History,
+  benefits: Benefits,
+) -> Bool {
+  history.policies.any(
+    policy => policy.id == notice.policy
+      and takes_claim(policy, benefits, incident.job, incident.occurred, notice.received)
+  )
+}
+
+// Whether the first proper report holds the incident, or else it's answered like any other work.
+pub spec fn answers_right(
+  found: Answer,
+  incident: Incident,
+  history: History,
+  benefits: Benefits,
+  today: Date,
+) -> Bool {
+  if incident.notices.any(
+    notice => notice.received <= today and is_proper(notice, incident, history, benefits)
+  ) {
+    found is :covered(cover) and cover.basis is :advance_report and any first in incident.notices {
+      first.policy == cover.policy
+        and is_proper(first, incident, history, benefits)
+        and every other in incident.notices {
+          if is_proper(other, incident, history, benefits) { first.received <= other.received }
+        }
+    }
+  } else {
+    found.is_right(history, benefits, incident.job, incident.occurred, today)
+  }
+}
+
+pub fn outcome_of(
+  incident: Incident,
+  history: History,
+  benefits: Benefits,
+  today: Date,
+) -> Outcome {
+  claim result.incident == incident.id and result.occurred == incident.occurred
+  claim result.answer == answer_for(incident, history, benefits, today)
+  claim answers_right(result.answer, incident, history, benefits, today)
+
+  refused = incident.notices
+    .filter(
+      notice => notice.received <= today and not is_accepted(notice, incident, history, benefits)
+    )
+    .map(notice => Refusal { notice, reason: reason_to_refuse(notice, incident, history) })
+  Outcome {
+    incident: incident.id,
+    job: incident.job,
+    occurred: incident.occurred,
+    answer: answer_for(incident, history, benefits, today),
+    refused,
+  }
+}
+
+fn answer_for(incident: Incident, history: History, benefits: Benefits, today: Date) -> Answer {
+  claim answers_right(result, incident, history, benefits, today)
+
+  if first_accepted(incident, history, benefits) is some(notice) and notice.received <= today {
+    return :covered(Cover { policy: notice.policy, basis: :advance_report, reporting: :unlimited })
+  }
+
+  answer(ranked_windows(history, benefits, incident.job, today), incident.occurred, today)
+}
+
+// Once an incident is properly reported, its answer is the same on every later day.
+pub proof fn stays_with_its_policy(
+  incident: Incident,
+  history: History,
+  benefits: Benefits,
+  notice: Notice,
+  today: Date,
+  later: Date,
+) {
+  require incident.notices.has(notice), is_proper(notice, incident, history, benefits)
+  require notice.received <= today <= later
+
+  claim answer_for(incident, history, benefits, later)
+    == answer_for(incident, history, benefits, today)
+}
+
+// Of two that were received on the same day, this is the one to the lower id.
+fn first_accepted(incident: Incident, history: History, benefits: Benefits) -> Notice? {
+  claim if result is some(first) {
+    incident.notices.has(first) and is_proper(first, incident, history, benefits)
+  }
+
+  claim every notice in incident.notices {
+    if is_proper(notice, incident, history, benefits) {
+      result is some(first) and first.received <= notice.received
+    }
+  }
+
+  incident.notices
+    .filter(notice => is_accepted(notice, incident, history, benefits))
+    .min_by(notice => (notice.received, notice.policy[..]))
+}
+
+fn is_accepted(notice: Notice, incident: Incident, history: History, benefits: Benefits) -> Bool {
+  claim result == is_proper(notice, incident, history, benefits)
+
+  history.policies.any(
+    policy => policy.id == notice.policy
+      and policy.insures(incident.job)
+      and windows_of(policy, benefits)
+        .any(window => window.admits(incident.occurred, notice.received))
+  )
+}
+
+// Explains a report that wasn't accepted.
+fn reason_to_refuse(notice: Notice, incident: Incident, history: History) -> Reason {
+  policy = history.policies.first_where(policy => policy.id == notice.policy)
+    else panic("problems.check refuses a report to an unknown policy")
+  if not policy.insures(incident.job) { return :job_not_insured }
+  if policy.earliest_covered <= incident.occurred <= policy.through {
+    :report_outside_dates
+  } else {
+    :work_outside_dates
+  }
+}

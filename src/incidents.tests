@@ -1,0 +1,52 @@
+import ./history { Policy }
+import ./samples { date, doctor, policy }
+
+fn insured() -> History {
+  doctor([
+    policy("old", "2016-01-01", "2020-12-31", earliest: "2016-01-01"),
+    policy("new", "2021-01-01", "2025-12-31", earliest: "2018-01-01"),
+    Policy { ..policy("ward", "2015-01-01", "2025-12-31", earliest: "2015-01-01"), only_jobs: [] },
+  ])
+}
+
+fn outcome(occurred: Str, notices: [(Str, Str)], today: Str) -> Outcome {
+  incident = Incident {
+    id: "fall",
+    job: "clinic",
+    occurred: date(occurred),
+    notices: notices.map(((id, received)) => Notice { policy: id, received: date(received) }),
+  }
+
+  outcome_of(incident, insured(), Benefits { grace_days: 30 }, date(today))
+}
+
+fn held_by(id: Str) -> Answer {
+  :covered(Cover { policy: id, basis: :advance_report, reporting: :unlimited })
+}
+
+test "a reported incident stays with its policy, under a new one and after all have ended" {
+  today = each("2021-01-30", "2024-01-01", "2060-01-01")
+  expect outcome("2019-05-01", [("old", "2021-01-30")], today).answer == held_by("old")
+}
+
+test "the first proper report holds it" {
+  notices = [("new", "2022-01-01"), ("old", "2020-01-01"), ("ward", "2019-06-01")]
+  expect outcome("2019-05-01", notices, "2024-01-01").answer == held_by("old")
+}
+
+test "a report counts only once it has been received" {
+  early = outcome("2019-05-01", [("old", "2020-06-01"), ("old", "2023-01-01")], "2020-05-31")
+  expect early.answer is :covered(Cover { basis: :in_force, .. }) and early.refused.is_empty()
+}
+
+test "after a late report, it's answered like any other work" {
+  late = outcome("2019-05-01", [("old", "2021-01-31")], "2024-01-01")
+  expect late.answer is :covered(Cover { policy: "new", basis: :in_force, .. })
+  expect late.refused.map(refusal => refusal.reason) == [:report_outside_dates]
+}
+
+test "a report can't bring in work before the earliest covered date, or in another job" {
+  found = outcome("2015-12-31", [("old", "2016-02-01"), ("ward", "2016-02-01")], "2016-06-01")
+  expect found.answer == :uninsured
+  expect found.refused.map(refusal => refusal.reason) == [:work_outside_dates, :job_not_insured]
+}
