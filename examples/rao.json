@@ -22,5 +22,15 @@
       "id": "M-23", "issuer": "mutual",
       "from": "2023-01-01", "through": "2027-12-31", "earliest_covered": "2021-01-01"
     }
+  ],
+  "incidents": [
+    {
+      "id": "late-referral", "job": "clinic", "occurred": "2019-11-04",
+      "notices": [{ "policy": "M-18", "received": "2020-02-17" }]
+    },
+    {
+      "id": "missed-fracture", "job": "urgent-care", "occurred": "2019-05-20",
+      "notices": [{ "policy": "M-18", "received": "2025-09-01" }]
+    }
   ]
 }

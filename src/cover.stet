@@ -3,6 +3,7 @@ import json { Json }
 import time { Date }
 import ./free_tail
 import ./history { History }
+import ./incidents { Outcome, answers_right, outcome_of }
 import ./periods { Period, are_answered_right, list_each_day_once, periods_of }
 import ./problems
 import ./terms { Terms }
@@ -12,6 +13,7 @@ pub data Assessment {
   member: Text,
   today: Date,
   jobs: List<JobPeriods>,          // In the order of the history's jobs.
+  incidents: List<Outcome>,        // Those that have occurred by today, in the history's order.
   free_tail: free_tail.Progress?,  // This is none if the terms don't offer one.
 }
 
@@ -42,6 +44,17 @@ pub fn assess(history: History, terms: Terms, today: Date) -> Assessment {
     }
   }
 
+  claim if succeeds {
+    every incident in history.incidents {
+      if incident.occurred <= today {
+        result.incidents.any(
+          outcome => outcome.incident == incident.id
+            and answers_right(outcome.answer, incident, history, benefits_of(history, terms), today)
+        )
+      }
+    }
+  }
+
   // A policy never answers for work before its earliest covered date, or after it has ended.
   claim if succeeds {
     every listed in result.jobs {
@@ -57,6 +70,18 @@ pub fn assess(history: History, terms: Terms, today: Date) -> Assessment {
     }
   }
 
+  claim if succeeds {
+    every outcome in result.incidents {
+      if outcome.answer is :covered(cover) {
+        every policy in history.policies {
+          if policy.id == cover.policy {
+            policy.earliest_covered <= outcome.occurred <= policy.through
+          }
+        }
+      }
+    }
+  }
+
   problems.check(history)
   benefits = benefits_of(history, terms)
   jobs = history.jobs.map(job => JobPeriods {
@@ -64,8 +89,11 @@ pub fn assess(history: History, terms: Terms, today: Date) -> Assessment {
     periods: periods_of(history, benefits, job, today),
   })
 
+  incidents = history.incidents
+    .filter(incident => incident.occurred <= today)
+    .map(incident => outcome_of(incident, history, benefits, today))
   progress = terms.free_tail.map(offer => free_tail.progress(history, offer, today))
-  Assessment { member: history.member, today, jobs, free_tail: progress }
+  Assessment { member: history.member, today, jobs, incidents, free_tail: progress }
 }
 
 fn benefits_of(history: History, terms: Terms) -> Benefits {

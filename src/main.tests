@@ -32,6 +32,8 @@ test "the JSON names each period's status" with scenarios {
     expect periods.item(0).at("answer").at("status").text() == "too_late"
     expect periods.item(1).at("answer").at("status").text() == "covered"
     expect periods.item(1).at("answer").at("policy").text() == "M-23"
+    expect printed.at("incidents").item(0).at("answer").at("basis").text() == "advance_report"
+    expect printed.at("free_tail").at("stage").at("earliest_retirement").text() == "2028-07-02"
   })
 }
 

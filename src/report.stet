@@ -4,11 +4,13 @@ import unicode
 import ./answers { Answer }
 import ./cover { Assessment, JobPeriods }
 import ./free_tail { Condition, Progress }
+import ./incidents { Outcome, Reason }
 import ./windows { Basis }
 
 pub fn text_of(assessment: Assessment) -> Text {
   var sections: List<Text> = [line("{assessment.member}, if a claim arrived on {assessment.today}")]
   for listed in assessment.jobs { sections.push(job_section(listed)) }
+  for outcome in assessment.incidents { sections.push(incident_section(outcome)) }
   if assessment.free_tail is some(progress) { sections.push(free_tail_section(progress)) }
   sections.join("\n")
 }
@@ -20,6 +22,19 @@ fn job_section(listed: JobPeriods) -> Text {
     listed.periods.map(period => row("{period.days.from} to {period.days.through}", period.answer))
   line("Job {listed.job}: {practiced} practiced, {uncovered} uncovered")
     + unicode.format_table(rows, [])
+}
+
+fn incident_section(outcome: Outcome) -> Text {
+  var section = line("Incident {outcome.incident}, in job {outcome.job}")
+    + unicode.format_table([row("{outcome.occurred}", outcome.answer)], [])
+  for refusal in outcome.refused {
+    notice = refusal.notice
+    section += line(
+      "  The report to {notice.policy} on {notice.received} doesn't count: {reason_text(refusal.reason)}"
+    )
+  }
+
+  section
 }
 
 fn free_tail_section(progress: Progress) -> Text {
@@ -73,8 +88,14 @@ table basis_name(basis: Basis) -> Str {
   :in_force       => "in force"
   :purchased_tail => "purchased tail"
   :free_tail      => "free tail"
-  :advance_report => "reported in advance, so it stays there"
+  :advance_report => "held by an advance report"
   :grace_period   => "grace period"
+}
+
+table reason_text(reason: Reason) -> Str {
+  :job_not_insured      => "that policy doesn't insure the job"
+  :work_outside_dates   => "the work is outside that policy's dates"
+  :report_outside_dates => "that policy wasn't taking reports of it then"
 }
 
 table condition_name(condition: Condition) -> Str {
