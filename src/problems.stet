@@ -6,6 +6,7 @@ pub type Problem =
   | unknown_job(Text)
   | unknown_policy(Text)
   | incident_outside_practice(Text)
+  | job_begins_in_open_leave(Text)
   | job_outlasts_retirement(Text)
 
 pub Problem is Shown {
@@ -16,6 +17,8 @@ pub Problem is Shown {
       :unknown_policy(id) => "there's no policy '{id}'"
       :incident_outside_practice(id) =>
         "incident '{id}' is on a day that isn't recorded as practiced in its job"
+      :job_begins_in_open_leave(id) =>
+        "job '{id}' begins during leave that has no end; give the leave a last day, or name its job"
       :job_outlasts_retirement(id) =>
         "job '{id}' runs past retirement; record a return to practice as a new job"
     }
@@ -42,6 +45,13 @@ pub fn check(history: History) {
     + history.leave.filter_map(leave => leave.job)
   for id in named_jobs {
     if not jobs.has(id) { fail Problem.unknown_job(id) }
+  }
+
+  // Leave that nobody closed would hide every day of a later job.
+  for leave in history.leave.filter(leave => leave.through is none and leave.job is none) {
+    if history.jobs.first_where(job => job.from > leave.from) is some(job) {
+      fail Problem.job_begins_in_open_leave(job.id)
+    }
   }
 
   for incident in history.incidents {

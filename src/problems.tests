@@ -48,3 +48,12 @@ test "an incident belongs to a practiced day, and is reported to a known policy"
     incidents: [Incident { ..fall, notices: [notice] }],
   }) fails :unknown_policy("M2")
 }
+
+test "leave with no end can't swallow a later job" {
+  leave = Leave { from: date("2020-01-01") }
+  var history = History { ..doctor(), leave: [leave] }
+  check(history)
+  history.jobs.push(job("locum", "2022-01-01"))
+  expect check(history) fails :job_begins_in_open_leave("locum")
+  check(History { ..history, leave: [Leave { ..leave, job: "clinic" }] })
+}
