@@ -1,0 +1,101 @@
+// Random careers of about three years. Their dates fall within a day of a few marks, so that ties
+// and dates that are one day apart are common.
+import random { Rng }
+import time { Date }
+import ./history { Deadline, History, Incident, Job, Leave, Notice, Policy, Tail }
+import ./samples { date }
+import ./spans { Span }
+import ./terms { FreeTailTerms, Terms }
+
+pub data Career { history: History, terms: Terms, today: Date }
+
+// Some of these contradict themselves, and the library refuses those.
+pub fn random_career(seed: u64) -> Career {
+  var rng = random.new(seed)
+  var history = History {
+    member: "Dr. Random",
+    born: date(["1965-02-28", "1964-02-29", "1966-03-01"][rng.below(3)]),
+    jobs: [],
+    policies: [],
+    retired_after: if flip(edit rng) { some_day(edit rng) } else { none },
+  }
+
+  for number in 0..=rng.below(2) {
+    days = some_days(edit rng)
+    through: Date? = if flip(edit rng) { days.through } else { none }
+    history.jobs.push(Job { id: "job{number}", from: days.from, through })
+  }
+
+  for number in reverse 0..rng.below(6) {
+    history.policies.push(some_policy(edit rng, "P{number}"))
+  }
+
+  for _ in 0..rng.below(3) {
+    days = some_days(edit rng)
+    job: Text? = if flip(edit rng) { "job0" } else { none }
+    through: Date? = if rng.below(6) > 0 { days.through } else { none }
+    history.leave.push(Leave { from: days.from, through, job })
+  }
+
+  if flip(edit rng) { history.incidents.push(some_incident(edit rng, history)) }
+
+  offer = FreeTailTerms {
+    years: u16(rng.below(2)),
+    min_age: u16(54 + rng.below(3)),
+    max_lapse_days: [0, 1, 91][rng.below(3)],
+    leave_counts: flip(edit rng),
+    survives_return: flip(edit rng),
+  }
+
+  terms = Terms {
+    grace_days: [0, 1, 91][rng.below(3)],
+    free_tail: if rng.below(6) > 0 { offer } else { none },
+  }
+
+  Career { history, terms, today: some_days(edit rng).through }
+}
+
+fn some_policy(edit rng: Rng, id: Str) -> Policy {
+  term = some_days(edit rng)
+  var tails = List<Tail>()
+  while rng.below(3) == 0 {
+    days = some_days(edit rng)
+    reporting: Deadline = if flip(edit rng) { :unlimited } else { :through(days.through) }
+    tails.push(Tail { bought: days.from, reporting })
+  }
+
+  Policy {
+    id,
+    issuer: if rng.below(4) > 0 { :mutual } else { :other },
+    from: term.from,
+    through: term.through,
+    earliest_covered: min(some_days(edit rng).from, term.through),
+    only_jobs: if rng.below(4) > 0 { none } else { some(["job0"]) },
+    tails,
+  }
+}
+
+fn some_incident(edit rng: Rng, history: History) -> Incident {
+  job = history.jobs[rng.below(history.jobs.size)]
+  occurred = max(job.from, some_days(edit rng).from)
+  var notices = List<Notice>()
+  for policy in history.policies {
+    if flip(edit rng) {
+      notices.push(Notice { policy: policy.id, received: max(occurred, some_day(edit rng)) })
+    }
+  }
+
+  Incident { id: "incident", job: job.id, occurred, notices }
+}
+
+fn flip(edit rng: Rng) -> Bool { rng.below(2) == 0 }
+
+fn some_day(edit rng: Rng) -> Date {
+  date("2019-03-01").plus_days(rng.below(12) * 91 + rng.below(3)) else panic("it's within range")
+}
+
+fn some_days(edit rng: Rng) -> Span {
+  a = some_day(edit rng)
+  b = some_day(edit rng)
+  Span { from: min(a, b), through: max(a, b) }
+}

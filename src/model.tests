@@ -1,0 +1,231 @@
+// Compares the library with a slow model that goes one day at a time. The model is written from
+// README.md and NOTES.md, and calls none of the library's functions.
+import time { Date }
+import ./answers { Answer, Cover, Lapse }
+import ./careers { Career, random_career }
+import ./cover { Assessment, assess }
+import ./history { Deadline, Incident, Job, Notice, Policy }
+import ./samples { date }
+import ./terms { FreeTailTerms }
+import ./windows { Basis }
+
+fn shifted(day: Date, days: Int) -> Date { day.plus_days(days) else panic("it's within range") }
+
+fn days_up_to(last: Date) -> List<Date> { date("2019-02-01").through(last) }
+
+fn practiced(career: Career, job: Job, day: Date) -> Bool {
+  if day < job.from or job.through is some(last) and day > last { return false }
+  if career.history.retired_after is some(retired) and job.from <= retired and retired < day {
+    return false
+  }
+
+  not career.history.leave.any(
+    leave => leave.from <= day <= (leave.through else day) and (leave.job else job.id) == job.id
+  )
+}
+
+fn is_member(career: Career, day: Date) -> Bool {
+  career.history.policies.any(
+    policy => policy.issuer is :mutual and policy.from <= day <= policy.through
+  )
+}
+
+// The first day of the current membership, and the days counted.
+fn membership(career: Career, offer: FreeTailTerms, last: Date) -> (Date, Int)? {
+  var since: Date? = none, counted = 0, lapse = 0
+  for day in days_up_to(last) {
+    lapse = if is_member(career, day) { 0 } else { lapse + 1 }
+    if lapse > offer.max_lapse_days {
+      since = none
+      counted = 0
+    }
+
+    if lapse > 0 { continue }
+    since = since else day
+    on_leave = career.history.leave.any(leave => leave.from <= day <= (leave.through else day))
+    at_work = career.history.jobs.any(job => practiced(career, job, day))
+    if offer.leave_counts or at_work or not on_leave { counted += 1 }
+  }
+
+  (try since, counted)
+}
+
+fn would_earn(career: Career, offer: FreeTailTerms, last: Date) -> Bool {
+  (since, counted) = membership(career, offer, last) else return false
+  is_member(career, last)
+    and whole_years(since, shifted(since, counted)) >= offer.years
+    and whole_years(career.history.born, last) >= offer.min_age
+}
+
+fn whole_years(from: Date, to: Date) -> Int { from.months_until(to).floor_div(12) }
+
+// One way in which a policy takes reports, once it has started to.
+data Route { policy: Text, basis: Basis, last_work: Date, last_report: Date }
+
+fn routes(
+  career: Career,
+  has_free_tail: Bool,
+  policy: Policy,
+  job: Str,
+  worked: Date,
+  on: Date,
+) -> List<Route> {
+  if on < policy.from or worked < policy.earliest_covered { return [] }
+  if policy.only_jobs is some(ids) and not ids.any(id => id == job) { return [] }
+  forever = date("9999-12-31")
+  term = Route {
+    policy: policy.id,
+    basis: :in_force,
+    last_work: policy.through,
+    last_report: policy.through,
+  }
+
+  var found: List<Route> = [term]
+  for tail in policy.tails.filter(tail => tail.bought <= on) {
+    last_report = if tail.reporting is :through(day) { day } else { forever }
+    found.push(Route { ..term, basis: :purchased_tail, last_report })
+  }
+
+  if policy.issuer is :mutual {
+    if has_free_tail
+        and career.history.retired_after is some(retired)
+        and policy.from <= retired <= min(policy.through, on) {
+      var last_report = forever
+      for later in career.history.jobs.filter(later => later.from > retired) {
+        if career.terms.free_tail is some(offer) and not offer.survives_return {
+          last_report = min(last_report, shifted(later.from, -1))
+        }
+      }
+
+      found.push(Route { ..term, basis: :free_tail, last_work: retired, last_report })
+    }
+
+    found.push(Route {
+      ..term,
+      basis: :grace_period,
+      last_report: shifted(policy.through, career.terms.grace_days),
+    })
+  }
+
+  found.filter(route => worked <= route.last_work)
+}
+
+fn day_answer(career: Career, has_free_tail: Bool, job: Str, worked: Date) -> Answer {
+  today = career.today
+  all = career.history.policies.flat_map(
+    policy => routes(career, has_free_tail, policy, job, worked, today)
+  )
+  in_force = all.filter(route => route.basis is :in_force and today <= route.last_report)
+  candidates = if in_force.is_empty() { all } else { in_force }
+  best = candidates.min_by(
+    route => (
+      time.days_between(route.last_report, today),
+      time.days_between(route.last_work, today),
+      route.policy[..],
+    )
+  ) else return :uninsured
+  if best.last_report < today {
+    return :too_late(Lapse { policy: best.policy, last_report_day: best.last_report })
+  }
+
+  reporting: Deadline = if best.last_report.year == 9999 {
+    :unlimited
+  } else {
+    :through(best.last_report)
+  }
+
+  :covered(Cover { policy: best.policy, basis: best.basis, reporting })
+}
+
+fn was_proper(career: Career, has_free_tail: Bool, incident: Incident, notice: Notice) -> Bool {
+  career.history.policies
+    .filter(policy => policy.id == notice.policy)
+    .flat_map(
+      policy => routes(
+        career, has_free_tail, policy, incident.job, incident.occurred, notice.received,
+      )
+    )
+    .any(route => notice.received <= route.last_report)
+}
+
+// Checks one career, and adds the kinds of answer that came up to `seen`.
+fn compare(career: Career, assessment: Assessment, edit seen: Set<Text>) {
+  history = career.history
+  today = career.today
+  has_free_tail = career.terms.free_tail is some(offer)
+    and history.retired_after is some(retired)
+    and would_earn(career, offer, retired)
+
+  for at, job in history.jobs {
+    periods = assessment.jobs[at].periods
+    listed = periods.flat_map(
+      period => period.days.from.through(period.days.through).map(day => (day, period.answer))
+    )
+    expect listed == days_up_to(today)
+      .filter(day => practiced(career, job, day))
+      .map(day => (day, day_answer(career, has_free_tail, job.id, day)))
+    for i in 1..periods.size {
+      expect periods[i - 1].answer != periods[i].answer
+        or shifted(periods[i - 1].days.through, 1) < periods[i].days.from
+    }
+
+    for period in periods { seen.add(kind(period.answer)) }
+  }
+
+  known = history.incidents.filter(incident => incident.occurred <= today)
+  expect assessment.incidents.size == known.size
+  for at, incident in known {
+    received = incident.notices.filter(notice => notice.received <= today)
+    proper = received.filter(notice => was_proper(career, has_free_tail, incident, notice))
+    expected: Answer = match proper.min_by(notice => (notice.received, notice.policy[..])) {
+      some(first) =>
+        :covered(Cover { policy: first.policy, basis: :advance_report, reporting: :unlimited })
+      none => day_answer(career, has_free_tail, incident.job, incident.occurred)
+    }
+
+    outcome = assessment.incidents[at]
+    expect outcome.answer == expected
+    expect outcome.refused.map(refusal => refusal.notice)
+      == received.filter(notice => not proper.has(notice))
+    seen.add(kind(outcome.answer))
+  }
+
+  expect (assessment.free_tail is none) == (career.terms.free_tail is none)
+  if assessment.free_tail is some(progress) and career.terms.free_tail is some(offer) {
+    last = min(history.retired_after else today, today)
+    expect progress.membership.map(found => (found.since, found.days_counted))
+      == membership(career, offer, last)
+    expect progress.stage.name == stage_name(career, offer, last)
+    seen.add(progress.stage.name)
+  }
+}
+
+fn stage_name(career: Career, offer: FreeTailTerms, last: Date) -> Str {
+  earned = would_earn(career, offer, last)
+  if career.history.retired_after != last {
+    return if earned { "ready" } else { "earning" }
+  }
+
+  if not earned { return "missed" }
+  has_returned = career.history.jobs.any(job => last < job.from <= career.today)
+  if has_returned and not offer.survives_return { "forfeited" } else { "granted" }
+}
+
+fn kind(answer: Answer) -> Text {
+  if answer is :covered(cover) { cover.basis.name } else { answer.name }
+}
+
+test "the library agrees with the model, on careers that reach every kind of answer" {
+  set_time_limit(120s)
+  var seen = Set<Text>(), assessed = 0
+  for seed in 0..10_000 {
+    career = random_career(u64(seed))
+    assessment = assess(career.history, career.terms, career.today) catch _ { continue }
+    compare(career, assessment, edit seen)
+    assessed += 1
+  }
+
+  expect assessed > 5000  // The rest contradict themselves.
+  expect seen.keys().sorted().join(" ")
+    == "advance_report earning forfeited free_tail grace_period granted in_force missed purchased_tail ready too_late uninsured"
+}
