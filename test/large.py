@@ -1,0 +1,54 @@
+#!/usr/bin/env python3
+# Runs the built program, $PROGRAM, on a history far larger than any real one: 80 years with a
+# policy for each week, 10 jobs at once, 1,000 spells of leave and 1,000 incidents.
+import json
+import os
+import subprocess
+from datetime import date, timedelta
+
+WEEKS, JOBS, SPELLS = 4160, 10, 1000
+
+
+def day(number):
+    return str(date(1950, 1, 1) + timedelta(number))
+
+
+def length(days):
+    return (date.fromisoformat(days["through"]) - date.fromisoformat(days["from"])).days + 1
+
+
+def policy(week):
+    first, last = day(7 * week), day(7 * week + 6)
+    tails = [{"bought": last, "reporting": "unlimited"}] if week % 2 else []
+    return {"id": f"P{week}", "issuer": "mutual", "from": first, "through": last,
+            "earliest_covered": first, "tails": tails}
+
+
+# Only odd weeks have tails. All the leave and the incidents fall in even weeks.
+history = {
+    "member": "Dr. Large",
+    "born": "1925-01-01",
+    "jobs": [{"id": f"J{n}", "from": day(0)} for n in range(JOBS)],
+    "policies": [policy(week) for week in range(WEEKS)],
+    "leave": [{"from": day(28 * n + 3), "through": day(28 * n + 3)} for n in range(SPELLS)],
+    "incidents": [{"id": f"I{n}", "job": "J0", "occurred": day(28 * n),
+                   "notices": [{"policy": f"P{4 * n}", "received": day(28 * n + 6 + n % 2)}]}
+                  for n in range(SPELLS)],
+}
+terms = {"free_tail": {"years": 5, "min_age": 55}}
+for name, value in [("terms", terms), ("history", history)]:
+    with open(name, "w") as file:
+        json.dump(value, file)
+
+command = [os.environ["PROGRAM"], "terms", "history", "--today", day(7 * WEEKS - 1), "--json"]
+result = json.loads(subprocess.run(command, check=True, stdout=subprocess.PIPE).stdout)
+
+assert len(result["jobs"]) == JOBS
+for job in result["jobs"]:
+    totals = {"covered": 0, "too_late": 0}
+    for period in job["periods"]:
+        totals[period["answer"]["status"]] += length(period["days"])
+    assert totals == {"covered": 7 * WEEKS // 2, "too_late": 7 * WEEKS // 2 - SPELLS}, totals
+statuses = [incident["answer"]["status"] for incident in result["incidents"]]
+assert statuses == ["covered", "too_late"] * (SPELLS // 2)
+assert result["free_tail"]["membership"]["days_counted"] == 7 * WEEKS - SPELLS
