@@ -14,3 +14,18 @@ SPEC.md is a brief, so these are decisions that the mutual should confirm.
 3. Every day that I practiced is listed exactly once for each job, as covered or uncovered, and no other day is listed.
 4. An incident that I properly reported stays with the policy that received the report, however much time passes.
 5. I get the free tail only if I retired as a member, old enough, and with enough days of membership.
+
+## Other rules
+- A policy takes no report before it begins, and a purchased tail takes none before it's bought. A tail on record is valid however late it was bought.
+- The grace period and the free tail belong only to the mutual's own policies. The grace period follows each of them, even one that was renewed.
+- The deadline that's shown is that of the basis that answers now. A policy in force shows its last day, even if a tail or grace will follow.
+- Cover by report is for the incident alone. The rest of that day's work may still be uncovered.
+- If proper reports reach two policies on the same day, the lower id holds the incident.
+- Jobs, incidents and reports dated after today aren't listed or counted yet.
+- A job with no end stops at retirement. A job that begins after retirement is a return to practice, and its days are listed like any others.
+- The free tail has no deadline, unless it's forfeited. It attaches to the mutual's policies that are in force on the last day of practice, for work up to that day, so it mends no earlier gap.
+- A return to practice ends the free tail on the eve of the new job, unless the terms say that it survives. Incidents already reported under it stay.
+- Membership is the days with one of the mutual's policies in force. An allowed lapse doesn't restart it, but doesn't count. Nor does a day on leave, unless the terms count leave or the member practiced in another job.
+- The years needed are counted in days, from the start of membership to its anniversary. In a common year, an anniversary or birthday of February 29 falls on March 1.
+- The forecast of the earliest retirement ignores leave and lapses that are recorded for the future.
+- A history is refused if it repeats an id within its jobs, policies or incidents, names an unknown job or policy, or has dates that run backward. So is one with a job that runs past retirement, an incident on a day that wasn't practiced, or a job that begins during open-ended leave from all jobs.
