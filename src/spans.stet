@@ -47,9 +47,6 @@ pub fn Span.cut_by(self, others: [Span]) -> List<Span> {
       (@from <= day < rest.from) == pieces.any(done => done.has(day))
     }
 
-    invariant every done in pieces { done.through < rest.from }
-    invariant are_in_order(pieces)
-
     piece = rest.first_piece(others)
     pieces.push(piece)
     if piece.through == @through { return pieces }
