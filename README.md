@@ -69,7 +69,7 @@ These hold for every assessment that `assess` returns:
 - A day is called covered only by a policy that insures the job and takes a report of that work today: in force, under a tail, or in grace. It's called uncovered only if no policy does.
 - An incident that was properly reported is given to the policy that received the first proper report, and from the same history, that answer is the same on every later day. Any other incident is answered like the rest of that day's work.
 
-The free tail's own rule is proved too: it takes reports exactly when the member retired old enough, with one of the mutual's policies in force, and with as many days counted as needed. Unless the terms allow a return, it takes none once a new job has begun. Working out those two numbers of days is only tested.
+The free tail's own rule is proved too: it takes reports exactly when the member retired old enough, with one of the mutual's policies in force, and with as many days counted as needed. Unless the terms allow a return, it ends on the eve of a new job, and nothing else ends it. Working out those two numbers of days is only tested.
 
 ## What's only tested
 

@@ -97,6 +97,13 @@ pub fn assess(history: History, terms: Terms, today: Date) -> Assessment {
 }
 
 fn benefits_of(history: History, terms: Terms) -> Benefits {
+  claim result.grace_days == terms.grace_days
+  claim if terms.free_tail is some(offer) {
+    result.free_tail == free_tail.reporting_days(history, offer)
+  } else {
+    result.free_tail is none
+  }
+
   Benefits {
     grace_days: terms.grace_days,
     free_tail: if terms.free_tail is some(offer) {

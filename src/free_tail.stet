@@ -42,6 +42,12 @@ pub fn reporting_days(history: History, terms: FreeTailTerms) -> Span? {
     every job in history.jobs { job.from <= days.from or days.through < job.from }
   }
 
+  // Nothing else ever ends it.
+  claim if result is some(days) and days.through != end_of_time {
+    not terms.survives_return
+      and history.jobs.any(job => time.days_between(days.through, job.from) == 1)
+  }
+
   retired = try history.retired_after
   if not unmet_on(history, terms, retired).is_empty() { return none }
   returned = forfeited_on(history, terms, retired)

@@ -64,6 +64,8 @@ pub fn Deadline.last_day(self) -> Date {
 pub fn Policy.term(self) -> Span { Span { from: @from, through: @through } }
 
 pub fn Policy.insures(self, job: Str) -> Bool {
+  claim result == not (@only_jobs is some(named) and every id in named { id != job })
+
   ids = @only_jobs else return true
   ids.any(id => id == job)
 }
