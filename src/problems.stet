@@ -49,7 +49,7 @@ pub fn check(history: History) {
 
   // Leave that nobody closed would hide every day of a later job.
   for leave in history.leave.filter(leave => leave.through is none and leave.job is none) {
-    if history.jobs.first_where(job => job.from > leave.from) is some(job) {
+    if history.jobs.first_where(job => job.from >= leave.from) is some(job) {
       fail Problem.job_begins_in_open_leave(job.id)
     }
   }

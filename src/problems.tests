@@ -57,3 +57,13 @@ test "leave with no end can't swallow a later job" {
   expect check(history) fails :job_begins_in_open_leave("locum")
   check(History { ..history, leave: [Leave { ..leave, job: "clinic" }] })
 }
+
+test "nor can it swallow a job that begins on its first day" {
+  history = History { ..doctor(), jobs: [job("clinic", "2015-01-01"), job("locum", "2020-01-01")] }
+
+  check(History { ..history, leave: [Leave { from: date("2020-01-02") }] })
+  expect check(History {
+    ..history,
+    leave: [Leave { from: date("2020-01-01") }],
+  }) fails :job_begins_in_open_leave("locum")
+}
