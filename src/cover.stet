@@ -5,7 +5,7 @@ import ./free_tail
 import ./history { History }
 import ./incidents { Outcome, answers_right, outcome_of }
 import ./periods { Period, are_answered_right, list_each_day_once, periods_of }
-import ./problems
+import ./problems { Problem }
 import ./terms { Terms }
 import ./windows { Benefits }
 
@@ -28,8 +28,14 @@ pub fn JobPeriods.uncovered_days(self) -> Int {
 }
 
 // Works out who would answer for each part of the member's practice if a claim arrived today.
-// Fails with a `problems.Problem` if the history contradicts itself.
+// Fails with a Problem if the history contradicts itself.
 pub fn assess(history: History, terms: Terms, today: Date) -> Assessment {
+  // A history is refused exactly when it has a problem, and the one that's named is really there.
+  claim if fails problem { problem.is_in(history) }
+  claim if succeeds {
+    every problem: Problem { not problem.is_in(history) }
+  }
+
   claim if succeeds {
     result.jobs.size == history.jobs.size and every at, job in history.jobs {
       result.jobs[at].job == job.id

@@ -5,6 +5,7 @@ import ./answers { Answer, Cover, Lapse }
 import ./careers { Career, random_career }
 import ./cover { Assessment, assess }
 import ./history { Deadline, Incident, Job, Notice, Policy }
+import ./problems { Problem }
 import ./samples { date }
 import ./terms { FreeTailTerms }
 import ./windows { Basis }
@@ -22,6 +23,31 @@ fn practiced(career: Career, job: Job, day: Date) -> Bool {
   not career.history.leave.any(
     leave => leave.from <= day <= (leave.through else day) and (leave.job else job.id) == job.id
   )
+}
+
+// Every reason to refuse a career. A random one has no wrong ids, so only its dates are looked at.
+fn contradictions(career: Career) -> List<Problem> {
+  history = career.history
+  var found = List<Problem>()
+  for job in history.jobs {
+    if history.retired_after is some(retired) and job.from <= retired < (job.through else retired) {
+      found.push(:job_outlasts_retirement(job.id))
+    }
+
+    if history.leave.any(
+      leave => leave.job is none and leave.through is none and leave.from <= job.from
+    ) {
+      found.push(:job_begins_in_open_leave(job.id))
+    }
+
+    for incident in history.incidents.filter(incident => incident.job == job.id) {
+      if not practiced(career, job, incident.occurred) {
+        found.push(:incident_outside_practice(incident.id))
+      }
+    }
+  }
+
+  found
 }
 
 fn is_member(career: Career, day: Date) -> Bool {
@@ -220,12 +246,21 @@ test "the library agrees with the model, on careers that reach every kind of ans
   var seen = Set<Text>(), assessed = 0
   for seed in 0..10_000 {
     career = random_career(u64(seed))
-    assessment = assess(career.history, career.terms, career.today) catch _ { continue }
+    assessment = assess(career.history, career.terms, career.today) catch problem {
+      expect contradictions(career).has(problem)
+      seen.add(problem.name)
+      continue
+    }
+
+    expect contradictions(career).is_empty()
     compare(career, assessment, edit seen)
     assessed += 1
   }
 
   expect assessed > 5000  // The rest contradict themselves.
-  expect seen.keys().sorted().join(" ")
-    == "advance_report earning forfeited free_tail grace_period granted in_force missed purchased_tail ready too_late uninsured"
+  expect seen.keys().sorted() == [
+    "advance_report", "earning", "forfeited", "free_tail", "grace_period", "granted", "in_force",
+    "incident_outside_practice", "job_begins_in_open_leave", "job_outlasts_retirement", "missed",
+    "purchased_tail", "ready", "too_late", "uninsured",
+  ]
 }

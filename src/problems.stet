@@ -25,6 +25,45 @@ pub Problem is Shown {
   }
 }
 
+// Whether the history really has this problem.
+pub spec fn Problem.is_in(self, history: History) -> Bool {
+  match self {
+    :repeated_id(id) => is_repeated(id, history.jobs.map(job => job.id))
+      or is_repeated(id, history.policies.map(policy => policy.id))
+      or is_repeated(id, history.incidents.map(incident => incident.id))
+    :unknown_job(id) => not history.jobs.any(job => job.id == id)
+      and (history.policies.any(
+        policy => policy.only_jobs is some(ids) and ids.any(named => named == id)
+      )
+        or history.leave.any(leave => leave.job is some(named) and named == id)
+        or history.incidents.any(incident => incident.job == id))
+    :unknown_policy(id) => not history.policies.any(policy => policy.id == id)
+      and history.incidents.any(incident => incident.notices.any(notice => notice.policy == id))
+    :incident_outside_practice(id) => any incident in history.incidents {
+      incident.id == id and any job in history.jobs {
+        job.id == incident.job and not history.practices(job, incident.occurred)
+      }
+    }
+    :job_begins_in_open_leave(id) => any job in history.jobs {
+      job.id == id and any leave in history.leave {
+        leave.through is none and leave.job is none and leave.span().has(job.from)
+      }
+    }
+    :job_outlasts_retirement(id) => any job in history.jobs {
+      job.id == id
+        and history.retired_after is some(retired)
+        and job.through is some(ended)
+        and job.from <= retired < ended
+    }
+  }
+}
+
+spec fn is_repeated(id: Str, ids: [Id]) -> Bool {
+  any i in 0..ids.size {
+    ids[i] == id and any j in 0..i { ids[j] == id }
+  }
+}
+
 // Answers and reports name a policy by its id, so that has to be enough.
 pub spec fn has_distinct_policy_ids(history: History) -> Bool {
   every a in history.policies {
@@ -36,6 +75,11 @@ pub spec fn has_distinct_policy_ids(history: History) -> Bool {
 
 // Fails with the first Problem that it finds.
 pub fn check(history: History) {
+  claim if fails problem { problem.is_in(history) }
+  claim if succeeds {
+    every problem: Problem { not problem.is_in(history) }
+  }
+
   claim if succeeds { has_distinct_policy_ids(history) }
 
   jobs = distinct(history.jobs.map(job => job.id))
@@ -47,12 +91,25 @@ pub fn check(history: History) {
     if not jobs.has(id) { fail Problem.unknown_job(id) }
   }
 
+  prove every id: Text { not Problem.repeated_id(id).is_in(history) }
+  prove every policy in history.policies {
+    if policy.only_jobs is some(ids) {
+      every id in ids { jobs.has(id) }
+    }
+  }
+
+  prove every leave in history.leave {
+    if leave.job is some(id) { jobs.has(id) }
+  }
+
   // Leave that nobody closed would hide every day of a later job.
   for leave in history.leave.filter(leave => leave.through is none and leave.job is none) {
     if history.jobs.first_where(job => job.from >= leave.from) is some(job) {
       fail Problem.job_begins_in_open_leave(job.id)
     }
   }
+
+  prove every id: Text { not Problem.job_begins_in_open_leave(id).is_in(history) }
 
   for incident in history.incidents {
     job = history.jobs.first_where(job => job.id == incident.job)
@@ -66,6 +123,10 @@ pub fn check(history: History) {
     }
   }
 
+  prove every id: Text { not Problem.unknown_job(id).is_in(history) }
+  prove every id: Text { not Problem.unknown_policy(id).is_in(history) }
+  prove every id: Text { not Problem.incident_outside_practice(id).is_in(history) }
+
   retired = history.retired_after else return
   for job in history.jobs {
     if job.from <= retired < history.employment(job).through {
@@ -75,6 +136,11 @@ pub fn check(history: History) {
 }
 
 fn distinct(ids: [Id]) -> Set<Text> {
+  claim if fails problem { problem is :repeated_id(id) and is_repeated(id, ids) }
+  claim if succeeds {
+    every id: Text { result.has(id) == ids.any(known => known == id) }
+  }
+
   claim if succeeds {
     every i in 0..ids.size {
       every j in 0..i { ids[i] != ids[j] }
