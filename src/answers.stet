@@ -1,9 +1,13 @@
 // Which policy would answer a claim that arrived today, for one day's work.
+part proofs/answers
+
 import json { Json }
 import time { Date }
 import ./history { Deadline, History, Policy }
 import ./spans { end_of_time }
-import ./windows { Basis, Benefits, Window, is_in_time, windows_of }
+import ./windows {
+  Basis, Benefits, Window, is_in_time, is_in_time_by, leave_nothing_out, windows_of,
+}
 
 pub type Answer =
   | covered(Cover)
@@ -27,7 +31,7 @@ pub spec fn takes_claim(
   policy.insures(job) and is_in_time(policy, benefits, worked, today)
 }
 
-// Whether the answer names a policy that takes this claim, or else no policy takes it.
+// Whether this is the answer for that day's work, with all that it shows.
 pub spec fn Answer.is_right(
   self,
   history: History,
@@ -36,12 +40,89 @@ pub spec fn Answer.is_right(
   worked: Date,
   today: Date,
 ) -> Bool {
-  if self is :covered(cover) {
-    history.policies.any(
-      policy => policy.id == cover.policy and takes_claim(policy, benefits, job, worked, today)
-    )
+  match self {
+    :covered(cover) => cover.is_offered(history, benefits, job, worked, today)
+      and cover.is_the_best(history, benefits, job, worked, today)
+    :too_late(lapse) => lapse.last_report_day < today
+      and history.policies.any(
+        policy => policy.id == lapse.policy
+          and takes_claim(policy, benefits, job, worked, lapse.last_report_day)
+      )
+      and every day: Date {
+        if lapse.last_report_day < day <= today { is_refused(history, benefits, job, worked, day) }
+      }
+    :uninsured => every day: Date {
+      if day <= today { is_refused(history, benefits, job, worked, day) }
+    }
+  }
+}
+
+pub spec fn is_refused(
+  history: History,
+  benefits: Benefits,
+  job: Str,
+  worked: Date,
+  day: Date,
+) -> Bool {
+  not history.policies.any(policy => takes_claim(policy, benefits, job, worked, day))
+}
+
+// Whether the policy takes the claim today, on this basis and with this deadline.
+spec fn Cover.is_offered(
+  self,
+  history: History,
+  benefits: Benefits,
+  job: Str,
+  worked: Date,
+  today: Date,
+) -> Bool {
+  history.policies.any(
+    policy => policy.id == @policy
+      and takes_claim(policy, benefits, job, worked, today)
+      and is_in_time_by(@basis, @reporting.last_day(), policy, benefits, worked, today)
+  )
+}
+
+// A policy in force comes first, and then the longest time to report.
+spec fn Cover.is_the_best(
+  self,
+  history: History,
+  benefits: Benefits,
+  job: Str,
+  worked: Date,
+  today: Date,
+) -> Bool {
+  every policy in history.policies {
+    every basis: Basis {
+      every last_day: Date {
+        if policy.insures(job) and is_in_time_by(basis, last_day, policy, benefits, worked, today) {
+          (basis is :in_force, last_day) <= (@basis is :in_force, @reporting.last_day())
+        }
+      }
+    }
+  }
+}
+
+// Whether a doctor can safely wait for the deadline: the policy takes the claim on each day until
+// then.
+pub spec fn Answer.keeps_its_deadline(
+  self,
+  history: History,
+  benefits: Benefits,
+  job: Str,
+  worked: Date,
+  today: Date,
+) -> Bool {
+  if self is :covered(cover) and cover.basis is not :advance_report {
+    today <= cover.reporting.last_day() and every later: Date {
+      if today <= later <= cover.reporting.last_day() {
+        history.policies.any(
+          policy => policy.id == cover.policy and takes_claim(policy, benefits, job, worked, later)
+        )
+      }
+    }
   } else {
-    not history.policies.any(policy => takes_claim(policy, benefits, job, worked, today))
+    true
   }
 }
 
@@ -49,26 +130,15 @@ pub spec fn Answer.is_right(
 pub fn ranked_windows(history: History, benefits: Benefits, job: Str, today: Date) -> List<Window> {
   claim every worked: Date {
     answer(result, worked, today).is_right(history, benefits, job, worked, today)
+  } by {
+    answer_is_right(result, history, benefits, job, worked, today)
   }
 
   var windows = List<Window>()
   for at, policy in history.policies {
-    invariant every worked: Date {
-      every window in windows {
-        if window.admits(worked, today) {
-          history.policies.any(
-            done => done.id == window.policy and takes_claim(done, benefits, job, worked, today)
-          )
-        }
-      }
-    }
-
-    invariant every worked: Date {
-      every done in history.policies[..at] {
-        if takes_claim(done, benefits, job, worked, today) {
-          windows.any(window => window.admits(worked, today))
-        }
-      }
+    invariant every window in windows { is_real(window, history, benefits, job) }
+    invariant every done in history.policies[..at] {
+      if done.insures(job) { leave_nothing_out(windows, done, benefits) }
     }
 
     if policy.insures(job) { windows.append(windows_of(policy, benefits)) }
@@ -82,6 +152,13 @@ pub fn ranked_windows(history: History, benefits: Benefits, job: Str, today: Dat
       window.policy[..],
     )
   )
+
+  prove every window in windows { is_real(window, history, benefits, job) }
+  prove every policy in history.policies {
+    if policy.insures(job) { leave_nothing_out(windows, policy, benefits) }
+  }
+
+  prove is_ranked(windows, today)
 
   windows
 }

@@ -88,6 +88,25 @@ pub fn assess(history: History, terms: Terms, today: Date) -> Assessment {
     }
   }
 
+  // Nobody who reports by the deadline that they were shown is too late.
+  claim if succeeds {
+    every listed in result.jobs {
+      every period in listed.periods {
+        every day: Date {
+          if period.days.has(day) {
+            period.answer.keeps_its_deadline(
+              history,
+              benefits_of(history, terms),
+              listed.job,
+              day,
+              today,
+            )
+          }
+        }
+      }
+    }
+  }
+
   problems.check(history)
   benefits = benefits_of(history, terms)
   jobs = history.jobs.map(job => JobPeriods {

@@ -39,6 +39,69 @@ pub spec fn is_in_time(policy: Policy, benefits: Benefits, worked: Date, reporte
         and days.has(reported))
 }
 
+// Whether the policy takes this report on this basis, and that basis ends on exactly `last_day`.
+pub spec fn is_in_time_by(
+  basis: Basis,
+  last_day: Date,
+  policy: Policy,
+  benefits: Benefits,
+  worked: Date,
+  reported: Date,
+) -> Bool {
+  policy.earliest_covered <= worked <= policy.through
+    and policy.from <= reported <= last_day
+    and match basis {
+      :in_force => last_day == policy.through
+      :purchased_tail =>
+        policy.tails.any(tail => tail.bought <= reported and last_day == tail.reporting.last_day())
+      :free_tail => policy.issuer is :mutual
+        and benefits.free_tail is some(days)
+        and policy.term().has(days.from)
+        and worked <= days.from <= reported
+        and last_day == days.through
+      :grace_period => policy.issuer is :mutual
+        and benefits.grace_days > 0
+        and policy.through <= reported
+        and time.days_between(policy.through, last_day)
+          == min(benefits.grace_days, time.days_between(policy.through, end_of_time))
+      :advance_report => false
+    }
+}
+
+// Whether the policy takes every report that this window admits, on its basis and to its last day.
+pub spec fn Window.belongs_to(self, policy: Policy, benefits: Benefits) -> Bool {
+  @policy == policy.id and every worked: Date {
+    every reported: Date {
+      if @admits(worked, reported) {
+        is_in_time(policy, benefits, worked, reported)
+          and is_in_time_by(@basis, @reporting.through, policy, benefits, worked, reported)
+      }
+    }
+  }
+}
+
+// Whether there's a window for every way in which the policy takes a report.
+pub spec fn leave_nothing_out(windows: [Window], policy: Policy, benefits: Benefits) -> Bool {
+  every worked: Date {
+    every reported: Date {
+      (if is_in_time(policy, benefits, worked, reported) {
+        windows.any(window => window.admits(worked, reported))
+      })
+        and every basis: Basis {
+          every last_day: Date {
+            if is_in_time_by(basis, last_day, policy, benefits, worked, reported) {
+              windows.any(
+                window => window.admits(worked, reported)
+                  and window.basis == basis
+                  and window.reporting.through == last_day
+              )
+            }
+          }
+        }
+    }
+  }
+}
+
 pub fn windows_of(policy: Policy, benefits: Benefits) -> List<Window> {
   claim every window in result { window.policy == policy.id }
   claim every worked: Date {
@@ -47,6 +110,9 @@ pub fn windows_of(policy: Policy, benefits: Benefits) -> List<Window> {
         == is_in_time(policy, benefits, worked, reported)
     }
   }
+
+  claim every window in result { window.belongs_to(policy, benefits) }
+  claim leave_nothing_out(result, policy, benefits)
 
   work = Span { from: policy.earliest_covered, through: policy.through }
   in_force = Window { policy: policy.id, basis: :in_force, work, reporting: policy.term() }
@@ -57,6 +123,17 @@ pub fn windows_of(policy: Policy, benefits: Benefits) -> List<Window> {
       windows.any(window => window.reporting.has(day))
         == (policy.from <= day
           and (day <= policy.through or policy.tails[..at].any(done => extends_to(done, day))))
+    }
+
+    invariant windows.has(in_force)
+    invariant every window in windows {
+      window == in_force or policy.tails.any(done => window.is_for(done, policy))
+    }
+
+    invariant every done in policy.tails[..at] {
+      if policy.from <= done.reporting.last_day() {
+        windows.any(window => window.is_for(done, policy))
+      }
     }
 
     reporting = Span.between(max(tail.bought, policy.from), tail.reporting.last_day()) else continue
@@ -73,9 +150,39 @@ pub fn windows_of(policy: Policy, benefits: Benefits) -> List<Window> {
 
   if benefits.grace_days > 0 {
     last_day = policy.through.plus_days(benefits.grace_days) else end_of_time
+    prove every day: Date {
+      (day == last_day)
+        == (time.days_between(policy.through, day)
+          == min(benefits.grace_days, time.days_between(policy.through, end_of_time)))
+    }
+
     reporting = Span { from: policy.through, through: last_day }
     windows.push(Window { ..in_force, basis: :grace_period, reporting })
   }
 
+  prove every worked: Date {
+    every reported: Date {
+      every basis: Basis {
+        every last_day: Date {
+          if is_in_time_by(basis, last_day, policy, benefits, worked, reported) {
+            windows.any(
+              window => window.admits(worked, reported)
+                and window.basis == basis
+                and window.reporting.through == last_day
+            )
+          }
+        }
+      }
+    }
+  } by {
+    cases basis
+  }
+
   windows
+}
+
+spec fn Window.is_for(self, tail: Tail, policy: Policy) -> Bool {
+  @basis is :purchased_tail
+    and @reporting.from == max(tail.bought, policy.from)
+    and @reporting.through == tail.reporting.last_day()
 }
