@@ -3,7 +3,7 @@ import json { Json }
 import time { Date }
 import ./free_tail
 import ./history { History }
-import ./incidents { Outcome, answers_right, outcome_of }
+import ./incidents { Outcome, outcome_of }
 import ./periods { Period, are_answered_right, list_each_day_once, periods_of }
 import ./problems { Problem }
 import ./terms { Terms }
@@ -50,14 +50,18 @@ pub fn assess(history: History, terms: Terms, today: Date) -> Assessment {
     }
   }
 
+  // Each incident that has occurred has one outcome, and there are no others.
+  spec known = history.incidents.filter(incident => incident.occurred <= today)
+
   claim if succeeds {
-    every incident in history.incidents {
-      if incident.occurred <= today {
-        result.incidents.any(
-          outcome => outcome.incident == incident.id
-            and answers_right(outcome.answer, incident, history, benefits_of(history, terms), today)
-        )
-      }
+    result.incidents.size == known.size and every at, incident in known {
+      result.incidents[at].is_right(incident, history, benefits_of(history, terms), today)
+    }
+  }
+
+  claim if succeeds {
+    every i in 0..result.incidents.size {
+      every j in 0..i { result.incidents[i].incident != result.incidents[j].incident }
     }
   }
 
@@ -104,6 +108,18 @@ pub fn assess(history: History, terms: Terms, today: Date) -> Assessment {
           }
         }
       }
+    }
+  }
+
+  claim if succeeds {
+    every outcome in result.incidents {
+      outcome.answer.keeps_its_deadline(
+        history,
+        benefits_of(history, terms),
+        outcome.job,
+        outcome.occurred,
+        today,
+      )
     }
   }
 

@@ -30,6 +30,23 @@ pub spec fn is_proper(
   )
 }
 
+// Whether no proper report came before this one, or on the same day to a lower id.
+pub spec fn is_first_proper(
+  first: Notice,
+  incident: Incident,
+  history: History,
+  benefits: Benefits,
+) -> Bool {
+  incident.notices.has(first)
+    and is_proper(first, incident, history, benefits)
+    and every other in incident.notices {
+      if is_proper(other, incident, history, benefits) {
+        first.received < other.received
+          or first.received == other.received and first.policy <= other.policy
+      }
+    }
+}
+
 // Whether the first proper report holds the incident, or else it's answered like any other work.
 pub spec fn answers_right(
   found: Answer,
@@ -41,16 +58,48 @@ pub spec fn answers_right(
   if incident.notices.any(
     notice => notice.received <= today and is_proper(notice, incident, history, benefits)
   ) {
-    found is :covered(cover) and cover.basis is :advance_report and any first in incident.notices {
-      first.policy == cover.policy
-        and is_proper(first, incident, history, benefits)
-        and every other in incident.notices {
-          if is_proper(other, incident, history, benefits) { first.received <= other.received }
-        }
-    }
+    found is :covered(cover)
+      and cover.basis is :advance_report
+      and cover.reporting is :unlimited
+      and incident.notices.any(
+        first => first.policy == cover.policy
+          and is_first_proper(first, incident, history, benefits)
+      )
   } else {
     found.is_right(history, benefits, incident.job, incident.occurred, today)
   }
+}
+
+// Whether the reason is the first of the three that's true of the policy that received the report.
+spec fn Refusal.is_explained(self, incident: Incident, history: History) -> Bool {
+  any policy in history.policies {
+    policy.id == @notice.policy and match @reason {
+      :job_not_insured => not policy.insures(incident.job)
+      :work_outside_dates => policy.insures(incident.job)
+        and (incident.occurred < policy.earliest_covered or policy.through < incident.occurred)
+      :report_outside_dates => policy.insures(incident.job)
+        and policy.earliest_covered <= incident.occurred <= policy.through
+    }
+  }
+}
+
+pub spec fn Outcome.is_right(
+  self,
+  incident: Incident,
+  history: History,
+  benefits: Benefits,
+  today: Date,
+) -> Bool {
+  improper = incident.notices.filter(
+    notice => notice.received <= today and not is_proper(notice, incident, history, benefits)
+  )
+
+  @incident == incident.id
+    and @job == incident.job
+    and @occurred == incident.occurred
+    and answers_right(@answer, incident, history, benefits, today)
+    and @refused.map(refusal => refusal.notice) == improper
+    and @refused.all(refusal => refusal.is_explained(incident, history))
 }
 
 pub fn outcome_of(
@@ -59,9 +108,8 @@ pub fn outcome_of(
   benefits: Benefits,
   today: Date,
 ) -> Outcome {
-  claim result.incident == incident.id and result.occurred == incident.occurred
+  claim result.is_right(incident, history, benefits, today)
   claim result.answer == answer_for(incident, history, benefits, today)
-  claim answers_right(result.answer, incident, history, benefits, today)
 
   refused = incident.notices
     .filter(
@@ -105,14 +153,9 @@ pub proof fn stays_with_its_policy(
 
 // Of two that were received on the same day, this is the one to the lower id.
 fn first_accepted(incident: Incident, history: History, benefits: Benefits) -> Notice? {
-  claim if result is some(first) {
-    incident.notices.has(first) and is_proper(first, incident, history, benefits)
-  }
-
-  claim every notice in incident.notices {
-    if is_proper(notice, incident, history, benefits) {
-      result is some(first) and first.received <= notice.received
-    }
+  claim match result {
+    some(first) => is_first_proper(first, incident, history, benefits)
+    none => not incident.notices.any(notice => is_proper(notice, incident, history, benefits))
   }
 
   incident.notices

@@ -50,3 +50,9 @@ test "a report can't bring in work before the earliest covered date, or in anoth
   expect found.answer == :uninsured
   expect found.refused.map(refusal => refusal.reason) == [:work_outside_dates, :job_not_insured]
 }
+
+test "of two proper reports on one day, the one to the lower id holds it" {
+  notices = [("old", "2021-01-15"), ("new", "2021-01-15")]
+  expect outcome("2019-05-01", notices, "2024-01-01").answer == held_by("new")
+  expect outcome("2019-05-01", notices.reversed(), "2024-01-01").answer == held_by("new")
+}

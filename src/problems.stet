@@ -81,6 +81,11 @@ pub fn check(history: History) {
   }
 
   claim if succeeds { has_distinct_policy_ids(history) }
+  claim if succeeds {
+    every i in 0..history.incidents.size {
+      every j in 0..i { history.incidents[i].id != history.incidents[j].id }
+    }
+  }
 
   jobs = distinct(history.jobs.map(job => job.id))
   policies = distinct(history.policies.map(policy => policy.id))
