@@ -2,7 +2,7 @@
 import json { Json }
 import time { Date }
 import ./history { History }
-import ./membership { Membership, days_in_years, membership_on }
+import ./membership { Membership, days_in_years, membership_on, tally_on, whole_years }
 import ./spans { Span, end_of_time }
 import ./terms { FreeTailTerms }
 
@@ -55,22 +55,22 @@ pub fn reporting_days(history: History, terms: FreeTailTerms) -> Span? {
   Span { from: retired, through: returned.plus_days(-1) else panic("retirement came earlier") }
 }
 
-pub spec fn qualifies(history: History, terms: FreeTailTerms, retired: Date) -> Bool {
-  age = retired.year
-    - history.born.year
-    - if retired.month < history.born.month
-        or retired.month == history.born.month and retired.day < history.born.day {
-          1
-        } else {
-          0
-        }
-
-  age >= terms.min_age
-    and history.policies.any(
-      policy => policy.issuer is :mutual and policy.from <= retired <= policy.through
+// Whether the condition would be met if `day` were the last day of practice.
+pub spec fn Condition.is_met(self, history: History, terms: FreeTailTerms, day: Date) -> Bool {
+  match self {
+    :policy_in_force => history.policies.any(
+      policy => policy.issuer is :mutual and policy.from <= day <= policy.through
     )
-    and membership_on(history, terms, retired) is some(membership)
-    and membership.days_counted >= membership.days_needed
+    :years => tally_on(history, terms, time.epoch_day(day)) is some(tally)
+      and tally.counted >= days_in_years(tally.since, terms.years)
+    :age => whole_years(history.born, day) >= terms.min_age
+  }
+}
+
+pub spec fn qualifies(history: History, terms: FreeTailTerms, retired: Date) -> Bool {
+  Condition.policy_in_force.is_met(history, terms, retired)
+    and Condition.years.is_met(history, terms, retired)
+    and Condition.age.is_met(history, terms, retired)
 }
 
 pub fn progress(history: History, terms: FreeTailTerms, today: Date) -> Progress {
@@ -96,6 +96,12 @@ pub fn progress(history: History, terms: FreeTailTerms, today: Date) -> Progress
 
 // What would stand in the way if `day` were the last day of practice.
 fn unmet_on(history: History, terms: FreeTailTerms, day: Date) -> List<Condition> {
+  claim every condition: Condition {
+    result.count_of(condition) == Int(not condition.is_met(history, terms, day))
+  }
+
+  claim result.is_empty() == qualifies(history, terms, day)
+
   var unmet = List<Condition>()
   if not history.is_member(day) { unmet.push(:policy_in_force) }
   has_years = membership_on(history, terms, day) is some(membership)

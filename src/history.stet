@@ -105,10 +105,18 @@ pub fn History.practices(self, job: Job, day: Date) -> Bool {
 
 // Leave from one job doesn't make this true while the member practices in another.
 pub fn History.is_away(self, day: Date) -> Bool {
+  claim result
+    == ((any leave in @leave { leave.from <= day <= (leave.through else day) })
+      and every job in @jobs { not @practices(job, day) })
+
   @leave.any(leave => leave.span().has(day)) and not @jobs.any(job => @practices(job, day))
 }
 
 pub fn History.is_member(self, day: Date) -> Bool {
+  claim result == any policy in @policies {
+    policy.issuer is :mutual and policy.from <= day <= policy.through
+  }
+
   @policies.any(policy => policy.issuer is :mutual and policy.term().has(day))
 }
 

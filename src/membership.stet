@@ -1,5 +1,7 @@
 // How much continuous membership of the mutual a member has built up.
-import time { Date }
+part proofs/membership
+
+import time { Date, date_of_epoch_day, epoch_day }
 import ./history { History }
 import ./spans { Span }
 import ./terms { FreeTailTerms }
@@ -10,17 +12,78 @@ pub data Membership {
   days_needed: Int,  // The length of the required years, starting from `since`.
 }
 
+// The rule of membership, told one day at a time. The code, which takes many days at once, is
+// proved against this.
+pub spec data Tally { since: Date, counted: Int, lapsed: Int }
+
+// The tally at the end of the day with this `epoch_day`, or none if there's none to continue.
+pub spec fn tally_on(history: History, terms: FreeTailTerms, number: Int) -> Tally? {
+  decreases number - first_day + 1
+
+  if number < first_day { return none }
+  day = date_of_epoch_day(number)
+  before = tally_on(history, terms, number - 1)
+  if history.is_member(day) {
+    tally = before else Tally { since: day, counted: 0, lapsed: 0 }
+    counts = terms.leave_counts or not history.is_away(day)
+    Tally { since: tally.since, counted: tally.counted + Int(counts), lapsed: 0 }
+  } else if before is some(tally) and tally.lapsed < terms.max_lapse_days {
+    Tally { ..tally, lapsed: tally.lapsed + 1 }
+  } else {
+    none
+  }
+}
+
+const first_day = -719_528  // The `epoch_day` of 0000-01-01.
+
+// How many anniversaries of `start` have come by `day`. That of February 29 may be March 1.
+pub spec fn whole_years(start: Date, day: Date) -> Int {
+  is_before_anniversary =
+    day.month < start.month or day.month == start.month and day.day < start.day
+  day.year - start.year - Int(is_before_anniversary)
+}
+
+spec fn matches(membership: Membership?, tally: Tally?, terms: FreeTailTerms) -> Bool {
+  match (membership, tally) {
+    (some(found), some(expected)) => found.since == expected.since
+      and found.days_counted == expected.counted
+      and found.days_needed == days_in_years(found.since, terms.years)
+    (none, none) => true
+    else => false
+  }
+}
+
 // The membership at the end of `day`, or none if there's none to continue.
 pub fn membership_on(history: History, terms: FreeTailTerms, day: Date) -> Membership? {
+  claim matches(result, tally_on(history, terms, epoch_day(day)), terms)
+
   insured = history.policies.filter(policy => policy.issuer is :mutual).map(policy => policy.term())
+  proof none_before_joining(history, terms, epoch_day(day))
   joined = try insured.map(term => term.from).min()
   so_far = try Span.between(joined, day)
+  proof none_before_joining(history, terms, epoch_day(joined) - 1)
   edges = insured
     + history.leave.map(leave => leave.span())
     + history.jobs.map(job => history.employment(job))
 
   var membership: Membership? = none, lapsed_days = 0
-  for piece in so_far.cut_by(edges) {
+  pieces = so_far.cut_by(edges)
+  for at, piece in pieces {
+    spec done = if at == 0 { epoch_day(joined) - 1 } else { epoch_day(pieces[at - 1].through) }
+
+    invariant matches(membership, tally_on(history, terms, done), terms)
+    invariant if tally_on(history, terms, done) is some(tally) { tally.lapsed == lapsed_days }
+
+    prove epoch_day(piece.from) == done + 1
+    prove every policy in history.policies {
+      policy.issuer is :other or piece.is_uncut_by(policy.term())
+    }
+
+    prove every leave in history.leave { piece.is_uncut_by(leave.span()) }
+    prove every job in history.jobs { piece.is_uncut_by(history.employment(job)) }
+    proof is_alike_throughout(history, piece)
+    proof tally_over(history, terms, piece, epoch_day(piece.through))
+
     if not history.is_member(piece.from) {
       lapsed_days += piece.day_count()
       if lapsed_days > terms.max_lapse_days { membership = none }
@@ -46,10 +109,16 @@ pub fn membership_on(history: History, terms: FreeTailTerms, day: Date) -> Membe
 
 // The days from a date to its anniversary. In a common year, that of February 29 is March 1.
 pub fn days_in_years(start: Date, years: u16) -> Int {
+  claim never panics
+  claim every day: Date {
+    (time.days_between(start, day) >= result) == (whole_years(start, day) >= years)
+  }
+
   // The anniversary may be too late for a Date, so use the calendar's repeating every 400 years.
   year = Int(start.year) + years
   anniversary = Date.of(year % 400, start.month, start.day)
     else Date { year: year % 400, month: 3, day: 1 }
+  proof counts_to_anniversary(start, years, anniversary)
   time.days_between(start, anniversary) + year / 400 * days_in_400_years
 }
 

@@ -35,6 +35,10 @@ pub spec fn are_in_order(spans: [Span]) -> Bool {
 pub fn Span.cut_by(self, others: [Span]) -> List<Span> {
   claim every day: Date { @has(day) == result.any(piece => piece.has(day)) }
   claim are_in_order(result)
+  claim result.size > 0 and result[0].from == @from and result[result.size - 1].through == @through
+  claim every i in 1..result.size {
+    time.days_between(result[i - 1].through, result[i].from) == 1
+  }
 
   claim every piece in result {
     every other in others { piece.is_uncut_by(other) }
@@ -45,6 +49,12 @@ pub fn Span.cut_by(self, others: [Span]) -> List<Span> {
     invariant @from <= rest.from and rest.through == @through
     invariant every day: Date {
       (@from <= day < rest.from) == pieces.any(done => done.has(day))
+    }
+
+    invariant if pieces.is_empty() {
+      rest.from == @from
+    } else {
+      pieces[0].from == @from and time.days_between(pieces[pieces.size - 1].through, rest.from) == 1
     }
 
     piece = rest.first_piece(others)

@@ -1,0 +1,104 @@
+// Why counting a whole piece at once gives the same tally as going one day at a time.
+part of membership
+
+proof fn none_before_joining(history: History, terms: FreeTailTerms, number: Int) {
+  decreases number - first_day + 1
+
+  claim if every policy in history.policies {
+    policy.issuer is :other or number < epoch_day(policy.from)
+  } {
+    tally_on(history, terms, number) is none
+  }
+
+  if number >= first_day { none_before_joining(history, terms, number - 1) }
+}
+
+spec fn is_uniform(history: History, piece: Span) -> Bool {
+  every day: Date {
+    if piece.has(day) {
+      history.is_member(day) == history.is_member(piece.from)
+        and history.is_away(day) == history.is_away(piece.from)
+    }
+  }
+}
+
+proof fn is_alike_throughout(history: History, piece: Span) {
+  require every policy in history.policies {
+    policy.issuer is :other or piece.is_uncut_by(policy.term())
+  }
+
+  require every leave in history.leave { piece.is_uncut_by(leave.span()) }
+  require every job in history.jobs { piece.is_uncut_by(history.employment(job)) }
+
+  claim is_uniform(history, piece)
+}
+
+// The tally after `days` days that are all like `first`.
+spec fn tally_after(
+  before: Tally?,
+  history: History,
+  terms: FreeTailTerms,
+  first: Date,
+  days: Int,
+) -> Tally? {
+  if history.is_member(first) {
+    tally = before else Tally { since: first, counted: 0, lapsed: 0 }
+    counts = terms.leave_counts or not history.is_away(first)
+    Tally { since: tally.since, counted: tally.counted + if counts { days } else { 0 }, lapsed: 0 }
+  } else if before is some(tally) and tally.lapsed + days <= terms.max_lapse_days {
+    Tally { ..tally, lapsed: tally.lapsed + days }
+  } else {
+    none
+  }
+}
+
+proof fn tally_over(history: History, terms: FreeTailTerms, piece: Span, number: Int) {
+  require is_uniform(history, piece), epoch_day(piece.from) <= number <= epoch_day(piece.through)
+  decreases number - epoch_day(piece.from)
+
+  spec eve = epoch_day(piece.from) - 1
+  claim tally_on(history, terms, number)
+    == tally_after(tally_on(history, terms, eve), history, terms, piece.from, number - eve)
+
+  prove piece.has(date_of_epoch_day(number))
+  if number > epoch_day(piece.from) { tally_over(history, terms, piece, number - 1) }
+}
+
+proof fn calendar_repeats(early: Date, late: Date) {
+  require early.year == late.year % 400, early.month == late.month, early.day == late.day
+
+  claim epoch_day(late) == epoch_day(early) + late.year / 400 * days_in_400_years by {
+    cases late.month
+  }
+}
+
+// `early` is the anniversary, moved into the calendar's first 400 years.
+proof fn counts_to_anniversary(start: Date, years: u16, early: Date) {
+  spec year = start.year + years
+
+  require early.year == year % 400
+  require if start.day <= time.month_length(year % 400, start.month) {
+    early.month == start.month and early.day == start.day
+  } else {
+    early.month == 3 and early.day == 1
+  }
+
+  claim every day: Date {
+    (epoch_day(day) >= epoch_day(early) + year / 400 * days_in_400_years)
+      == (whole_years(start, day) >= years)
+  }
+
+  if year <= 9999 {
+    prove time.is_leap_year(year) == time.is_leap_year(year % 400)
+    anniversary = Date { year, month: early.month, day: early.day }
+    calendar_repeats(early, anniversary)
+    prove every day: Date {
+      (epoch_day(day) >= epoch_day(anniversary)) == (whole_years(start, day) >= years)
+    } by {
+      time.epoch_day_is_monotonic(day, anniversary)
+    }
+  } else {
+    time.epoch_day_round_trip(early)
+    prove every day: Date { epoch_day(day) <= 2_932_896 } by { time.epoch_day_round_trip(day) }
+  }
+}
