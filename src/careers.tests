@@ -40,7 +40,7 @@ pub fn random_career(seed: u64) -> Career {
   if flip(edit rng) { history.incidents.push(some_incident(edit rng, history)) }
 
   offer = FreeTailTerms {
-    years: u16(rng.below(2)),
+    years: u16([0, 0, 1, 1, 2, 5][rng.below(6)]),
     min_age: u16(54 + rng.below(3)),
     max_lapse_days: [0, 1, 91][rng.below(3)],
     leave_counts: flip(edit rng),

@@ -1,9 +1,13 @@
 // The library's entry point. It uses no ports, so the caller says what day it is.
+part proofs/cover
+
 import json { Json }
 import time { Date }
+import ./answers { Answer }
 import ./free_tail
-import ./history { History }
-import ./incidents { Outcome, outcome_of }
+import ./growth { agree_through, is_same_incident }
+import ./history { History, Incident, Notice }
+import ./incidents { Outcome, answers_right, is_proper, outcome_of }
 import ./periods { Period, are_answered_right, list_each_day_once, periods_of }
 import ./problems { Problem }
 import ./terms { Terms }
@@ -62,6 +66,13 @@ pub fn assess(history: History, terms: Terms, today: Date) -> Assessment {
   claim if succeeds {
     every i in 0..result.incidents.size {
       every j in 0..i { result.incidents[i].incident != result.incidents[j].incident }
+    }
+  }
+
+  claim if succeeds {
+    result.member == history.member and result.today == today and match terms.free_tail {
+      some(offer) => result.free_tail is some(progress) and progress.is_right(history, offer, today)
+      none => result.free_tail is none
     }
   }
 
@@ -135,6 +146,50 @@ pub fn assess(history: History, terms: Terms, today: Date) -> Assessment {
     .map(incident => outcome_of(incident, history, benefits, today))
   progress = terms.free_tail.map(offer => free_tail.progress(history, offer, today))
   Assessment { member: history.member, today, jobs, incidents, free_tail: progress }
+}
+
+// Once an incident is properly reported, every later assessment gives it to the same policy, with
+// no deadline, whatever the record goes on to say about the days after that report.
+pub proof fn stays_as_the_record_grows(
+  history: History,
+  grown: History,
+  terms: Terms,
+  incident: Incident,
+  notice: Notice,
+  today: Date,
+  later: Date,
+) {
+  require history.incidents.has(incident), incident.notices.has(notice)
+  require is_proper(notice, incident, history, benefits_of(history, terms))
+  require agree_through(notice.received, history, grown), notice.received <= today <= later
+
+  claim if assess(history, terms, today) returns before
+      and assess(grown, terms, later) returns after {
+    any held in before.incidents {
+      held.incident == incident.id
+        and held.answer is :covered(cover)
+        and cover.basis is :advance_report
+        and after.incidents.any(kept => kept.incident == incident.id and kept.answer == held.answer)
+    }
+  }
+
+  if assess(history, terms, today) returns before and assess(grown, terms, later) returns after {
+    twin = grown.incidents.first_where(twin => is_same_incident(notice.received, incident, twin))
+      else never
+    has_outcome(incident, history, benefits_of(history, terms), today, before.incidents)
+    has_outcome(twin, grown, benefits_of(grown, terms), later, after.incidents)
+    held = before.incidents.first_where(
+      held => held.is_right(incident, history, benefits_of(history, terms), today)
+    ) else never
+    kept = after.incidents.first_where(
+      kept => kept.is_right(twin, grown, benefits_of(grown, terms), later)
+    ) else never
+    has_begun(incident, history)
+    has_begun(twin, grown)
+    same_holder(
+      notice, history, grown, terms, incident, twin, held.answer, kept.answer, today, later,
+    )
+  }
 }
 
 fn benefits_of(history: History, terms: Terms) -> Benefits {

@@ -1,8 +1,13 @@
 // The tail that long membership earns on retirement, and a member's progress toward it.
+part proofs/free_tail
+
 import json { Json }
 import time { Date }
+import ./growth { agree_through }
 import ./history { History }
-import ./membership { Membership, days_in_years, membership_on, tally_on, whole_years }
+import ./membership {
+  Membership, days_in_years, matches_tally, membership_on, tallies_agree, tally_on, whole_years,
+}
 import ./spans { Span, end_of_time }
 import ./terms { FreeTailTerms }
 
@@ -73,7 +78,35 @@ pub spec fn qualifies(history: History, terms: FreeTailTerms, retired: Date) -> 
     and Condition.age.is_met(history, terms, retired)
 }
 
+pub spec fn Progress.is_right(self, history: History, terms: FreeTailTerms, today: Date) -> Bool {
+  has_retired = history.retired_after is some(retired) and retired <= today
+  is_earned = qualifies(history, terms, @as_of)
+  new_jobs = history.jobs.filter(job => not terms.survives_return and @as_of < job.from <= today)
+
+  (if has_retired { history.retired_after == @as_of } else { @as_of == today })
+    and matches_tally(@membership, tally_on(history, terms, time.epoch_day(@as_of)), terms)
+    and (every condition: Condition {
+      @unmet.count_of(condition) == Int(not condition.is_met(history, terms, @as_of))
+    })
+    and match @stage {
+      :earning(_) => not has_retired and not is_earned
+      :ready => not has_retired and is_earned
+      :missed => has_retired and not is_earned
+      :granted => has_retired and is_earned and new_jobs.is_empty()
+      :forfeited(forfeit) => has_retired
+        and is_earned
+        and new_jobs.any(job => job.from == forfeit.returned_on)
+        and new_jobs.all(job => job.from >= forfeit.returned_on)
+    }
+}
+
 pub fn progress(history: History, terms: FreeTailTerms, today: Date) -> Progress {
+  claim result.is_right(history, terms, today)
+
+  // The member is told that it's granted on just the days when it takes reports.
+  claim (result.stage is :granted)
+    == (reporting_days(history, terms) is some(days) and days.has(today))
+
   as_of = min(history.retired_after else today, today)
   membership = membership_on(history, terms, as_of)
   unmet = unmet_on(history, terms, as_of)

@@ -2,6 +2,7 @@
 part proofs/membership
 
 import time { Date, date_of_epoch_day, epoch_day }
+import ./growth { agree_through }
 import ./history { History }
 import ./spans { Span }
 import ./terms { FreeTailTerms }
@@ -43,7 +44,7 @@ pub spec fn whole_years(start: Date, day: Date) -> Int {
   day.year - start.year - Int(is_before_anniversary)
 }
 
-spec fn matches(membership: Membership?, tally: Tally?, terms: FreeTailTerms) -> Bool {
+pub spec fn matches_tally(membership: Membership?, tally: Tally?, terms: FreeTailTerms) -> Bool {
   match (membership, tally) {
     (some(found), some(expected)) => found.since == expected.since
       and found.days_counted == expected.counted
@@ -55,7 +56,7 @@ spec fn matches(membership: Membership?, tally: Tally?, terms: FreeTailTerms) ->
 
 // The membership at the end of `day`, or none if there's none to continue.
 pub fn membership_on(history: History, terms: FreeTailTerms, day: Date) -> Membership? {
-  claim matches(result, tally_on(history, terms, epoch_day(day)), terms)
+  claim matches_tally(result, tally_on(history, terms, epoch_day(day)), terms)
 
   insured = history.policies.filter(policy => policy.issuer is :mutual).map(policy => policy.term())
   proof none_before_joining(history, terms, epoch_day(day))
@@ -71,7 +72,7 @@ pub fn membership_on(history: History, terms: FreeTailTerms, day: Date) -> Membe
   for at, piece in pieces {
     spec done = if at == 0 { epoch_day(joined) - 1 } else { epoch_day(pieces[at - 1].through) }
 
-    invariant matches(membership, tally_on(history, terms, done), terms)
+    invariant matches_tally(membership, tally_on(history, terms, done), terms)
     invariant if tally_on(history, terms, done) is some(tally) { tally.lapsed == lapsed_days }
 
     prove epoch_day(piece.from) == done + 1

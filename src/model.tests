@@ -4,6 +4,7 @@ import time { Date }
 import ./answers { Answer, Cover, Lapse }
 import ./careers { Career, random_career }
 import ./cover { Assessment, assess }
+import ./free_tail { Condition }
 import ./history { Deadline, Incident, Job, Notice, Policy }
 import ./problems { Problem }
 import ./samples { date }
@@ -76,11 +77,23 @@ fn membership(career: Career, offer: FreeTailTerms, last: Date) -> (Date, Int)? 
   (try since, counted)
 }
 
+fn days_needed(since: Date, offer: FreeTailTerms) -> Int {
+  var days = 0
+  while whole_years(since, shifted(since, days)) < offer.years { days += 1 }
+  days
+}
+
+fn unmet(career: Career, offer: FreeTailTerms, last: Date) -> List<Condition> {
+  Condition.all.filter(condition => not match condition {
+    :policy_in_force => is_member(career, last)
+    :years => membership(career, offer, last) is some((since, counted))
+      and whole_years(since, shifted(since, counted)) >= offer.years
+    :age => whole_years(career.history.born, last) >= offer.min_age
+  })
+}
+
 fn would_earn(career: Career, offer: FreeTailTerms, last: Date) -> Bool {
-  (since, counted) = membership(career, offer, last) else return false
-  is_member(career, last)
-    and whole_years(since, shifted(since, counted)) >= offer.years
-    and whole_years(career.history.born, last) >= offer.min_age
+  unmet(career, offer, last).is_empty()
 }
 
 fn whole_years(from: Date, to: Date) -> Int { from.months_until(to).floor_div(12) }
@@ -190,6 +203,9 @@ fn compare(career: Career, assessment: Assessment, edit seen: Set<Text>) {
     expect listed == days_up_to(today)
       .filter(day => practiced(career, job, day))
       .map(day => (day, day_answer(career, has_free_tail, job.id, day)))
+    expect assessment.jobs[at].practiced_days() == listed.size
+    expect assessment.jobs[at].uncovered_days()
+      == listed.count(((_, found)) => found is not :covered(_))
     for i in 1..periods.size {
       expect periods[i - 1].answer != periods[i].answer
         or shifted(periods[i - 1].days.through, 1) < periods[i].days.from
@@ -221,6 +237,11 @@ fn compare(career: Career, assessment: Assessment, edit seen: Set<Text>) {
     last = min(history.retired_after else today, today)
     expect progress.membership.map(found => (found.since, found.days_counted))
       == membership(career, offer, last)
+    if progress.membership is some(found) {
+      expect found.days_needed == days_needed(found.since, offer)
+    }
+
+    expect progress.as_of == last and progress.unmet == unmet(career, offer, last)
     expect progress.stage.name == stage_name(career, offer, last)
     seen.add(progress.stage.name)
   }

@@ -102,3 +102,23 @@ proof fn counts_to_anniversary(start: Date, years: u16, early: Date) {
     prove every day: Date { epoch_day(day) <= 2_932_896 } by { time.epoch_day_round_trip(day) }
   }
 }
+
+pub proof fn tallies_agree(day: Date, a: History, b: History, terms: FreeTailTerms, number: Int) {
+  require agree_through(day, a, b), number <= epoch_day(day)
+  decreases number - first_day + 1
+
+  claim tally_on(a, terms, number) == tally_on(b, terms, number)
+
+  if number >= first_day {
+    days_agree(day, a, b, date_of_epoch_day(number))
+    days_agree(day, b, a, date_of_epoch_day(number))
+    tallies_agree(day, a, b, terms, number - 1)
+  }
+}
+
+proof fn days_agree(day: Date, a: History, b: History, earlier: Date) {
+  require agree_through(day, a, b), earlier <= day
+
+  claim if a.is_member(earlier) { b.is_member(earlier) }
+  claim if a.is_away(earlier) { b.is_away(earlier) }
+}

@@ -1,0 +1,95 @@
+// What it means for a member's record to grow. Nothing here runs: it gives claims a way to compare
+// two histories.
+import time { Date }
+import ./history { History, Incident, Job, Leave, Policy, Tail }
+
+// Whether two histories say the same about every day through `day`. After that they may differ in
+// any way, as by a renewal, a cancellation, a tail, leave, a retirement, a new job or a new report.
+pub spec fn agree_through(day: Date, a: History, b: History) -> Bool {
+  a.born == b.born and keeps_the_past(day, a, b) and keeps_the_past(day, b, a)
+}
+
+// Whether all that `a` says of the days through `day` is in `b` too.
+spec fn keeps_the_past(day: Date, a: History, b: History) -> Bool {
+  (every job in a.jobs {
+    day < job.from
+      or b.jobs.any(
+        twin => twin.id == job.id
+          and twin.from == job.from
+          and min(b.employment(twin).through, day) == min(a.employment(job).through, day)
+      )
+  })
+    and (every policy in a.policies {
+      day < policy.from or b.policies.any(twin => is_same_policy(day, policy, twin, a.jobs))
+    })
+    and (every leave in a.leave {
+      day < leave.from or b.leave.any(twin => is_same_leave(day, leave, twin))
+    })
+    and (every incident in a.incidents {
+      day < incident.occurred or b.incidents.any(twin => is_same_incident(day, incident, twin))
+    })
+    and (if a.retired_after is some(retired) and retired < day { b.retired_after == retired })
+}
+
+spec fn is_same_policy(day: Date, a: Policy, b: Policy, jobs: [Job]) -> Bool {
+  a.id == b.id
+    and a.issuer == b.issuer
+    and a.from == b.from
+    and a.earliest_covered == b.earliest_covered
+    and min(a.through, day) == min(b.through, day)
+    and jobs.all(job => day < job.from or a.insures(job.id) == b.insures(job.id))
+    and a.tails.all(tail => day < tail.bought or b.tails.has(tail))
+    and b.tails.all(tail => day < tail.bought or a.tails.has(tail))
+}
+
+spec fn is_same_leave(day: Date, a: Leave, b: Leave) -> Bool {
+  a.from == b.from
+    and a.job == b.job
+    and min(a.through else day, day) == min(b.through else day, day)
+}
+
+pub spec fn is_same_incident(day: Date, a: Incident, b: Incident) -> Bool {
+  a.id == b.id
+    and a.job == b.job
+    and a.occurred == b.occurred
+    and a.notices.all(notice => day < notice.received or b.notices.has(notice))
+    and b.notices.all(notice => day < notice.received or a.notices.has(notice))
+}
+
+// The usual additions to a record do agree with it, so a claim about growth can't come to nothing.
+pub proof fn additions_agree(
+  day: Date,
+  history: History,
+  grown: History,
+  renewal: Policy,
+  tail: Tail,
+  new_job: Job,
+  retired: Date,
+) {
+  require day < renewal.from, day < tail.bought, day < new_job.from, day <= retired
+
+  claim agree_through(day, history, history)
+  claim if grown == History { ..history, policies: grown.policies }
+      and grown.policies == history.policies + [renewal] {
+    agree_through(day, history, grown)
+  }
+
+  claim if grown == History { ..history, policies: grown.policies }
+      and grown.policies.size == history.policies.size
+      and every at, policy in history.policies {
+        grown.policies[at] == policy
+          or grown.policies[at].tails == policy.tails + [tail]
+            and grown.policies[at] == Policy { ..policy, tails: grown.policies[at].tails }
+      } {
+    agree_through(day, history, grown)
+  }
+
+  claim if history.retired_after is none {
+    agree_through(day, history, History { ..history, retired_after: retired })
+  }
+
+  claim if grown == History { ..history, jobs: grown.jobs }
+      and grown.jobs == history.jobs + [new_job] {
+    agree_through(day, history, grown)
+  }
+}

@@ -1,0 +1,90 @@
+// Assesses a record as it stood on the day of a report, and again once more has been added.
+import ./answers { Answer, Cover }
+import ./careers { random_career }
+import ./cover { assess }
+import ./history { Notice }
+import ./samples { date, doctor, job, policy }
+import ./terms { FreeTailTerms, Terms }
+
+const offered = Terms { free_tail: FreeTailTerms { years: 5, min_age: 55 } }
+
+fn held_by(id: Str) -> Answer {
+  :covered(Cover { policy: id, basis: :advance_report, reporting: :unlimited })
+}
+
+fn answers_on(today: Str, history: History) -> List<Answer> {
+  assess(history, offered, date(today)).incidents.map(outcome => outcome.answer)
+}
+
+fn reported(id: Str, to: Str, received: Str) -> Incident {
+  notice = Notice { policy: to, received: date(received) }
+  Incident { id, job: "clinic", occurred: date("2019-05-01"), notices: [notice] }
+}
+
+test "reports stay through a renewal, a tail, a retirement and a return to practice" {
+  var history = doctor([policy("old", "2015-01-01", "2020-12-31", earliest: "2015-01-01")])
+  history.incidents.push(reported("fall", "old", "2020-06-01"))
+  expect answers_on("2020-06-01", history) == [held_by("old")]
+
+  history.policies.push(policy("new", "2021-01-01", "2022-12-31", earliest: "2015-01-01"))
+  history.policies[0].tails.push(Tail { bought: date("2021-01-05"), reporting: :unlimited })
+  history.incidents[0].notices.push(Notice { policy: "new", received: date("2021-02-01") })
+  expect answers_on("2021-02-01", history) == [held_by("old")]
+
+  history.retired_after = date("2022-12-31")
+  history.incidents.push(reported("burn", "new", "2024-03-01"))
+  expect answers_on("2024-03-01", history) == [held_by("old"), held_by("new")]
+
+  // This forfeits the free tail, which took the second report, and so refuses a third.
+  history.jobs.push(job("locum", "2024-03-02"))
+  history.incidents.push(reported("rash", "new", "2024-03-02"))
+  answers = answers_on("2060-01-01", history)
+  expect answers[..2] == [held_by("old"), held_by("new")]
+  expect answers[2] is :covered(Cover { policy: "old", basis: :purchased_tail, .. })
+}
+
+// The record as it stood at the end of `day`, when nothing later was known.
+fn as_it_stood(history: History, day: Date) -> History {
+  var past = History { ..history, retired_after: none }
+  if history.retired_after is some(retired) and retired < day { past.retired_after = retired }
+  past.jobs.retain(job => job.from <= day)
+  past.policies.retain(policy => policy.from <= day)
+  past.leave.retain(leave => leave.from <= day)
+  past.incidents.retain(incident => incident.occurred <= day)
+  for edit job in past.jobs {
+    if job.through is some(ended) and day <= ended { job.through = none }
+  }
+
+  for edit policy in past.policies {
+    policy.tails.retain(tail => tail.bought <= day)
+    policy.only_jobs =
+      policy.only_jobs.map(ids => ids.filter(id => past.jobs.any(job => job.id == id)))
+  }
+
+  past.leave.retain(leave => leave.job is none or past.jobs.any(job => job.id == leave.job))
+  for edit incident in past.incidents {
+    incident.notices.retain(
+      notice => notice.received <= day and past.policies.any(policy => policy.id == notice.policy)
+    )
+  }
+
+  past
+}
+
+test "on random careers, the policy that held an incident on the day still holds it" {
+  var grown = 0
+  for seed in 0..10_000 {
+    career = random_career(u64(seed))
+    now = assess(career.history, career.terms, date("2030-01-01")) catch _ { continue }
+    for notice in career.history.incidents.flat_map(incident => incident.notices) {
+      past = as_it_stood(career.history, notice.received)
+      then = assess(past, career.terms, notice.received).incidents[0].answer
+      if then is :covered(Cover { basis: :advance_report, .. }) {
+        expect now.incidents[0].answer == then
+        if past != career.history { grown += 1 }
+      }
+    }
+  }
+
+  expect grown > 500
+}

@@ -1,0 +1,82 @@
+// Why nothing that's recorded about later days can undo a proper report.
+part of cover
+
+proof fn stays_proper(
+  day: Date,
+  a: History,
+  b: History,
+  terms: Terms,
+  incident: Incident,
+  twin: Incident,
+  notice: Notice,
+) {
+  require agree_through(day, a, b), is_same_incident(day, incident, twin)
+  require incident.occurred <= notice.received <= day
+  require a.jobs.any(job => job.id == incident.job and job.from <= day)
+
+  claim if is_proper(notice, incident, a, benefits_of(a, terms)) {
+    is_proper(notice, twin, b, benefits_of(b, terms))
+  }
+
+  if terms.free_tail is some(offer) { free_tail.stays_open(day, a, b, offer, notice.received) }
+}
+
+proof fn has_outcome(
+  incident: Incident,
+  history: History,
+  benefits: Benefits,
+  today: Date,
+  outcomes: [Outcome],
+) {
+  spec known = history.incidents.filter(each => each.occurred <= today)
+
+  require history.incidents.has(incident), incident.occurred <= today
+  require outcomes.size == known.size,
+    every at, each in known { outcomes[at].is_right(each, history, benefits, today) }
+
+  claim outcomes.any(outcome => outcome.is_right(incident, history, benefits, today))
+
+  at = known.find(incident) else never
+  prove outcomes[at].is_right(incident, history, benefits, today)
+}
+
+proof fn has_begun(incident: Incident, history: History) {
+  require history.incidents.has(incident)
+  require not Problem.unknown_job(incident.job).is_in(history)
+  require not Problem.incident_outside_practice(incident.id).is_in(history)
+
+  claim history.jobs.any(job => job.id == incident.job and job.from <= incident.occurred)
+}
+
+proof fn same_holder(
+  notice: Notice,
+  a: History,
+  b: History,
+  terms: Terms,
+  incident: Incident,
+  twin: Incident,
+  held: Answer,
+  kept: Answer,
+  today: Date,
+  later: Date,
+) {
+  require agree_through(notice.received, a, b), is_same_incident(notice.received, incident, twin)
+  require incident.notices.has(notice), is_proper(notice, incident, a, benefits_of(a, terms))
+  require a.jobs.any(job => job.id == incident.job and job.from <= incident.occurred)
+  require b.jobs.any(job => job.id == twin.job and job.from <= twin.occurred)
+  require notice.received <= today <= later
+  require answers_right(held, incident, a, benefits_of(a, terms), today)
+  require answers_right(kept, twin, b, benefits_of(b, terms), later)
+
+  claim held is :covered(cover) and cover.basis is :advance_report and kept == held
+
+  prove every other in incident.notices {
+    if other.received <= notice.received {
+      is_proper(other, incident, a, benefits_of(a, terms))
+        == is_proper(other, twin, b, benefits_of(b, terms))
+    }
+  } by {
+    stays_proper(notice.received, a, b, terms, incident, twin, other)
+    stays_proper(notice.received, b, a, terms, twin, incident, other)
+  }
+}
