@@ -78,6 +78,29 @@ pub spec fn qualifies(history: History, terms: FreeTailTerms, retired: Date) -> 
     and Condition.age.is_met(history, terms, retired)
 }
 
+// Whether, in every future without leave or lapses, retiring earns the free tail from that date on,
+// and on no day before it.
+spec fn Outlook.is_right(self, history: History, terms: FreeTailTerms, today: Date) -> Bool {
+  opaque
+
+  if not history.is_member(today) { return @earliest_retirement is none }
+  every future: History {
+    every retired: Date {
+      if agree_through(today, history, future) and goes_on(future, today, retired) {
+        qualifies(future, terms, retired)
+          == (@earliest_retirement is some(first) and first <= retired)
+      }
+    }
+  }
+}
+
+// Whether there's no leave or lapse after today, through `last_day`.
+spec fn goes_on(history: History, today: Date, last_day: Date) -> Bool {
+  today <= last_day and every day: Date {
+    if today < day <= last_day { history.is_member(day) and not history.is_away(day) }
+  }
+}
+
 pub spec fn Progress.is_right(self, history: History, terms: FreeTailTerms, today: Date) -> Bool {
   has_retired = history.retired_after is some(retired) and retired <= today
   is_earned = qualifies(history, terms, @as_of)
@@ -89,7 +112,8 @@ pub spec fn Progress.is_right(self, history: History, terms: FreeTailTerms, toda
       @unmet.count_of(condition) == Int(not condition.is_met(history, terms, @as_of))
     })
     and match @stage {
-      :earning(_) => not has_retired and not is_earned
+      :earning(outlook) =>
+        not has_retired and not is_earned and outlook.is_right(history, terms, today)
       :ready => not has_retired and is_earned
       :missed => has_retired and not is_earned
       :granted => has_retired and is_earned and new_jobs.is_empty()
@@ -145,6 +169,10 @@ fn unmet_on(history: History, terms: FreeTailTerms, day: Date) -> List<Condition
 }
 
 fn earliest_retirement(history: History, terms: FreeTailTerms, today: Date) -> Date? {
+  claim Outlook { earliest_retirement: result }.is_right(history, terms, today) by {
+    forecast_is_right(Outlook { earliest_retirement: result }, history, terms, today)
+  }
+
   if not history.is_member(today) { return none }
   membership = try membership_on(history, terms, today)
   has_years = try today.plus_days(max(membership.days_needed - membership.days_counted, 0))

@@ -47,9 +47,10 @@ test "reports stay through a renewal, a tail, a retirement and a return to pract
 fn as_it_stood(history: History, day: Date) -> History {
   var past = History { ..history, retired_after: none }
   if history.retired_after is some(retired) and retired < day { past.retired_after = retired }
-  past.jobs.retain(job => job.from <= day)
   past.policies.retain(policy => policy.from <= day)
   past.leave.retain(leave => leave.from <= day)
+  past.jobs =
+    past.jobs.filter(job => job.from <= day or past.leave.any(leave => leave.job == job.id))
   past.incidents.retain(incident => incident.occurred <= day)
   for edit job in past.jobs {
     if job.through is some(ended) and day <= ended { job.through = none }
@@ -61,7 +62,6 @@ fn as_it_stood(history: History, day: Date) -> History {
       policy.only_jobs.map(ids => ids.filter(id => past.jobs.any(job => job.id == id)))
   }
 
-  past.leave.retain(leave => leave.job is none or past.jobs.any(job => job.id == leave.job))
   for edit incident in past.incidents {
     incident.notices.retain(
       notice => notice.received <= day and past.policies.any(policy => policy.id == notice.policy)

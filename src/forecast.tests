@@ -1,0 +1,80 @@
+// Follows the advice "retiring on DATE would earn it", and sees what the library then says.
+import time { Date }
+import ./careers { random_career }
+import ./cover { assess }
+import ./free_tail { Stage }
+import ./history { History, Job }
+import ./samples { date, doctor, policy }
+import ./terms { FreeTailTerms, Terms }
+
+fn shifted(day: Date, days: Int) -> Date { day.plus_days(days) else panic("it's within range") }
+
+fn stage_on(today: Date, history: History, offer: FreeTailTerms) -> Stage {
+  progress = assess(history, Terms { free_tail: offer }, today).free_tail else panic("it's offered")
+  progress.stage
+}
+
+// The member renews tomorrow, takes no more leave, and stops on `last_day`.
+fn retiring(history: History, today: Date, last_day: Date) -> History {
+  var future = History { ..history, incidents: [], retired_after: last_day }
+  future.leave.retain(leave => leave.from <= today)
+  for edit job in future.jobs {
+    if job.from > today {
+      // A planned job is put off and not removed, since past leave or a policy may name it.
+      job = Job { id: job.id, from: date("9999-12-31") }
+    } else if job.through is some(ended) and ended > last_day {
+      job.through = last_day
+    }
+  }
+
+  for edit leave in future.leave { leave.through = min(leave.through else today, today) }
+  renewal = policy("renewal", "{shifted(today, 1)}", "9999-12-31", earliest: "2015-01-01")
+  future.policies.push(renewal)
+  future
+}
+
+// Returns whether there was a forecast to try.
+fn try_forecast(history: History, offer: FreeTailTerms, today: Date) -> Bool {
+  :earning(outlook) = stage_on(today, history, offer) else return false
+  day = outlook.earliest_retirement else return false
+  eve = shifted(day, -1)
+  expect stage_on(day, retiring(history, today, day), offer) == :granted
+  expect stage_on(day, retiring(history, today, eve), offer) == :missed
+  true
+}
+
+test "on random careers, the forecast day earns the free tail and its eve doesn't" {
+  var tried = 0
+  for seed in 0..5000 {
+    career = random_career(u64(seed))
+    offer = career.terms.free_tail else continue
+    _ = assess(career.history, career.terms, career.today) catch _ { continue }
+    for years in [0, 1, 3, 5, 10, 40] {
+      longer = FreeTailTerms { ..offer, years: u16(years) }
+      if try_forecast(career.history, longer, career.today) { tried += 1 }
+    }
+  }
+
+  expect tried > 2000
+}
+
+test "the same holds around leap days, and across a century that has none" {
+  joined = each("2020-02-28", "2020-02-29", "2020-03-01", "2096-02-29", "2099-03-01")
+  born = each("1964-02-29", "1965-03-01", "2044-02-29")
+  history = History {
+    ..doctor([policy("M1", joined, joined, earliest: "2015-01-01")]),
+    born: date(born),
+  }
+
+  offer = FreeTailTerms { years: u16(each(1, 4, 5)), min_age: 56 }
+  expect try_forecast(history, offer, date(joined))
+}
+
+test "a day past the end of the calendar isn't forecast" {
+  history = doctor([policy("M1", "2020-01-01", "2020-12-31", earliest: "2015-01-01")])
+  offer =
+    each(FreeTailTerms { years: 7981, min_age: 0 }, FreeTailTerms { years: 0, min_age: 65535 })
+  expect stage_on(date("2020-06-01"), history, offer) is :earning(outlook)
+    and outlook.earliest_retirement is none
+  expect try_forecast(history, FreeTailTerms { years: 7980, min_age: 0 }, date("2020-06-01"))
+}
