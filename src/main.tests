@@ -66,6 +66,33 @@ test "a wrong history exits with 1, and says what's wrong" with scenarios {
   })
 }
 
+test "each contradiction is explained" with scenarios {
+  (part, replacement, message) = each(
+    (`["hospital"]`, `["ward"]`, "there's no job 'ward'"),
+    (`"policy": "M-18"`, `"policy": "M-81"`, "there's no policy 'M-81'"),
+    (
+      "2019-11-04",
+      "2018-06-30",
+      "incident 'late-referral' is on a day that isn't recorded as practiced in its job",
+    ),
+    (
+      `"2024-03-01", "through": "2024-08-31"`,
+      `"2018-07-01"`,
+      "job 'clinic' begins during leave that has no end; give the leave a last day, or name its job",
+    ),
+    (
+      `"born"`,
+      `"retired_after": "2019-12-30", "born"`,
+      "job 'urgent-care' runs past retirement; record a return to practice as a new job",
+    ),
+  )
+
+  with_tool(() => {
+    expect run_changed(part, replacement)
+      == CommandResult { exit_code: 1, stderr: "cover: changed: {message}\n" }
+  })
+}
+
 test "a missing file or a wrong option exits with 2" with scenarios {
   with_tool(() => {
     expect run_command("terms x")

@@ -30,3 +30,8 @@ grep -qE "arrived on ($before|$(date -u +%F))" out
 
 expect_exit 2 "$PROGRAM" "$examples/terms.json" missing
 expect_text err 'no such file or folder'
+
+if [ -w /dev/full ]; then
+  expect_exit 3 sh -c '"$@" > /dev/full' sh "$PROGRAM" "$examples/terms.json" "$examples/rao.json"
+  expect_text err 'the output is incomplete'
+fi
