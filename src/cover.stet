@@ -34,6 +34,8 @@ pub fn JobPeriods.uncovered_days(self) -> Int {
 // Works out who would answer for each part of the member's practice if a claim arrived today.
 // Fails with a Problem if the history contradicts itself.
 pub fn assess(history: History, terms: Terms, today: Date) -> Assessment {
+  claim never panics
+
   // A history is refused exactly when it has a problem, and the one that's named is really there.
   claim if fails problem { problem.is_in(history) }
   claim if succeeds {

@@ -108,6 +108,11 @@ pub fn outcome_of(
   benefits: Benefits,
   today: Date,
 ) -> Outcome {
+  proved require every notice in incident.notices {
+    history.policies.any(policy => policy.id == notice.policy)
+  }
+
+  claim never panics
   claim result.is_right(incident, history, benefits, today)
   claim result.answer == answer_for(incident, history, benefits, today)
 

@@ -56,6 +56,8 @@ pub spec fn matches_tally(membership: Membership?, tally: Tally?, terms: FreeTai
 
 // The membership at the end of `day`, or none if there's none to continue.
 pub fn membership_on(history: History, terms: FreeTailTerms, day: Date) -> Membership? {
+  claim never panics
+  claim if result is some(found) { found.days_counted >= 0 }
   claim matches_tally(result, tally_on(history, terms, epoch_day(day)), terms)
 
   insured = history.policies.filter(policy => policy.issuer is :mutual).map(policy => policy.term())
@@ -74,8 +76,14 @@ pub fn membership_on(history: History, terms: FreeTailTerms, day: Date) -> Membe
 
     invariant matches_tally(membership, tally_on(history, terms, done), terms)
     invariant if tally_on(history, terms, done) is some(tally) { tally.lapsed == lapsed_days }
+    invariant 0 <= lapsed_days <= done - epoch_day(joined) + 1
+    invariant if membership is some(found) {
+      0 <= found.days_counted <= done - epoch_day(joined) + 1
+    }
 
     prove epoch_day(piece.from) == done + 1
+    prove piece.day_count() == epoch_day(piece.through) - done
+    prove time.days_between(joined, piece.through) == epoch_day(piece.through) - epoch_day(joined)
     prove every policy in history.policies {
       policy.issuer is :other or piece.is_uncut_by(policy.term())
     }
@@ -111,6 +119,9 @@ pub fn membership_on(history: History, terms: FreeTailTerms, day: Date) -> Membe
 // The days from a date to its anniversary. In a common year, that of February 29 is March 1.
 pub fn days_in_years(start: Date, years: u16) -> Int {
   claim never panics
+  claim result >= 0
+
+  // A day is at least this far from `start` exactly when the anniversary has come.
   claim every day: Date {
     (time.days_between(start, day) >= result) == (whole_years(start, day) >= years)
   }

@@ -82,6 +82,14 @@ pub fn check(history: History) {
 
   claim if succeeds { has_distinct_policy_ids(history) }
   claim if succeeds {
+    every incident in history.incidents {
+      every notice in incident.notices {
+        history.policies.any(policy => policy.id == notice.policy)
+      }
+    }
+  }
+
+  claim if succeeds {
     every i in 0..history.incidents.size {
       every j in 0..i { history.incidents[i].id != history.incidents[j].id }
     }
