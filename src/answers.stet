@@ -57,6 +57,7 @@ pub spec fn Answer.is_right(
   }
 }
 
+// Whether no policy would take the claim on `day`.
 pub spec fn is_refused(
   history: History,
   benefits: Benefits,
@@ -136,6 +137,7 @@ pub fn ranked_windows(history: History, benefits: Benefits, job: Str, today: Dat
 
   var windows = List<Window>()
   for at, policy in history.policies {
+    // The list has no window that the job's policies lack, and lacks none that they have.
     invariant every window in windows { is_real(window, history, benefits, job) }
     invariant every done in history.policies[..at] {
       if done.insures(job) { leave_nothing_out(windows, done, benefits) }
@@ -153,7 +155,6 @@ pub fn ranked_windows(history: History, benefits: Benefits, job: Str, today: Dat
     )
   )
 
-  prove every window in windows { is_real(window, history, benefits, job) }
   prove every policy in history.policies {
     if policy.insures(job) { leave_nothing_out(windows, policy, benefits) }
   }

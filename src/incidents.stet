@@ -83,6 +83,7 @@ spec fn Refusal.is_explained(self, incident: Incident, history: History) -> Bool
   }
 }
 
+// Whether this is the incident's outcome, with each improper report so far and no others.
 pub spec fn Outcome.is_right(
   self,
   incident: Incident,

@@ -82,8 +82,9 @@ pub fn membership_on(history: History, terms: FreeTailTerms, day: Date) -> Membe
     }
 
     prove epoch_day(piece.from) == done + 1
-    prove piece.day_count() == epoch_day(piece.through) - done
     prove time.days_between(joined, piece.through) == epoch_day(piece.through) - epoch_day(joined)
+
+    // No policy, leave or job begins or ends within a piece, so all of its days are alike.
     prove every policy in history.policies {
       policy.issuer is :other or piece.is_uncut_by(policy.term())
     }

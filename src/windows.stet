@@ -174,13 +174,12 @@ pub fn windows_of(policy: Policy, benefits: Benefits) -> List<Window> {
         }
       }
     }
-  } by {
-    cases basis
   }
 
   windows
 }
 
+// Whether this is the window that the tail adds to the policy.
 spec fn Window.is_for(self, tail: Tail, policy: Policy) -> Bool {
   @basis is :purchased_tail
     and @reporting.from == max(tail.bought, policy.from)

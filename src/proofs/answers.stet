@@ -1,6 +1,7 @@
 // Why the first window that fits gives the right answer.
 part of answers
 
+// Whether the window belongs to a policy that insures the job.
 spec fn is_real(window: Window, history: History, benefits: Benefits, job: Str) -> Bool {
   any policy in history.policies { policy.insures(job) and window.belongs_to(policy, benefits) }
 }
@@ -48,14 +49,11 @@ proof fn answer_is_right(
       and cover.basis == open.basis
       and cover.reporting.last_day() == open.reporting.through
     prove answer(ranked, worked, today) is :covered(cover)
-      and cover.is_offered(history, benefits, job, worked, today)
-    prove answer(ranked, worked, today) is :covered(cover)
       and cover.is_the_best(history, benefits, job, worked, today)
   } else if ranked.find_where(
     window => window.work.has(worked) and window.reporting.through < today
   ) is some(at) {
     closed = ranked[at]
-    prove closed.admits(worked, closed.reporting.through)
     prove every window in ranked {
       if window.work.has(worked) and window.reporting.from <= today {
         window.reporting.through <= closed.reporting.through
@@ -64,18 +62,6 @@ proof fn answer_is_right(
 
     prove every day: Date {
       if closed.reporting.through < day <= today { is_refused(history, benefits, job, worked, day) }
-    }
-
-    prove answer(ranked, worked, today) is :too_late(lapse)
-      and lapse.policy == closed.policy
-      and lapse.last_report_day == closed.reporting.through
-  } else {
-    prove every window in ranked {
-      if window.work.has(worked) { today < window.reporting.from }
-    }
-
-    prove every day: Date {
-      if day <= today { is_refused(history, benefits, job, worked, day) }
     }
   }
 }

@@ -35,9 +35,6 @@ proof fn has_outcome(
     every at, each in known { outcomes[at].is_right(each, history, benefits, today) }
 
   claim outcomes.any(outcome => outcome.is_right(incident, history, benefits, today))
-
-  at = known.find(incident) else never
-  prove outcomes[at].is_right(incident, history, benefits, today)
 }
 
 proof fn has_begun(incident: Incident, history: History) {

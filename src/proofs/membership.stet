@@ -67,9 +67,7 @@ proof fn tally_over(history: History, terms: FreeTailTerms, piece: Span, number:
 proof fn calendar_repeats(early: Date, late: Date) {
   require early.year == late.year % 400, early.month == late.month, early.day == late.day
 
-  claim epoch_day(late) == epoch_day(early) + late.year / 400 * days_in_400_years by {
-    cases late.month
-  }
+  claim epoch_day(late) == epoch_day(early) + late.year / 400 * days_in_400_years
 }
 
 // `early` is the anniversary, moved into the calendar's first 400 years.
@@ -89,17 +87,8 @@ proof fn counts_to_anniversary(start: Date, years: u16, early: Date) {
   }
 
   if year <= 9999 {
-    prove time.is_leap_year(year) == time.is_leap_year(year % 400)
     anniversary = Date { year, month: early.month, day: early.day }
     calendar_repeats(early, anniversary)
-    prove every day: Date {
-      (epoch_day(day) >= epoch_day(anniversary)) == (whole_years(start, day) >= years)
-    } by {
-      time.epoch_day_is_monotonic(day, anniversary)
-    }
-  } else {
-    time.epoch_day_round_trip(early)
-    prove every day: Date { epoch_day(day) <= 2_932_896 } by { time.epoch_day_round_trip(day) }
   }
 }
 
