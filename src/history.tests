@@ -58,3 +58,11 @@ test "a tail is only unlimited if it says so" {
   expect error_after(`, "reporting": {"through": "2026-12-31"}`, "")
     == "policies[0].tails[0].reporting: is needed"
 }
+
+test "an incident can be reported on its own day, but not before" {
+  incident = `"incidents": [{"id": "fall", "job": "clinic", "occurred": "2019-05-02",`
+    + ` "notices": [{"policy": "M1", "received": "DAY"}]}], "born"`
+  expect error_after(`"born"`, incident.replace("DAY", "2019-05-02")) is none
+  expect error_after(`"born"`, incident.replace("DAY", "2019-05-01"))
+    == "incidents[0]: was reported before it occurred"
+}
