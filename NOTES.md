@@ -7,25 +7,31 @@ SPEC.md is a brief, so these are decisions that the mutual should confirm.
 2. **What is "properly reported"?** The policy that received the report would have answered a claim on the day that it arrived. The report's contents aren't judged.
 3. **What becomes of an incident whose reports were all improper?** It's treated like any other work of that day. A real policy may exclude incidents that the doctor already knew of, so each refused report is shown with its reason.
 4. **Is the free tail earned by anything but retirement?** No. Death and disability aren't modelled, and a record holds one retirement.
+5. **Should a report that was once accepted survive a change to the past?** Today it doesn't, since each assessment judges it afresh. It can become improper if the terms change, if a return to practice is entered late with a date on or before the report, or if a second retirement replaces the one whose free tail took it. Keeping it would need the record to say that it was accepted.
+6. **Does leave from a job that the member doesn't hold that day pause membership?** Yes, if they practice in no other job, though a day with no job and no leave counts. So leave that's left open after its job has ended can delay the free tail.
 
 ## Rules that must always hold
 1. A policy never answers for work before its earliest covered date, for work after it ended, or for a job that it doesn't insure. A tail only adds time to report.
 2. I'm never told that I'm covered when it's too late to report, and never told that I'm uncovered while some policy would answer.
 3. Every day that I practiced is listed exactly once for each job, as covered or uncovered, and no other day is listed.
-4. An incident that I properly reported stays with the policy that received the report, however much time passes.
+4. An incident that I properly reported stays with the policy that received the report, however much time passes, and whatever is recorded about later days.
 5. I get the free tail only if I retired as a member, old enough, and with enough days of membership.
+6. If I report by the deadline that I'm shown, I'm in time, as long as my record doesn't change.
+7. If I retire on the date that's forecast, with no more leave or lapses, I get the free tail.
+8. My history is refused only for a problem that it really has.
 
 ## Other rules
 - A policy takes no report before it begins, and a purchased tail takes none before it's bought. A tail on record is valid however late it was bought.
 - The grace period and the free tail belong only to the mutual's own policies. The grace period follows each of them, even one that was renewed.
 - The deadline that's shown is that of the basis that answers now. A policy in force shows its last day, even if a tail or grace will follow.
+- If two of one policy's bases tie, a purchased tail is shown before the free tail, and either before grace.
 - Cover by report is for the incident alone. The rest of that day's work may still be uncovered.
 - If proper reports reach two policies on the same day, the lower id holds the incident.
-- Jobs, incidents and reports dated after today aren't listed or counted yet.
+- Incidents and reports dated after today aren't listed or counted yet. A job that begins after today is listed with no days, and if it will forfeit the free tail, that deadline is already shown.
 - A job with no end stops at retirement. A job that begins after retirement is a return to practice, and its days are listed like any others.
 - The free tail has no deadline, unless it's forfeited. It attaches to the mutual's policies that are in force on the last day of practice, for work up to that day, so it mends no earlier gap.
 - A return to practice ends the free tail on the eve of the new job, unless the terms say that it survives. Incidents already reported under it stay.
 - Membership is the days with one of the mutual's policies in force. An allowed lapse doesn't restart it, but doesn't count. Nor does a day on leave, unless the terms count leave or the member practiced in another job.
 - The years needed are counted in days, from the start of membership to its anniversary. In a common year, an anniversary or birthday of February 29 falls on March 1.
-- The forecast of the earliest retirement ignores leave and lapses that are recorded for the future.
-- A history is refused if it repeats an id within its jobs, policies or incidents, names an unknown job or policy, or has dates that run backward. So is one with a job that runs past retirement, an incident on a day that wasn't practiced, or a job that begins during open-ended leave from all jobs.
+- The forecast of the earliest retirement ignores leave and lapses that are recorded for the future. There's none unless one of the mutual's policies is in force today.
+- A history is refused if it repeats an id within its jobs, policies or incidents, names an unknown job or policy, or has dates that run backward. So is one with a job that runs past retirement, an incident on a day that wasn't practiced, or a job that begins during open-ended leave from all jobs, even on its first day.

@@ -62,17 +62,45 @@ Dates are written YYYY-MM-DD, and a range includes both ends. Lists may be in an
 
 ## What's proved
 
-These hold for every assessment that `assess` returns:
+`assess` never panics. It refuses a history exactly when it has a repeated id, an unknown job or policy, an incident on a day that wasn't practiced, a job that runs past retirement, or a job that begins during open-ended leave from all jobs. The problem that it names is really there.
+
+These hold for every assessment that it returns.
+
+**Periods**
 
 - No period or incident is given to a policy if the work was before that policy's earliest covered date, or after it ended.
 - Every day practiced up to today is in exactly one of its job's periods, and no other day is in any.
 - A day is called covered only by a policy that insures the job and takes a report of that work today: in force, under a tail, or in grace. It's called uncovered only if no policy does.
-- An incident that was properly reported is given to the policy that received the first proper report, and from the same history, that answer is the same on every later day. Any other incident is answered like the rest of that day's work.
+- The basis that's shown is one on which that policy takes the report today, and the deadline is that basis's last day. On the same record, the policy takes the report on every day until then.
+- A policy in force answers first, and then the one that leaves the longest to report.
+- For uncovered work, the date that's shown is the latest on which any policy took a report of it, and the policy named did. If none is named, none has ever taken one.
 
-The free tail's own rule is proved too: it takes reports exactly when the member retired old enough, with one of the mutual's policies in force, and with as many days counted as needed. Unless the terms allow a return, it ends on the eve of a new job, and nothing else ends it. Working out those two numbers of days is only tested.
+**Incidents**
+
+- Each incident that has occurred is listed once, and no other is.
+- One that was properly reported is given, with no deadline, to the policy that received the first proper report. Nothing else has the basis "advance report". Any other incident is answered by the rules for periods.
+- It keeps that answer on every later day, whatever is recorded about the days after the report, such as a renewal, a tail, a retirement or a return to practice. This supposes the same terms, and that the longer history isn't refused. It doesn't cover a change to what the record says of the report's own day or earlier ones, such as a backdated job or tail.
+- Each improper report received so far is listed, with its true reason.
+
+**The free tail**
+
+- It takes reports exactly when the member retired old enough, with one of the mutual's policies in force, and with enough days of membership. Unless the terms allow a return, it ends on the eve of a new job, and nothing else ends it.
+- The days counted are those of a tally that goes one day at a time, and the days needed reach exactly to the anniversary. If that's after the year 9999, it's only proved that they reach past the end of the calendar.
+- The stage, the unmet conditions and the date of a forfeit are right, and it's called granted on just the days when it takes reports.
+- With no more leave or lapses, retiring on the forecast date or later earns it, and retiring on any earlier day from today on doesn't.
+
+The proofs begin at the values given to `assess`, and end at the assessment. They're against the rules as [NOTES.md](NOTES.md) reads them, so they don't settle its open questions, and they don't cover running out of time or memory. The main claims are on `assess` and `stays_as_the_record_grows`, in src/cover.stet.
 
 ## What's only tested
 
-A slow model that goes one day at a time is compared with the library on thousands of random careers. It covers which of several policies answers, the basis and deadline that are shown, the count of membership, the stage of progress, and the joining of days into periods. Examples cover the forecast date, the reasons for refusing a report, refusing a history that contradicts itself, and the command's input and output. Overflow in counts of days is checked at run time.
+A slow model that goes one day at a time is compared with the library on 10,000 random careers, including those that are refused. Besides much of what's proved, it covers which policy or basis is shown when deadlines tie, the joining of days into the longest periods, and each job's totals.
+
+Examples cover reading the JSON and its defaults, the words of the text report and of each problem, part of the JSON output, and the exit codes.
+
+## What's checked at run time
+
+Dates that run backward, a blank id and a negative number of days are refused as the input is read. A caller that builds such a value in code gets a panic there, before `assess` is called. Overflow in a job's totals is checked as they're added up.
+
+## Speed
 
 Time grows with the square of the number of policies, for each job. The example takes about a millisecond, and 4,160 policies with 10 jobs, 1,000 spells of leave and 1,000 incidents take about 5 seconds.
