@@ -73,7 +73,7 @@ These hold for every assessment that it returns.
 - A day is called covered only by a policy that insures the job and takes a report of that work today: in force, under a tail, or in grace. It's called uncovered only if no policy does.
 - The basis that's shown is one on which that policy takes the report today, and the deadline is that basis's last day. On the same record, the policy takes the report on every day until then.
 - A policy in force answers first, and then the one that leaves the longest to report.
-- For uncovered work, the date that's shown is the latest on which any policy took a report of it, and the policy named did. If none is named, none has ever taken one.
+- For uncovered work, the date that's shown is the last day so far on which any policy would have taken a report of it, and the policy named would have. If none is named, none ever would have.
 
 **Incidents**
 
