@@ -4,8 +4,8 @@ A library, with a small command, that shows which periods of a doctor's past pra
 
 ## The command
 
-    stet build
-    tmp/main examples/terms.json examples/rao.json --today 2027-01-08
+    stet build src/cover/main.stet -o tmp/cover
+    tmp/cover examples/terms.json examples/rao.json --today 2027-01-08
 
 Here's part of [what it prints](examples/rao.txt):
 
@@ -21,13 +21,11 @@ Here's part of [what it prints](examples/rao.txt):
 
 ## The library
 
-The entry point is `assess` in src/cover.stet. It reads no files and no clock, and fails with a `Problem` if the history contradicts itself.
+Add it to a Stet project with `stet add DIR mutual/cover`, where DIR is this folder. The entry point is `assess` in cover.stet. It reads no files and no clock, and fails with a `Problem` if the history contradicts itself.
 
 ```stet
 import time { Date }
-import ./cover
-import ./history { History }
-import ./terms { Terms }
+import mutual/cover { History, Terms }
 
 pub fn print_gaps(history: History, terms: Terms, today: Date) {
   for listed in cover.assess(history, terms, today).jobs {
@@ -89,7 +87,7 @@ These hold for every assessment that it returns.
 - The stage, the unmet conditions and the date of a forfeit are right, and it's called granted on just the days when it takes reports.
 - With no more leave or lapses, retiring on the forecast date or later earns it, and retiring on any earlier day from today on doesn't.
 
-The proofs begin at the values given to `assess`, and end at the assessment. They're against the rules as [NOTES.md](NOTES.md) reads them, so they don't settle its open questions, and they don't cover running out of time or memory. The main claims are on `assess` and `stays_as_the_record_grows`, in src/cover.stet.
+The proofs begin at the values given to `assess`, and end at the assessment. They're against the rules as [NOTES.md](NOTES.md) reads them, so they don't settle its open questions, and they don't cover running out of time or memory. The main claims are on `assess` and `stays_as_the_record_grows`, in cover.stet.
 
 ## What's only tested
 

@@ -1,7 +1,7 @@
 // Follows the advice "retiring on DATE would earn it", and sees what the library then says.
 import time { Date }
 import ./careers { random_career }
-import ./cover { assess }
+import ../cover { assess }
 import ./free_tail { Stage }
 import ./history { History, Job }
 import ./samples { date, doctor, policy }

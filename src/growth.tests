@@ -1,7 +1,7 @@
 // Assesses a record as it stood on the day of a report, and again once more has been added.
 import ./answers { Answer, Cover }
 import ./careers { random_career }
-import ./cover { assess }
+import ../cover { assess }
 import ./history { Notice }
 import ./samples { date, doctor, job, policy }
 import ./terms { FreeTailTerms, Terms }

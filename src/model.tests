@@ -3,7 +3,7 @@
 import time { Date }
 import ./answers { Answer, Cover, Lapse }
 import ./careers { Career, random_career }
-import ./cover { Assessment, assess }
+import ../cover { Assessment, assess }
 import ./free_tail { Condition }
 import ./history { Deadline, Incident, Job, Notice, Policy }
 import ./problems { Problem }

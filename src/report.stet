@@ -2,7 +2,7 @@
 import printf
 import unicode
 import ./answers { Answer }
-import ./cover { Assessment, JobPeriods }
+import ../cover { Assessment, JobPeriods }
 import ./free_tail { Condition, Progress }
 import ./incidents { Outcome, Reason }
 import ./windows { Basis }

@@ -1,5 +1,5 @@
 // Reads the words that a doctor would see, for the cases that the example's report leaves out.
-import ./cover { assess }
+import ../cover { assess }
 import ./history { History, Incident, Notice, Policy }
 import ./samples { date, doctor, job, policy }
 import ./terms { FreeTailTerms, Terms }

@@ -1,9 +1,9 @@
 #!/usr/bin/env python3
-# Runs the built program, $PROGRAM, on a history far larger than any real one: 80 years with a
+# Builds the command, and runs it on a history far larger than any real one: 80 years with a
 # policy for each week, 10 jobs at once, 1,000 spells of leave and 1,000 incidents.
 import json
-import os
 import subprocess
+import tempfile
 from datetime import date, timedelta
 
 WEEKS, JOBS, SPELLS = 4160, 10, 1000
@@ -36,12 +36,14 @@ history = {
                   for n in range(SPELLS)],
 }
 terms = {"free_tail": {"years": 5, "min_age": 55}}
-for name, value in [("terms", terms), ("history", history)]:
-    with open(name, "w") as file:
-        json.dump(value, file)
+with tempfile.TemporaryDirectory() as scratch:
+    subprocess.run(["stet", "build", "src/cover/main.stet", "-o", f"{scratch}/cover"], check=True)
+    for name, value in [("terms", terms), ("history", history)]:
+        with open(f"{scratch}/{name}", "w") as file:
+            json.dump(value, file)
 
-command = [os.environ["PROGRAM"], "terms", "history", "--today", day(7 * WEEKS - 1), "--json"]
-result = json.loads(subprocess.run(command, check=True, stdout=subprocess.PIPE).stdout)
+    command = ["./cover", "terms", "history", "--today", day(7 * WEEKS - 1), "--json"]
+    result = json.loads(subprocess.check_output(command, cwd=scratch))
 
 assert len(result["jobs"]) == JOBS
 for job in result["jobs"]:

@@ -1,6 +1,13 @@
 #!/bin/sh
-# Tests the output and exit codes of the built program, $PROGRAM. It runs in an empty folder.
+# Builds the command, and tests its output and exit codes. It starts in the project's folder.
 set -eu
+
+examples=$PWD/examples
+scratch=$(mktemp -d)
+trap 'rm -rf "$scratch"' EXIT
+PROGRAM=$scratch/cover
+stet build src/cover/main.stet -o "$PROGRAM"
+cd "$scratch"
 
 # Runs a command, saves what it prints in the files out and err, and checks its exit code.
 expect_exit() {
@@ -17,8 +24,6 @@ expect_exit() {
 expect_text() {
   grep -qF -- "$2" "$1" || { echo "expected '$2' in $1, but got: $(cat "$1")"; exit 1; }
 }
-
-examples=$(dirname "$0")/../examples
 
 expect_exit 0 "$PROGRAM" "$examples/terms.json" "$examples/rao.json" --today 2027-01-08
 diff "$examples/rao.txt" out

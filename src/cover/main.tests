@@ -2,9 +2,9 @@
 import tasks
 import server/scenarios { CommandResult, run_command, write_file }
 
-const example_terms: [u8] = embed "../examples/terms.json"
-const example_history: [u8] = embed "../examples/rao.json"
-const example_report: [u8] = embed "../examples/rao.txt"
+const example_terms: [u8] = embed "../../examples/terms.json"
+const example_history: [u8] = embed "../../examples/rao.json"
+const example_report: [u8] = embed "../../examples/rao.txt"
 
 fn with_tool(scene: fn()) {
   files = [("terms", example_terms), ("rao", example_history)]

@@ -1,24 +1,64 @@
 // The library's entry point. It uses no ports, so the caller says what day it is.
-part proofs/cover
+pub module
+
+part src/proofs/cover
 
 import json { Json }
 import time { Date }
-import ./answers { Answer }
-import ./free_tail
-import ./growth { agree_through, is_same_incident }
-import ./history { History, Incident, Notice }
-import ./incidents { Outcome, answers_right, is_proper, outcome_of }
-import ./periods { Period, are_answered_right, list_each_day_once, periods_of }
-import ./problems { Problem }
-import ./terms { Terms }
-import ./windows { Benefits }
+import ./src/answers
+import ./src/free_tail
+import ./src/growth { agree_through, is_same_incident }
+import ./src/history
+import ./src/incidents { answers_right, is_proper, outcome_of }
+import ./src/membership
+import ./src/periods { are_answered_right, list_each_day_once, periods_of }
+import ./src/problems
+import ./src/spans
+import ./src/terms
+import ./src/windows
+
+// What a caller supplies.
+pub type Terms = terms.Terms
+pub type FreeTailTerms = terms.FreeTailTerms
+pub type Days = terms.Days
+pub type History = history.History
+pub type Id = history.Id
+pub type Job = history.Job
+pub type Leave = history.Leave
+pub type Policy = history.Policy
+pub type Issuer = history.Issuer
+pub type Tail = history.Tail
+pub type Deadline = history.Deadline
+pub type Incident = history.Incident
+pub type Notice = history.Notice
+
+// What comes back.
+pub type Problem = problems.Problem
+pub type Period = periods.Period
+pub type Span = spans.Span
+pub type Answer = answers.Answer
+pub type Cover = answers.Cover
+pub type Lapse = answers.Lapse
+pub type Basis = windows.Basis
+pub type Outcome = incidents.Outcome
+pub type Refusal = incidents.Refusal
+pub type Reason = incidents.Reason
+pub type Progress = free_tail.Progress
+pub type Stage = free_tail.Stage
+pub type Outlook = free_tail.Outlook
+pub type Return = free_tail.Return
+pub type Condition = free_tail.Condition
+pub type Membership = membership.Membership
+
+// Only the claims mention this.
+pub type Benefits = windows.Benefits
 
 pub data Assessment {
   member: Text,
   today: Date,
-  jobs: List<JobPeriods>,          // In the order of the history's jobs.
-  incidents: List<Outcome>,        // Those that have occurred by today, in the history's order.
-  free_tail: free_tail.Progress?,  // This is none if the terms don't offer one.
+  jobs: List<JobPeriods>,    // In the order of the history's jobs.
+  incidents: List<Outcome>,  // Those that have occurred by today, in the history's order.
+  free_tail: Progress?,      // This is none if the terms don't offer one.
 }
 
 pub Assessment is Json
@@ -33,7 +73,7 @@ pub fn JobPeriods.uncovered_days(self) -> Int {
 
 // Works out who would answer for each part of the member's practice if a claim arrived today.
 // Fails with a Problem if the history contradicts itself.
-pub fn assess(history: History, terms: Terms, today: Date) -> Assessment {
+pub fn assess(history: History, terms: Terms, today: Date) -> Assessment fails Problem {
   claim never panics
 
   // A history is refused exactly when it has a problem, and the one that's named is really there.

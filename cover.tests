@@ -1,7 +1,7 @@
-import ./answers { Cover }
-import ./history { Policy }
-import ./terms { FreeTailTerms }
-import ./samples { date, doctor, job, policy }
+import ./src/answers { Cover }
+import ./src/history { Policy }
+import ./src/terms { FreeTailTerms }
+import ./src/samples { date, doctor, job, policy }
 
 test "a day in two jobs can be covered in one and uncovered in the other" {
   employers = Policy {

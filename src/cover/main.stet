@@ -2,14 +2,12 @@
 //
 // Reads the mutual's terms and one member's history, and prints the library's assessment.
 import cli
+import cover { History, Terms }
 import io
 import json { Json }
 import system
 import time { Date }
-import ./cover
-import ./history { History }
-import ./report
-import ./terms { Terms }
+import ../report
 
 // Shows which periods of a doctor's practice would be covered if a claim arrived today.
 data Options {
