@@ -52,6 +52,52 @@ test "the report says what retirement did for the free tail" with scenarios {
   })
 }
 
+const retired_twice = """
+  \{"member": "Dr. Rao", "born": "1950-01-01",
+   "retired_after": "2015-12-31", "retired_again_after": ["2022-12-31"],
+   "jobs": [\{"id": "clinic", "from": "2010-01-01"}, \{"id": "locum", "from": "2018-01-01"}],
+   "policies": [
+     \{"id": "M1", "issuer": "mutual", "from": "2010-01-01", "through": "2015-12-31",
+      "earliest_covered": "2010-01-01"},
+     \{"id": "M2", "issuer": "mutual", "from": "2018-01-01", "through": "2022-12-31",
+      "earliest_covered": "2018-01-01"}],
+   "incidents": [\{"id": "fall", "job": "clinic", "occurred": "2014-01-01",
+     "notices": [\{"policy": "M1", "received": "2017-01-01"}]}]}
+  """
+
+test "a report made under the first free tail stays after a second retirement" with scenarios {
+  with_tool(() => {
+    write_file("twice", retired_twice)
+    expect run_command("terms twice --today 2027-01-08").stdout == """
+      Dr. Rao, if a claim arrived on 2027-01-08
+
+      Job clinic: 2,191 days practiced, 2,191 uncovered
+        2010-01-01 to 2015-12-31  UNCOVERED  M1 took reports only through 2017-12-31
+
+      Job locum: 1,826 days practiced, 0 uncovered
+        2018-01-01 to 2022-12-31  covered  M2, free tail with no deadline
+
+      Incident fall, in job clinic
+        2014-01-01  covered  M1, held by an advance report with no deadline
+
+      Free tail: granted on retirement, 2022-12-31
+        1,826 days counted since 2018-01-01, of 1,826 needed
+
+      """
+  })
+}
+
+test "a free tail that survives a return also survives a second retirement" with scenarios {
+  with_tool(() => {
+    write_file("twice", retired_twice)
+    write_file("terms", `{"free_tail": {"years": 6, "min_age": 55, "survives_return": true}}`)
+    printed = run_command("terms twice --today 2027-01-08").stdout
+    expect printed.contains("2010-01-01 to 2015-12-31  covered  M1, free tail with no deadline\n")
+    expect printed.contains("Job locum: 1,826 days practiced, 1,826 uncovered\n")
+    expect printed.contains("Free tail: not earned by retirement, 2022-12-31\n")
+  })
+}
+
 test "a wrong history exits with 1, and says what's wrong" with scenarios {
   with_tool(() => {
     expect run_changed("M-23", "M-18")
