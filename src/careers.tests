@@ -26,6 +26,19 @@ pub fn random_career(seed: u64) -> Career {
     history.jobs.push(Job { id: "job{number}", from: days.from, through })
   }
 
+  if history.retired_after is some(first) {
+    var retired = first
+    while history.retired_again_after.size < 2 and flip(edit rng) {
+      days = some_days(edit rng)
+      if days.through <= retired { break }
+      history.jobs.push(Job { id: "job{history.jobs.size}", from: days.from })
+      retired = days.through
+      history.retired_again_after.push(retired)
+    }
+
+    rng.shuffle(edit history.retired_again_after)
+  }
+
   for number in reverse 0..rng.below(6) {
     history.policies.push(some_policy(edit rng, "P{number}"))
   }

@@ -16,7 +16,13 @@ fn stage_on(today: Date, history: History, offer: FreeTailTerms) -> Stage {
 
 // The member renews tomorrow, takes no more leave, and stops on `last_day`.
 fn retiring(history: History, today: Date, last_day: Date) -> History {
-  var future = History { ..history, incidents: [], retired_after: last_day }
+  var future = History {
+    ..history,
+    incidents: [],
+    retired_after: last_day,
+    retired_again_after: [],
+  }
+
   future.leave.retain(leave => leave.from <= today)
   for edit job in future.jobs {
     if job.from > today {

@@ -28,7 +28,9 @@ spec fn keeps_the_past(day: Date, a: History, b: History) -> Bool {
     and (every incident in a.incidents {
       day < incident.occurred or b.incidents.any(twin => is_same_incident(day, incident, twin))
     })
-    and (if a.retired_after is some(retired) and retired < day { b.retired_after == retired })
+    and (every retired: Date {
+      if a.retires_on(retired) and retired < day { b.retires_on(retired) }
+    })
 }
 
 spec fn is_same_policy(day: Date, a: Policy, b: Policy, jobs: [Job]) -> Bool {
@@ -86,6 +88,11 @@ pub proof fn additions_agree(
 
   claim if history.retired_after is none {
     agree_through(day, history, History { ..history, retired_after: retired })
+  }
+
+  claim if grown == History { ..history, retired_again_after: grown.retired_again_after }
+      and grown.retired_again_after == history.retired_again_after + [retired] {
+    agree_through(day, history, grown)
   }
 
   claim if grown == History { ..history, jobs: grown.jobs }

@@ -47,6 +47,7 @@ test "reports stay through a renewal, a tail, a retirement and a return to pract
 fn as_it_stood(history: History, day: Date) -> History {
   var past = History { ..history, retired_after: none }
   if history.retired_after is some(retired) and retired < day { past.retired_after = retired }
+  past.retired_again_after.retain(retired => retired < day)
   past.policies.retain(policy => policy.from <= day)
   past.leave.retain(leave => leave.from <= day)
   past.jobs =

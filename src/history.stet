@@ -13,7 +13,8 @@ pub data History {
   policies: List<Policy>,
   leave: List<Leave> = [],
   incidents: List<Incident> = [],
-  retired_after: Date? = none,  // The last day of practice.
+  retired_after: Date? = none,           // The last day of practice before the first retirement.
+  retired_again_after: List<Date> = [],  // The same for each later one.
 }
 
 pub History is Json
@@ -76,6 +77,10 @@ fn Leave.excuses(self, job: Job, day: Date) -> Bool {
   @span().has(day) and (@job is none or @job == job.id)
 }
 
+pub spec fn History.retires_on(self, day: Date) -> Bool {
+  @retired_after == day or @retired_again_after.has(day)
+}
+
 // The days on which the member holds this job, including those on leave.
 pub fn History.employment(self, job: Job) -> Span {
   last_day = match (job.through, @retired_after) {
@@ -91,8 +96,8 @@ pub fn History.practices(self, job: Job, day: Date) -> Bool {
   claim result
     == (job.from <= day
       and (if job.through is some(ended) { day <= ended })
-      and (if job.through is none and @retired_after is some(retired) {
-        not job.from <= retired < day
+      and (if job.through is none {
+        every retired: Date { not (@retires_on(retired) and job.from <= retired < day) }
       })
       and every leave in @leave {
         day < leave.from

@@ -15,11 +15,15 @@ fn shifted(day: Date, days: Int) -> Date { day.plus_days(days) else panic("it's 
 
 fn days_up_to(last: Date) -> List<Date> { date("2019-02-01").through(last) }
 
+fn retirements(career: Career) -> List<Date> {
+  var all = copy career.history.retired_again_after
+  if career.history.retired_after is some(first) { all.push(first) }
+  all.sorted()
+}
+
 fn practiced(career: Career, job: Job, day: Date) -> Bool {
   if day < job.from or job.through is some(last) and day > last { return false }
-  if career.history.retired_after is some(retired) and job.from <= retired and retired < day {
-    return false
-  }
+  if retirements(career).any(retired => job.from <= retired and retired < day) { return false }
 
   not career.history.leave.any(
     leave => leave.from <= day <= (leave.through else day) and (leave.job else job.id) == job.id
@@ -30,8 +34,15 @@ fn practiced(career: Career, job: Job, day: Date) -> Bool {
 fn contradictions(career: Career) -> List<Problem> {
   history = career.history
   var found = List<Problem>()
+  last_days = retirements(career)
+  for i in 1..last_days.size {
+    if not history.jobs.any(job => last_days[i - 1] < job.from <= last_days[i]) {
+      found.push(:retirement_without_return(last_days[i]))
+    }
+  }
+
   for job in history.jobs {
-    if history.retired_after is some(retired) and job.from <= retired < (job.through else retired) {
+    if last_days.any(retired => job.from <= retired < (job.through else retired)) {
       found.push(:job_outlasts_retirement(job.id))
     }
 
@@ -103,7 +114,7 @@ data Route { policy: Text, basis: Basis, last_work: Date, last_report: Date }
 
 fn routes(
   career: Career,
-  has_free_tail: Bool,
+  earned_on: [Date],
   policy: Policy,
   job: Str,
   worked: Date,
@@ -126,9 +137,7 @@ fn routes(
   }
 
   if policy.issuer is :mutual {
-    if has_free_tail
-        and career.history.retired_after is some(retired)
-        and policy.from <= retired <= min(policy.through, on) {
+    for retired in earned_on.filter(day => policy.from <= day <= min(policy.through, on)) {
       var last_report = forever
       for later in career.history.jobs.filter(later => later.from > retired) {
         if career.terms.free_tail is some(offer) and not offer.survives_return {
@@ -149,10 +158,10 @@ fn routes(
   found.filter(route => worked <= route.last_work)
 }
 
-fn day_answer(career: Career, has_free_tail: Bool, job: Str, worked: Date) -> Answer {
+fn day_answer(career: Career, earned_on: [Date], job: Str, worked: Date) -> Answer {
   today = career.today
   all = career.history.policies.flat_map(
-    policy => routes(career, has_free_tail, policy, job, worked, today)
+    policy => routes(career, earned_on, policy, job, worked, today)
   )
   in_force = all.filter(route => route.basis is :in_force and today <= route.last_report)
   candidates = if in_force.is_empty() { all } else { in_force }
@@ -176,13 +185,11 @@ fn day_answer(career: Career, has_free_tail: Bool, job: Str, worked: Date) -> An
   :covered(Cover { policy: best.policy, basis: best.basis, reporting })
 }
 
-fn was_proper(career: Career, has_free_tail: Bool, incident: Incident, notice: Notice) -> Bool {
+fn was_proper(career: Career, earned_on: [Date], incident: Incident, notice: Notice) -> Bool {
   career.history.policies
     .filter(policy => policy.id == notice.policy)
     .flat_map(
-      policy => routes(
-        career, has_free_tail, policy, incident.job, incident.occurred, notice.received,
-      )
+      policy => routes(career, earned_on, policy, incident.job, incident.occurred, notice.received)
     )
     .any(route => notice.received <= route.last_report)
 }
@@ -191,9 +198,9 @@ fn was_proper(career: Career, has_free_tail: Bool, incident: Incident, notice: N
 fn compare(career: Career, assessment: Assessment, edit seen: Set<Text>) {
   history = career.history
   today = career.today
-  has_free_tail = career.terms.free_tail is some(offer)
-    and history.retired_after is some(retired)
-    and would_earn(career, offer, retired)
+  earned_on = retirements(career)
+    .filter(retired => career.terms.free_tail is some(offer) and would_earn(career, offer, retired))
+  if earned_on.size > 1 { seen.add("earned_twice") }
 
   for at, job in history.jobs {
     periods = assessment.jobs[at].periods
@@ -202,7 +209,7 @@ fn compare(career: Career, assessment: Assessment, edit seen: Set<Text>) {
     )
     expect listed == days_up_to(today)
       .filter(day => practiced(career, job, day))
-      .map(day => (day, day_answer(career, has_free_tail, job.id, day)))
+      .map(day => (day, day_answer(career, earned_on, job.id, day)))
     expect assessment.jobs[at].practiced_days() == listed.size
     expect assessment.jobs[at].uncovered_days()
       == listed.count(((_, found)) => found is not :covered(_))
@@ -218,11 +225,11 @@ fn compare(career: Career, assessment: Assessment, edit seen: Set<Text>) {
   expect assessment.incidents.size == known.size
   for at, incident in known {
     received = incident.notices.filter(notice => notice.received <= today)
-    proper = received.filter(notice => was_proper(career, has_free_tail, incident, notice))
+    proper = received.filter(notice => was_proper(career, earned_on, incident, notice))
     expected: Answer = match proper.min_by(notice => (notice.received, notice.policy[..])) {
       some(first) =>
         :covered(Cover { policy: first.policy, basis: :advance_report, reporting: :unlimited })
-      none => day_answer(career, has_free_tail, incident.job, incident.occurred)
+      none => day_answer(career, earned_on, incident.job, incident.occurred)
     }
 
     outcome = assessment.incidents[at]
@@ -234,7 +241,7 @@ fn compare(career: Career, assessment: Assessment, edit seen: Set<Text>) {
 
   expect (assessment.free_tail is none) == (career.terms.free_tail is none)
   if assessment.free_tail is some(progress) and career.terms.free_tail is some(offer) {
-    last = min(history.retired_after else today, today)
+    last = retirements(career).filter(retired => retired <= today).max() else today
     expect progress.membership.map(found => (found.since, found.days_counted))
       == membership(career, offer, last)
     if progress.membership is some(found) {
@@ -249,7 +256,7 @@ fn compare(career: Career, assessment: Assessment, edit seen: Set<Text>) {
 
 fn stage_name(career: Career, offer: FreeTailTerms, last: Date) -> Str {
   earned = would_earn(career, offer, last)
-  if career.history.retired_after != last {
+  if not retirements(career).has(last) {
     return if earned { "ready" } else { "earning" }
   }
 
@@ -280,8 +287,9 @@ test "the library agrees with the model, on careers that reach every kind of ans
 
   expect assessed > 5000  // The rest contradict themselves.
   expect seen.keys().sorted() == [
-    "advance_report", "earning", "forfeited", "free_tail", "grace_period", "granted", "in_force",
-    "incident_outside_practice", "job_begins_in_open_leave", "job_outlasts_retirement", "missed",
-    "purchased_tail", "ready", "too_late", "uninsured",
+    "advance_report", "earned_twice", "earning", "forfeited", "free_tail", "grace_period",
+    "granted", "in_force", "incident_outside_practice", "job_begins_in_open_leave",
+    "job_outlasts_retirement", "missed", "purchased_tail", "ready", "retirement_without_return",
+    "too_late", "uninsured",
   ]
 }

@@ -1,4 +1,5 @@
 // Finds the places where a history contradicts itself. Guessing past one could hide a gap.
+import time { Date }
 import ./history { History, Id }
 
 pub type Problem =
@@ -8,6 +9,7 @@ pub type Problem =
   | incident_outside_practice(Text)
   | job_begins_in_open_leave(Text)
   | job_outlasts_retirement(Text)
+  | retirement_without_return(Date)
 
 pub Problem is Shown {
   fn text(self) -> Text {
@@ -21,6 +23,8 @@ pub Problem is Shown {
         "job '{id}' begins during leave that has no end; give the leave a last day, or name its job"
       :job_outlasts_retirement(id) =>
         "job '{id}' runs past retirement; record a return to practice as a new job"
+      :retirement_without_return(day) =>
+        "the retirement after {day} follows another, with no new job between them"
     }
   }
 }
@@ -51,9 +55,13 @@ pub spec fn Problem.is_in(self, history: History) -> Bool {
     }
     :job_outlasts_retirement(id) => any job in history.jobs {
       job.id == id
-        and history.retired_after is some(retired)
         and job.through is some(ended)
-        and job.from <= retired < ended
+        and any retired: Date { history.retires_on(retired) and job.from <= retired < ended }
+    }
+    :retirement_without_return(day) => history.retires_on(day) and any earlier: Date {
+      history.retires_on(earlier)
+        and earlier < day
+        and not history.jobs.any(job => earlier < job.from <= day)
     }
   }
 }
