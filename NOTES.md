@@ -6,8 +6,8 @@ SPEC.md is a brief, so these are decisions that the mutual should confirm.
 1. **Which of several policies answers?** One that is in force, then the one that leaves the longest time to report, then the one that covers the latest work, then the lowest id. "Other insurance" clauses and limits of liability aren't modelled.
 2. **What is "properly reported"?** The policy that received the report would have answered a claim on the day that it arrived. The report's contents aren't judged.
 3. **What becomes of an incident whose reports were all improper?** It's treated like any other work of that day. A real policy may exclude incidents that the doctor already knew of, so each refused report is shown with its reason.
-4. **Is the free tail earned by anything but retirement?** No. Death and disability aren't modelled, and a record holds one retirement.
-5. **Should a report that was once accepted survive a change to the past?** Today it doesn't, since each assessment judges it afresh. It can become improper if the terms change, if a return to practice is entered late with a date on or before the report, or if a second retirement replaces the one whose free tail took it. Keeping it would need the record to say that it was accepted.
+4. **Is the free tail earned by anything but retirement?** No. Death and disability aren't modelled. A second retirement is judged like the first, so it can earn another, even after a forfeit. The alternative is one free tail in a lifetime.
+5. **Should a report that was once accepted survive a change to the past?** Today it doesn't, since each assessment judges it afresh. It can become improper if the terms change, or if a return to practice is entered late with a date on or before the report. Keeping it would need the record to say that it was accepted.
 6. **Does leave from a job that the member doesn't hold that day pause membership?** Yes, if they practice in no other job, though a day with no job and no leave counts. So leave that's left open after its job has ended can delay the free tail.
 
 ## Rules that must always hold
@@ -28,10 +28,11 @@ SPEC.md is a brief, so these are decisions that the mutual should confirm.
 - Cover by report is for the incident alone. The rest of that day's work may still be uncovered.
 - If proper reports reach two policies on the same day, the lower id holds the incident.
 - Incidents and reports dated after today aren't listed or counted yet. A job that begins after today is listed with no days, and if it will forfeit the free tail, that deadline is already shown.
-- A job with no end stops at retirement. A job that begins after retirement is a return to practice, and its days are listed like any others.
+- A job with no end stops at the next retirement. A job that begins after retirement is a return to practice, and its days are listed like any others.
 - The free tail has no deadline, unless it's forfeited. It attaches to the mutual's policies that are in force on the last day of practice, for work up to that day, so it mends no earlier gap.
 - A return to practice ends the free tail on the eve of the new job, unless the terms say that it survives. Incidents already reported under it stay.
+- Once a member has retired, the progress shown is that of their latest retirement so far. A tail that survives from an earlier one shows only in the periods that it covers.
 - Membership is the days with one of the mutual's policies in force. An allowed lapse doesn't restart it, but doesn't count. Nor does a day on leave, unless the terms count leave or the member practiced in another job.
 - The years needed are counted in days, from the start of membership to its anniversary. In a common year, an anniversary or birthday of February 29 falls on March 1.
 - The forecast of the earliest retirement ignores leave and lapses that are recorded for the future. There's none unless one of the mutual's policies is in force today.
-- A history is refused if it repeats an id within its jobs, policies or incidents, names an unknown job or policy, or has dates that run backward. So is one with a job that runs past retirement, an incident on a day that wasn't practiced, or a job that begins during open-ended leave from all jobs, even on its first day.
+- A history is refused if it repeats an id within its jobs, policies or incidents, names an unknown job or policy, or has dates that run backward. So is one with a job that runs past a retirement, two retirements with no new job between them, an incident on a day that wasn't practiced, or a job that begins during open-ended leave from all jobs, even on its first day.

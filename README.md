@@ -54,13 +54,14 @@ Dates are written YYYY-MM-DD, and a range includes both ends. Lists may be in an
 | a policy's `tails?` | Each has `bought`, and `reporting`, which is `"unlimited"` or `{"through": DATE}`. |
 | `leave?` | Each has `from`, `through?` and `job?`. By default it's leave from every job. |
 | `incidents?` | Each has `id`, `job`, `occurred` and `notices?`, which are its advance reports, each with `policy` and `received`. |
-| `retired_after?` | The last day of practice. |
+| `retired_after?` | The last day of practice before the first retirement. Keep it if the member returns, since reports made under its free tail depend on it. |
+| `retired_again_after?` | A list, with the last day of practice before each later retirement. |
 
 [NOTES.md](NOTES.md) has the rules that were decided where the spec is silent.
 
 ## What's proved
 
-`assess` never panics. It refuses a history exactly when it has a repeated id, an unknown job or policy, an incident on a day that wasn't practiced, a job that runs past retirement, or a job that begins during open-ended leave from all jobs. The problem that it names is really there.
+`assess` never panics. It refuses a history exactly when it has a repeated id, an unknown job or policy, an incident on a day that wasn't practiced, a job that runs past a retirement, two retirements with no new job between them, or a job that begins during open-ended leave from all jobs. The problem that it names is really there.
 
 These hold for every assessment that it returns.
 
@@ -82,9 +83,9 @@ These hold for every assessment that it returns.
 
 **The free tail**
 
-- It takes reports exactly when the member retired old enough, with one of the mutual's policies in force, and with enough days of membership. Unless the terms allow a return, it ends on the eve of a new job, and nothing else ends it.
+- Each retirement earns one exactly when the member retired old enough, with one of the mutual's policies in force, and with enough days of membership. Unless the terms allow a return, it ends on the eve of a new job, and nothing else ends it.
 - The days counted are those of a tally that goes one day at a time, and the days needed reach exactly to the anniversary. If that's after the year 9999, it's only proved that they reach past the end of the calendar.
-- The stage, the unmet conditions and the date of a forfeit are right, and it's called granted on just the days when it takes reports.
+- The stage, the unmet conditions and the date of a forfeit are right, and it's called granted on just the days when the tail of the latest retirement so far takes reports.
 - With no more leave or lapses, retiring on the forecast date or later earns it, and retiring on any earlier day from today on doesn't.
 
 The proofs begin at the values given to `assess`, and end at the assessment. They're against the rules as [NOTES.md](NOTES.md) reads them, so they don't settle its open questions, and they don't cover running out of time or memory. The main claims are on `assess` and `stays_as_the_record_grows`, in cover.stet.

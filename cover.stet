@@ -237,17 +237,13 @@ pub proof fn stays_as_the_record_grows(
 fn benefits_of(history: History, terms: Terms) -> Benefits {
   claim result.grace_days == terms.grace_days
   claim if terms.free_tail is some(offer) {
-    result.free_tail == free_tail.reporting_days(history, offer)
+    result.free_tails == free_tail.earned(history, offer)
   } else {
-    result.free_tail is none
+    result.free_tails.is_empty()
   }
 
   Benefits {
     grace_days: terms.grace_days,
-    free_tail: if terms.free_tail is some(offer) {
-      free_tail.reporting_days(history, offer)
-    } else {
-      none
-    },
+    free_tails: if terms.free_tail is some(offer) { free_tail.earned(history, offer) } else { [] },
   }
 }

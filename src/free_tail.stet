@@ -12,7 +12,7 @@ import ./spans { Span, end_of_time }
 import ./terms { FreeTailTerms }
 
 pub data Progress {
-  as_of: Date,  // Today, or the last day of practice if the member has retired.
+  as_of: Date,  // Today, or the last day of practice before the latest retirement so far.
   stage: Stage,
   membership: Membership?,
   unmet: List<Condition>,
@@ -35,25 +35,33 @@ pub data Return { returned_on: Date }
 
 pub type Condition = policy_in_force | years | age
 
-// The days on which the free tail takes reports, if retirement earns it. They begin with the last
-// day of practice.
-pub fn reporting_days(history: History, terms: FreeTailTerms) -> Span? {
-  claim (result is not none)
-    == (history.retired_after is some(retired) and qualifies(history, terms, retired))
-  claim if result is some(days) { days.from == history.retired_after }
-
-  // Unless the terms allow it, nobody keeps the free tail after starting a new job.
-  claim if result is some(days) and not terms.survives_return {
-    every job in history.jobs { job.from <= days.from or days.through < job.from }
+// The days on which each free tail takes reports. Every retirement is judged by itself.
+pub fn earned(history: History, terms: FreeTailTerms) -> List<Span> {
+  claim every day: Date {
+    result.any(days => days.from == day)
+      == (history.retires_on(day) and qualifies(history, terms, day))
   }
 
-  // Nothing else ever ends it.
-  claim if result is some(days) and days.through != end_of_time {
-    not terms.survives_return
-      and history.jobs.any(job => time.days_between(days.through, job.from) == 1)
-  }
+  claim every days in result { ends_right(days, history, terms) }
 
-  retired = try history.retired_after
+  history.retirements().filter_map(retired => reporting_days(history, terms, retired))
+}
+
+// Unless the terms allow it, nobody keeps a free tail after starting a new job. Nothing else ever
+// ends one.
+spec fn ends_right(days: Span, history: History, terms: FreeTailTerms) -> Bool {
+  if terms.survives_return { return days.through == end_of_time }
+  history.jobs.all(job => job.from <= days.from or days.through < job.from)
+    and (days.through == end_of_time
+      or history.jobs.any(job => time.days_between(days.through, job.from) == 1))
+}
+
+// The days on which the free tail takes reports, if this retirement earns it. They begin with the
+// last day of practice.
+fn reporting_days(history: History, terms: FreeTailTerms, retired: Date) -> Span? {
+  claim (result is not none) == qualifies(history, terms, retired)
+  claim if result is some(days) { days.from == retired and ends_right(days, history, terms) }
+
   if not unmet_on(history, terms, retired).is_empty() { return none }
   returned = forfeited_on(history, terms, retired)
     else return Span { from: retired, through: end_of_time }
@@ -102,11 +110,12 @@ spec fn goes_on(history: History, today: Date, last_day: Date) -> Bool {
 }
 
 pub spec fn Progress.is_right(self, history: History, terms: FreeTailTerms, today: Date) -> Bool {
-  has_retired = history.retired_after is some(retired) and retired <= today
+  has_retired = any retired: Date { history.retires_on(retired) and retired <= today }
   is_earned = qualifies(history, terms, @as_of)
   new_jobs = history.jobs.filter(job => not terms.survives_return and @as_of < job.from <= today)
 
-  (if has_retired { history.retired_after == @as_of } else { @as_of == today })
+  (if has_retired { history.retires_on(@as_of) and @as_of <= today } else { @as_of == today })
+    and (every later: Date { not (history.retires_on(later) and @as_of < later <= today) })
     and matches_tally(@membership, tally_on(history, terms, time.epoch_day(@as_of)), terms)
     and (every condition: Condition {
       @unmet.count_of(condition) == Int(not condition.is_met(history, terms, @as_of))
@@ -127,14 +136,16 @@ pub spec fn Progress.is_right(self, history: History, terms: FreeTailTerms, toda
 pub fn progress(history: History, terms: FreeTailTerms, today: Date) -> Progress {
   claim result.is_right(history, terms, today)
 
-  // The member is told that it's granted on just the days when it takes reports.
+  // The member is told that it's granted on just the days when that retirement's tail takes
+  // reports.
   claim (result.stage is :granted)
-    == (reporting_days(history, terms) is some(days) and days.has(today))
+    == earned(history, terms).any(days => days.from == result.as_of and days.has(today))
 
-  as_of = min(history.retired_after else today, today)
+  retired = history.latest_retirement(today)
+  as_of = retired else today
   membership = membership_on(history, terms, as_of)
   unmet = unmet_on(history, terms, as_of)
-  stage: Stage = if history.retired_after != as_of {
+  stage: Stage = if retired is none {
     if unmet.is_empty() {
       :ready
     } else {
@@ -181,6 +192,14 @@ fn earliest_retirement(history: History, terms: FreeTailTerms, today: Date) -> D
 }
 
 fn forfeited_on(history: History, terms: FreeTailTerms, retired: Date) -> Date? {
+  claim match result {
+    some(day) => not terms.survives_return
+      and retired < day
+      and history.jobs.any(job => job.from == day)
+      and history.jobs.all(job => job.from <= retired or day <= job.from)
+    none => terms.survives_return or history.jobs.all(job => job.from <= retired)
+  }
+
   if terms.survives_return { return none }
   history.jobs.map(job => job.from).filter(began => began > retired).min()
 }

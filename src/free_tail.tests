@@ -29,7 +29,7 @@ test "the earliest retirement waits for both the years and the age" {
 
 test "retiring a day early misses it for good" {
   early = retiring(member_since("2020-01-01"), "2024-12-30")
-  expect reporting_days(early, five_years) is none
+  expect earned(early, five_years).is_empty()
   later = progress(early, five_years, date("2026-01-01"))
   expect (later.as_of, later.stage) == (date("2024-12-30"), :missed) and later.unmet == [:years]
 }
@@ -44,13 +44,13 @@ test "a planned retirement grants nothing until its day" {
   planned = retiring(member_since("2015-01-01"), "2025-06-30")
   expect stage_on("2025-06-29", planned) == :ready
   expect stage_on("2025-06-30", planned) == :granted
-  expect reporting_days(planned, five_years) == span("2025-06-30", "9999-12-31")
+  expect earned(planned, five_years) == [span("2025-06-30", "9999-12-31")]
 }
 
 test "a return to practice forfeits it, unless the terms say otherwise" {
   var history = retiring(member_since("2015-01-01"), "2025-06-30")
   history.jobs.push(job("locum", "2027-03-01"))
-  expect reporting_days(history, five_years) == span("2025-06-30", "2027-02-28")
+  expect earned(history, five_years) == [span("2025-06-30", "2027-02-28")]
   expect stage_on("2027-02-28", history) == :granted
   expect stage_on("2027-03-01", history) == :forfeited(Return { returned_on: date("2027-03-01") })
   expect stage_on("2027-03-01", history, FreeTailTerms { ..five_years, survives_return: true })

@@ -19,7 +19,7 @@ pub data History {
 
 pub History is Json
 
-// With no `through`, a job goes on until retirement, or for good if it began after that.
+// With no `through`, a job goes on until the next retirement, or for good if there's none.
 pub data Job { id: Id, from: Date, through: Date? = none }
   where from <= (through else end_of_time), "ends before it begins"
 
@@ -81,15 +81,37 @@ pub spec fn History.retires_on(self, day: Date) -> Bool {
   @retired_after == day or @retired_again_after.has(day)
 }
 
-// The days on which the member holds this job, including those on leave.
-pub fn History.employment(self, job: Job) -> Span {
-  last_day = match (job.through, @retired_after) {
-    (some(ended), _) => ended
-    (none, some(retired)) if job.from <= retired => retired
-    else => end_of_time
+// The last day of practice before each retirement, in no particular order.
+pub fn History.retirements(self) -> List<Date> {
+  claim every day: Date { result.has(day) == @retires_on(day) }
+
+  var days = copy @retired_again_after
+  if @retired_after is some(first) { days.push(first) }
+  days
+}
+
+// The last retirement on or before `day`.
+pub fn History.latest_retirement(self, day: Date) -> Date? {
+  claim if result is some(latest) { @retires_on(latest) and latest <= day }
+  claim every retired: Date {
+    if @retires_on(retired) and retired <= day { result is some(latest) and retired <= latest }
   }
 
-  Span { from: job.from, through: last_day }
+  @retirements().filter(retired => retired <= day).max()
+}
+
+// The days on which the member holds this job, including those on leave.
+pub fn History.employment(self, job: Job) -> Span {
+  Span { from: job.from, through: job.through else @next_retirement(job.from) }
+}
+
+// The first retirement on or after `day`, or the end of time if there's none.
+fn History.next_retirement(self, day: Date) -> Date {
+  claim day <= result and (@retires_on(result) or result == end_of_time)
+  claim every retired: Date { not (@retires_on(retired) and day <= retired < result) }
+
+  next = @retired_again_after.filter(retired => day <= retired).min() else end_of_time
+  if @retired_after is some(first) and day <= first { min(first, next) } else { next }
 }
 
 pub fn History.practices(self, job: Job, day: Date) -> Bool {

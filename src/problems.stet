@@ -148,10 +148,29 @@ pub fn check(history: History) {
   prove every id: Text { not Problem.unknown_policy(id).is_in(history) }
   prove every id: Text { not Problem.incident_outside_practice(id).is_in(history) }
 
-  retired = history.retired_after else return
+  check_retirements(history)
+}
+
+fn check_retirements(history: History) {
+  claim if fails problem { problem.is_in(history) }
+  claim if succeeds {
+    (every id: Text { not Problem.job_outlasts_retirement(id).is_in(history) })
+      and every day: Date { not Problem.retirement_without_return(day).is_in(history) }
+  }
+
+  retirements = history.retirements()
   for job in history.jobs {
-    if job.from <= retired < history.employment(job).through {
+    if job.through is some(ended) and retirements.any(retired => job.from <= retired < ended) {
       fail Problem.job_outlasts_retirement(job.id)
+    }
+  }
+
+  // Otherwise someone who retired too young could earn the free tail just by adding a later date.
+  for retired in retirements {
+    if retirements.any(
+      earlier => earlier < retired and not history.jobs.any(job => earlier < job.from <= retired)
+    ) {
+      fail Problem.retirement_without_return(retired)
     }
   }
 }

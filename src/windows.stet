@@ -10,7 +10,7 @@ pub type Basis = in_force | purchased_tail | free_tail | grace_period | advance_
 // What the mutual's terms add to its own policies, for one member.
 pub data Benefits {
   grace_days: Days = 0,
-  free_tail: Span? = none,  // The days on which it takes reports, from the last day of practice.
+  free_tails: List<Span> = [],  // The days on which each takes reports, from its retirement.
 }
 
 // A policy answers if the work was done within `work`, and the report arrives within `reporting`.
@@ -33,10 +33,9 @@ pub spec fn is_in_time(policy: Policy, benefits: Benefits, worked: Date, reporte
       or policy.issuer is :mutual
         and time.days_between(policy.through, reported) <= benefits.grace_days
       or policy.issuer is :mutual
-        and benefits.free_tail is some(days)
-        and policy.term().has(days.from)
-        and worked <= days.from
-        and days.has(reported))
+        and benefits.free_tails.any(
+          days => policy.term().has(days.from) and worked <= days.from and days.has(reported)
+        ))
 }
 
 // Whether the policy takes this report on this basis, and that basis ends on exactly `last_day`.
@@ -55,10 +54,11 @@ pub spec fn is_in_time_by(
       :purchased_tail =>
         policy.tails.any(tail => tail.bought <= reported and last_day == tail.reporting.last_day())
       :free_tail => policy.issuer is :mutual
-        and benefits.free_tail is some(days)
-        and policy.term().has(days.from)
-        and worked <= days.from <= reported
-        and last_day == days.through
+        and benefits.free_tails.any(
+          days => policy.term().has(days.from)
+            and worked <= days.from <= reported
+            and last_day == days.through
+        )
       :grace_period => policy.issuer is :mutual
         and benefits.grace_days > 0
         and policy.through <= reported
@@ -142,12 +142,7 @@ pub fn windows_of(policy: Policy, benefits: Benefits) -> List<Window> {
 
   if policy.issuer is :other { return windows }
 
-  if benefits.free_tail is some(reporting)
-      and policy.term().has(reporting.from)
-      and Span.between(policy.earliest_covered, reporting.from) is some(until_retirement) {
-    windows.push(Window { policy: policy.id, basis: :free_tail, work: until_retirement, reporting })
-  }
-
+  windows.append(benefits.free_tails.filter_map(days => free_tail_window(policy, days)))
   if benefits.grace_days > 0 {
     last_day = policy.through.plus_days(benefits.grace_days) else end_of_time
     prove every day: Date {
@@ -177,6 +172,13 @@ pub fn windows_of(policy: Policy, benefits: Benefits) -> List<Window> {
   }
 
   windows
+}
+
+// A free tail belongs to the policies in force at its retirement, for the work up to that day.
+fn free_tail_window(policy: Policy, reporting: Span) -> Window? {
+  if not policy.term().has(reporting.from) { return none }
+  work = try Span.between(policy.earliest_covered, reporting.from)
+  Window { policy: policy.id, basis: :free_tail, work, reporting }
 }
 
 // Whether this is the window that the tail adds to the policy.

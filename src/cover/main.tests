@@ -131,6 +131,11 @@ test "each contradiction is explained" with scenarios {
       `"retired_after": "2019-12-30", "born"`,
       "job 'urgent-care' runs past retirement; record a return to practice as a new job",
     ),
+    (
+      `"born"`,
+      `"retired_after": "2024-12-31", "retired_again_after": ["2026-12-31"], "born"`,
+      "the retirement after 2026-12-31 follows another, with no new job between them",
+    ),
   )
 
   with_tool(() => {

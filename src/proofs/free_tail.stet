@@ -5,13 +5,15 @@ part of free_tail
 pub proof fn stays_open(day: Date, a: History, b: History, terms: FreeTailTerms, reported: Date) {
   require agree_through(day, a, b), reported <= day
 
-  claim if reporting_days(a, terms) is some(days) and days.from < reported <= days.through {
-    reporting_days(b, terms) is some(kept) and kept.from == days.from and reported <= kept.through
-  }
-
-  if a.retired_after is some(retired) and retired < reported {
-    tallies_agree(day, a, b, terms, time.epoch_day(retired))
-    prove qualifies(a, terms, retired) == qualifies(b, terms, retired)
+  claim every days in earned(a, terms) {
+    if days.from < reported <= days.through {
+      earned(b, terms).any(kept => kept.from == days.from and reported <= kept.through)
+    }
+  } by {
+    if days.from < reported {
+      tallies_agree(day, a, b, terms, time.epoch_day(days.from))
+      prove qualifies(a, terms, days.from) == qualifies(b, terms, days.from)
+    }
   }
 }
 
