@@ -78,7 +78,7 @@ These hold for every assessment that it returns.
 
 - Each incident that has occurred is listed once, and no other is.
 - One that was properly reported is given, with no deadline, to the policy that received the first proper report. Nothing else has the basis "advance report". Any other incident is answered by the rules for periods.
-- It keeps that answer on every later day, whatever is recorded about the days after the report, such as a renewal, a tail, a retirement or a return to practice. This supposes the same terms, and that the longer history isn't refused. It doesn't cover a change to what the record says of the report's own day or earlier ones, such as a backdated job or tail.
+- It keeps that answer on every later day, whatever is recorded about other incidents or the days after the report, such as a renewal, a tail or its cancellation, a first or later retirement, or a return to practice. This supposes the same terms, and that the longer history isn't refused. It doesn't cover any other change to what the record says of the report's own day or earlier ones, such as a backdated job or tail, or an overwritten retirement.
 - Each improper report received so far is listed, with its true reason.
 
 **The free tail**

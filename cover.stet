@@ -191,7 +191,7 @@ pub fn assess(history: History, terms: Terms, today: Date) -> Assessment fails P
 }
 
 // Once an incident is properly reported, every later assessment gives it to the same policy, with
-// no deadline, whatever the record goes on to say about the days after that report.
+// no deadline, whatever the record goes on to say about other incidents or later days.
 pub proof fn stays_as_the_record_grows(
   history: History,
   grown: History,
@@ -204,6 +204,7 @@ pub proof fn stays_as_the_record_grows(
   require history.incidents.has(incident), incident.notices.has(notice)
   require is_proper(notice, incident, history, benefits_of(history, terms))
   require agree_through(notice.received, history, grown), notice.received <= today <= later
+  require grown.incidents.any(twin => is_same_incident(notice.received, incident, twin))
 
   claim if assess(history, terms, today) returns before
       and assess(grown, terms, later) returns after {

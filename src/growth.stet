@@ -4,7 +4,8 @@ import time { Date }
 import ./history { History, Incident, Job, Leave, Policy, Tail }
 
 // Whether two histories say the same about every day through `day`. After that they may differ in
-// any way, as by a renewal, a cancellation, a tail, leave, a retirement, a new job or a new report.
+// any way, as by a renewal, a cancellation, a tail, leave, a retirement or a new job. Incidents
+// aren't compared, since one may come to light years later.
 pub spec fn agree_through(day: Date, a: History, b: History) -> Bool {
   a.born == b.born and keeps_the_past(day, a, b) and keeps_the_past(day, b, a)
 }
@@ -25,9 +26,6 @@ spec fn keeps_the_past(day: Date, a: History, b: History) -> Bool {
     and (every leave in a.leave {
       day < leave.from or b.leave.any(twin => is_same_leave(day, leave, twin))
     })
-    and (every incident in a.incidents {
-      day < incident.occurred or b.incidents.any(twin => is_same_incident(day, incident, twin))
-    })
     and (every retired: Date {
       if a.retires_on(retired) and retired < day { b.retires_on(retired) }
     })
@@ -40,8 +38,12 @@ spec fn is_same_policy(day: Date, a: Policy, b: Policy, jobs: [Job]) -> Bool {
     and a.earliest_covered == b.earliest_covered
     and min(a.through, day) == min(b.through, day)
     and jobs.all(job => day < job.from or a.insures(job.id) == b.insures(job.id))
-    and a.tails.all(tail => day < tail.bought or b.tails.has(tail))
-    and b.tails.all(tail => day < tail.bought or a.tails.has(tail))
+    and a.tails.all(tail => day < tail.bought or b.tails.any(twin => is_same_tail(day, tail, twin)))
+    and b.tails.all(tail => day < tail.bought or a.tails.any(twin => is_same_tail(day, tail, twin)))
+}
+
+spec fn is_same_tail(day: Date, a: Tail, b: Tail) -> Bool {
+  a.bought == b.bought and min(a.reporting.last_day(), day) == min(b.reporting.last_day(), day)
 }
 
 spec fn is_same_leave(day: Date, a: Leave, b: Leave) -> Bool {
@@ -71,6 +73,7 @@ pub proof fn additions_agree(
   require day < renewal.from, day < tail.bought, day < new_job.from, day <= retired
 
   claim agree_through(day, history, history)
+  claim agree_through(day, history, History { ..history, incidents: grown.incidents })
   claim if grown == History { ..history, policies: grown.policies }
       and grown.policies == history.policies + [renewal] {
     agree_through(day, history, grown)
@@ -93,6 +96,14 @@ pub proof fn additions_agree(
   claim if grown == History { ..history, retired_again_after: grown.retired_again_after }
       and grown.retired_again_after == history.retired_again_after + [retired] {
     agree_through(day, history, grown)
+  } by {
+    prove every other: Date {
+      grown.retires_on(other) == (other == retired or history.retires_on(other))
+    }
+
+    prove every job in history.jobs {
+      min(grown.employment(job).through, day) == min(history.employment(job).through, day)
+    }
   }
 
   claim if grown == History { ..history, jobs: grown.jobs }

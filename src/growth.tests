@@ -43,6 +43,18 @@ test "reports stay through a renewal, a tail, a retirement and a return to pract
   expect answers[2] is :covered(Cover { policy: "old", basis: :purchased_tail, .. })
 }
 
+test "a report stays when its tail is later cut short, and an older incident comes to light" {
+  var history = doctor([policy("old", "2015-01-01", "2020-12-31", earliest: "2015-01-01")])
+  history.policies[0].tails.push(Tail { bought: date("2021-01-05"), reporting: :unlimited })
+  history.incidents.push(reported("fall", "old", "2022-06-01"))
+  expect answers_on("2022-06-01", history) == [held_by("old")]
+
+  history.policies[0].tails[0].reporting = :through(date("2022-06-01"))
+  history.incidents.push(reported("burn", "old", "2022-06-02"))
+  answers = answers_on("2030-01-01", history)
+  expect answers[0] == held_by("old") and answers[1] is :too_late(_)
+}
+
 // The record as it stood at the end of `day`, when nothing later was known.
 fn as_it_stood(history: History, day: Date) -> History {
   var past = History { ..history, retired_after: none }
