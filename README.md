@@ -61,7 +61,7 @@ Dates are written YYYY-MM-DD, and a range includes both ends. Lists may be in an
 
 ## What's proved
 
-`assess` never panics. It refuses a history exactly when it has a repeated id, an unknown job or policy, an incident on a day that wasn't practiced, a job that runs past a retirement, two retirements with no new job between them, or a job that begins during open-ended leave from all jobs. The problem that it names is really there.
+`assess` never panics, and never loops forever. It refuses a history exactly when it has a repeated id, an unknown job or policy, an incident on a day that wasn't practiced, a job that runs past a retirement, two retirements with no new job between them, or a job that begins during open-ended leave from all jobs. The problem that it names is really there.
 
 These hold for every assessment that it returns.
 

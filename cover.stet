@@ -75,6 +75,7 @@ pub fn JobPeriods.uncovered_days(self) -> Int {
 // Fails with a Problem if the history contradicts itself.
 pub fn assess(history: History, terms: Terms, today: Date) -> Assessment fails Problem {
   claim never panics
+  claim terminates
 
   // A history is refused exactly when it has a problem, and the one that's named is really there.
   claim if fails problem { problem.is_in(history) }

@@ -46,6 +46,7 @@ pub fn Span.cut_by(self, others: [Span]) -> List<Span> {
 
   var pieces = List<Span>(), rest = self
   loop {
+    decreases time.days_between(rest.from, @through)
     invariant @from <= rest.from and rest.through == @through
     invariant every day: Date {
       (@from <= day < rest.from) == pieces.any(done => done.has(day))
