@@ -97,10 +97,6 @@ pub proof fn additions_agree(
       and grown.retired_again_after == history.retired_again_after + [retired] {
     agree_through(day, history, grown)
   } by {
-    prove every other: Date {
-      grown.retires_on(other) == (other == retired or history.retires_on(other))
-    }
-
     prove every job in history.jobs {
       min(grown.employment(job).through, day) == min(history.employment(job).through, day)
     }

@@ -84,12 +84,15 @@ pub fn membership_on(history: History, terms: FreeTailTerms, day: Date) -> Membe
     prove epoch_day(piece.from) == done + 1
     prove time.days_between(joined, piece.through) == epoch_day(piece.through) - epoch_day(joined)
 
-    // No policy, leave or job begins or ends within a piece, so all of its days are alike.
+    // All the days of a piece are alike, since no policy begins or ends within it.
     prove every policy in history.policies {
       policy.issuer is :other or piece.is_uncut_by(policy.term())
     }
 
+    // Nor does any leave.
     prove every leave in history.leave { piece.is_uncut_by(leave.span()) }
+
+    // Nor does any job.
     prove every job in history.jobs { piece.is_uncut_by(history.employment(job)) }
     proof is_alike_throughout(history, piece)
     proof tally_over(history, terms, piece, epoch_day(piece.through))
