@@ -7,8 +7,11 @@ SPEC.md is a brief, so these are decisions that the mutual should confirm.
 2. **What is "properly reported"?** The policy that received the report would have answered a claim on the day that it arrived. The report's contents aren't judged.
 3. **What becomes of an incident whose reports were all improper?** It's treated like any other work of that day. A real policy may exclude incidents that the doctor already knew of, so each refused report is shown with its reason.
 4. **Is the free tail earned by anything but retirement?** No. Death and disability aren't modelled. A second retirement is judged like the first, so it can earn another, even after a forfeit. The alternative is one free tail in a lifetime.
-5. **Should a report that was once accepted survive a change to the past?** Today it doesn't, since each assessment judges it afresh. It can become improper if the terms change, or if a return to practice is entered late with a date on or before the report. Keeping it would need the record to say that it was accepted.
-6. **Does leave from a job that the member doesn't hold that day pause membership?** Yes, if they practice in no other job, though a day with no job and no leave counts. So leave that's left open after its job has ended can delay the free tail.
+5. **Should a report that was once accepted survive a change to the past?** Today it doesn't, since each assessment judges it afresh. It can become improper if the terms change, or if a return to practice is entered late with a date on or before the report. For example, cutting grace from 60 days to 30 uncovers an incident that was reported on day 45, years ago. New terms can take back a free tail in the same way. Keeping either would need dated terms, or a record of what was accepted. Until then, assess each member under the terms that they had.
+6. **Does leave from a job that the member doesn't hold that day pause membership?** Yes, if they practice in no other job, though a day with no job and no leave counts. So leave that's left open after its job has ended can cost the free tail, and with it all past cover. The alternative is to end that leave with its job, which grants more tails.
+7. **Is a job that begins during leave from every job really not practiced?** It's taken so, unless that leave has no end, which is refused. If a sabbatical from the clinic is entered without its `job`, a locum within it shows "0 days practiced, 0 uncovered", and a real gap is hidden. Leave that names the locum by mistake does the same. The alternative is to refuse such a history, which would also refuse a contract that really began during parental leave.
+8. **Can a member who has stopped working still earn the free tail?** Yes. Insured days with no job count, and a retirement needn't be a day of any job, so one year of practice and four of idle membership earn a five-year tail. The alternative is to count only days in a job, and to refuse a retirement on any other day.
+9. **Can a tail be bought at any time?** Yes, so one that's entered eleven years late covers even an incident whose report was refused. The alternative is a term that limits the days in which to buy one.
 
 ## Rules that must always hold
 1. A policy never answers for work before its earliest covered date, for work after it ended, or for a job that it doesn't insure. A tail only adds time to report.
@@ -21,7 +24,7 @@ SPEC.md is a brief, so these are decisions that the mutual should confirm.
 8. My history is refused only for a problem that it really has.
 
 ## Other rules
-- A policy takes no report before it begins, and a purchased tail takes none before it's bought. A tail on record is valid however late it was bought.
+- A policy takes no report before it begins, and a purchased tail takes none before it's bought.
 - The grace period and the free tail belong only to the mutual's own policies. The grace period follows each of them, even one that was renewed.
 - The deadline that's shown is that of the basis that answers now. A policy in force shows its last day, even if a tail or grace will follow.
 - If two of one policy's bases tie, a purchased tail is shown before the free tail, and either before grace.
@@ -34,5 +37,6 @@ SPEC.md is a brief, so these are decisions that the mutual should confirm.
 - Once a member has retired, the progress shown is that of their latest retirement so far. A tail that survives from an earlier one shows only in the periods that it covers.
 - Membership is the days with one of the mutual's policies in force. An allowed lapse doesn't restart it, but doesn't count. Nor does a day on leave, unless the terms count leave or the member practiced in another job.
 - The years needed are counted in days, from the start of membership to its anniversary. In a common year, an anniversary or birthday of February 29 falls on March 1.
-- The forecast of the earliest retirement ignores leave and lapses that are recorded for the future. There's none unless one of the mutual's policies is in force today.
+- The forecast of the earliest retirement ignores leave, lapses and a retirement that are recorded for the future, so it gives no warning if a planned retirement is too early. There's none unless one of the mutual's policies is in force today.
+- The date of birth isn't checked against the other dates.
 - A history is refused if it repeats an id within its jobs, policies or incidents, names an unknown job or policy, or has dates that run backward. So is one with a job that runs past a retirement, two retirements with no new job between them, an incident on a day that wasn't practiced, or a job that begins during open-ended leave from all jobs, even on its first day.

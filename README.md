@@ -102,4 +102,4 @@ Dates that run backward, a blank id and a negative number of days are refused as
 
 ## Speed
 
-Time grows with the square of the number of policies, for each job. The example takes about a millisecond, and 4,160 policies with 10 jobs, 1,000 spells of leave and 1,000 incidents take about 5 seconds.
+Time grows with the square of the number of policies and spells of leave, for each job. The example takes about a millisecond, and 4,160 policies with 10 jobs, 1,000 spells of leave and 1,000 incidents take about 5 seconds. 1,000 jobs held at once, with 1,000 spells of leave, take about 7.
