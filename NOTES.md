@@ -1,17 +1,11 @@
 # Notes
 
 ## Open questions
-SPEC.md is a brief, so these are decisions that the mutual should confirm.
+The ticket's three faults decide these. Each goes when its fault is fixed.
 
-1. **Which of several policies answers?** One that is in force, then the one that leaves the longest time to report, then the one that covers the latest work, then the lowest id. "Other insurance" clauses and limits of liability aren't modelled.
-2. **What is "properly reported"?** The policy that received the report would have answered a claim on the day that it arrived. The report's contents aren't judged.
-3. **What becomes of an incident whose reports were all improper?** It's treated like any other work of that day. A real policy may exclude incidents that the doctor already knew of, so each refused report is shown with its reason.
-4. **Is the free tail earned by anything but retirement?** No. Death and disability aren't modelled. A second retirement is judged like the first, so it can earn another, even after a forfeit. The alternative is one free tail in a lifetime.
 5. **Should a report that was once accepted survive a change to the past?** Today it doesn't, since each assessment judges it afresh. It can become improper if the terms change, or if a return to practice is entered late with a date on or before the report. For example, cutting grace from 60 days to 30 uncovers an incident that was reported on day 45, years ago. New terms can take back a free tail in the same way. Keeping either would need dated terms, or a record of what was accepted. Until then, assess each member under the terms that they had.
 6. **Does leave from a job that the member doesn't hold that day pause membership?** Yes, if they practice in no other job, though a day with no job and no leave counts. So leave that's left open after its job has ended can cost the free tail, and with it all past cover. The alternative is to end that leave with its job, which grants more tails.
 7. **Is a job that begins during leave from every job really not practiced?** It's taken so, unless that leave has no end, which is refused. If a sabbatical from the clinic is entered without its `job`, a locum within it shows "0 days practiced, 0 uncovered", and a real gap is hidden. Leave that names the locum by mistake does the same. The alternative is to refuse such a history, which would also refuse a contract that really began during parental leave.
-8. **Can a member who has stopped working still earn the free tail?** Yes. Insured days with no job count, and a retirement needn't be a day of any job, so one year of practice and four of idle membership earn a five-year tail. The alternative is to count only days in a job, and to refuse a retirement on any other day.
-9. **Can a tail be bought at any time?** Yes, so one that's entered eleven years late covers even an incident whose report was refused. The alternative is a term that limits the days in which to buy one.
 
 ## Rules that must always hold
 1. A policy never answers for work before its earliest covered date, for work after it ended, or for a job that it doesn't insure. A tail only adds time to report.
@@ -24,18 +18,24 @@ SPEC.md is a brief, so these are decisions that the mutual should confirm.
 8. My history is refused only for a problem that it really has.
 
 ## Other rules
+- Of several policies, the one that answers is one in force, then the one that leaves the longest time to report, then the one that covers the latest work, then the lowest id. "Other insurance" clauses and limits of liability aren't modelled.
 - A policy takes no report before it begins, and a purchased tail takes none before it's bought.
+- A tail can be bought at any time, so one that's entered years late covers even an incident whose report was refused.
 - The grace period and the free tail belong only to the mutual's own policies. The grace period follows each of them, even one that was renewed.
 - The deadline that's shown is that of the basis that answers now. A policy in force shows its last day, even if a tail or grace will follow.
 - If two of one policy's bases tie, a purchased tail is shown before the free tail, and either before grace.
+- A report is proper if the policy that received it would have answered a claim on the day that it arrived. Its contents aren't judged.
+- An incident whose reports were all improper is treated like any other work of that day. A real policy may exclude incidents that the doctor already knew of, so each refused report is shown with its reason.
 - Cover by report is for the incident alone. The rest of that day's work may still be uncovered.
 - If proper reports reach two policies on the same day, the lower id holds the incident.
 - Incidents and reports dated after today aren't listed or counted yet. A job that begins after today is listed with no days, and if it will forfeit the free tail, that deadline is already shown.
 - A job with no end stops at the next retirement. A job that begins after retirement is a return to practice, and its days are listed like any others.
+- Only retirement earns the free tail, and death and disability aren't modelled. A second retirement is judged like the first, so it can earn another, even after a forfeit.
 - The free tail has no deadline, unless it's forfeited. It attaches to the mutual's policies that are in force on the last day of practice, for work up to that day, so it mends no earlier gap.
 - A return to practice ends the free tail on the eve of the new job, unless the terms say that it survives. Incidents already reported under it stay.
 - Once a member has retired, the progress shown is that of their latest retirement so far. A tail that survives from an earlier one shows only in the periods that it covers.
 - Membership is the days with one of the mutual's policies in force. An allowed lapse doesn't restart it, but doesn't count. Nor does a day on leave, unless the terms count leave or the member practiced in another job.
+- Insured days with no job count as membership, and a retirement needn't be a day of any job. So one year of practice and four of idle membership earn a five-year tail.
 - The years needed are counted in days, from the start of membership to its anniversary. In a common year, an anniversary or birthday of February 29 falls on March 1.
 - The forecast of the earliest retirement ignores leave, lapses and a retirement that are recorded for the future, so it gives no warning if a planned retirement is too early. There's none unless one of the mutual's policies is in force today.
 - The date of birth isn't checked against the other dates.
