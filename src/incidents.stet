@@ -119,7 +119,7 @@ pub fn outcome_of(
 
   refused = incident.notices
     .filter(
-      notice => notice.received <= today and not is_accepted(notice, incident, history, benefits)
+      notice => notice.received <= today and not is_taken(notice, incident, history, benefits)
     )
     .map(notice => Refusal { notice, reason: reason_to_refuse(notice, incident, history) })
   Outcome {
@@ -134,7 +134,7 @@ pub fn outcome_of(
 fn answer_for(incident: Incident, history: History, benefits: Benefits, today: Date) -> Answer {
   claim answers_right(result, incident, history, benefits, today)
 
-  if first_accepted(incident, history, benefits) is some(notice) and notice.received <= today {
+  if first_taken(incident, history, benefits) is some(notice) and notice.received <= today {
     return :covered(Cover { policy: notice.policy, basis: :advance_report, reporting: :unlimited })
   }
 
@@ -158,18 +158,18 @@ pub proof fn stays_with_its_policy(
 }
 
 // Of two that were received on the same day, this is the one to the lower id.
-fn first_accepted(incident: Incident, history: History, benefits: Benefits) -> Notice? {
+fn first_taken(incident: Incident, history: History, benefits: Benefits) -> Notice? {
   claim match result {
     some(first) => is_first_proper(first, incident, history, benefits)
     none => not incident.notices.any(notice => is_proper(notice, incident, history, benefits))
   }
 
   incident.notices
-    .filter(notice => is_accepted(notice, incident, history, benefits))
+    .filter(notice => is_taken(notice, incident, history, benefits))
     .min_by(notice => (notice.received, notice.policy[..]))
 }
 
-fn is_accepted(notice: Notice, incident: Incident, history: History, benefits: Benefits) -> Bool {
+fn is_taken(notice: Notice, incident: Incident, history: History, benefits: Benefits) -> Bool {
   claim result == is_proper(notice, incident, history, benefits)
 
   history.policies.any(
@@ -180,7 +180,7 @@ fn is_accepted(notice: Notice, incident: Incident, history: History, benefits: B
   )
 }
 
-// Explains a report that wasn't accepted.
+// Explains a report that wasn't proper.
 fn reason_to_refuse(notice: Notice, incident: Incident, history: History) -> Reason {
   policy = history.policies.first_where(policy => policy.id == notice.policy)
     else panic("problems.check refuses a report to an unknown policy")
