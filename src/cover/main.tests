@@ -17,6 +17,13 @@ fn run_changed(part: Str, replacement: Str) -> CommandResult {
   run_command("terms changed --today 2027-01-08")
 }
 
+// Runs the tool on 2027-03-01, with 30 days of grace and a free tail after five years.
+fn run_on(history: Str, options: Str = "") -> CommandResult {
+  write_file("offered", `{"grace_days": 30, "free_tail": {"years": 5, "min_age": 55}}`)
+  write_file("history", history)
+  run_command("offered history --today 2027-03-01 {options}")
+}
+
 test "the example's report" with scenarios {
   with_tool(() => {
     expect run_command("terms rao --today 2027-01-08")
@@ -95,6 +102,61 @@ test "a free tail that survives a return also survives a second retirement" with
     expect printed.contains("2010-01-01 to 2015-12-31  covered  M1, free tail with no deadline\n")
     expect printed.contains("Job locum: 1,826 days practiced, 1,826 uncovered\n")
     expect printed.contains("Free tail: not earned by retirement, 2022-12-31\n")
+  })
+}
+
+// The report came 45 days after its policy ended, when grace was 60 days.
+const accepted_on_day_45 = """
+  \{"member": "Dr. Rao", "born": "1955-01-01",
+   "jobs": [\{"id": "clinic", "from": "2020-01-01", "through": "2020-12-31"}],
+   "policies": [\{"id": "M1", "issuer": "mutual", "from": "2020-01-01", "through": "2020-12-31",
+     "earliest_covered": "2020-01-01"}],
+   "incidents": [\{"id": "fall", "job": "clinic", "occurred": "2020-06-01",
+     "notices": [\{"policy": "M1", "received": "2021-02-14", "accepted": true}]}]}
+  """
+
+test "an accepted report stays when grace is cut, and covers no other work" with scenarios {
+  with_tool(() => {
+    expect run_on(accepted_on_day_45) == CommandResult {
+      stdout: """
+        Dr. Rao, if a claim arrived on 2027-03-01
+
+        Job clinic: 366 days practiced, 366 uncovered
+          2020-01-01 to 2020-12-31  UNCOVERED  M1 took reports only through 2021-01-30
+
+        Incident fall, in job clinic
+          2020-06-01  covered  M1, held by an advance report with no deadline
+
+        Free tail: not yet earned
+          Missing: a policy of the mutual's in force, the years of membership
+
+        """,
+    }
+  })
+}
+
+fn refused_in(history: Str) -> Text {
+  json.parse(run_on(history, "--json").stdout).at("incidents").item(0).at("refused").json()
+}
+
+test "a report that isn't marked as accepted is judged under the terms supplied" with scenarios {
+  history = accepted_on_day_45.replace(`, "accepted": true`, each("", `, "accepted": false`))
+  with_tool(() => {
+    expect run_on(history).stdout
+      .contains("  2020-06-01  UNCOVERED  M1 took reports only through 2021-01-30\n")
+    expect refused_in(history)
+      == `[{"notice":{"policy":"M1","received":"2021-02-14","accepted":false},`
+        + `"reason":"report_outside_dates"}]`
+  })
+}
+
+test "an accepted report can't bring in work before the earliest covered date" with scenarios {
+  history = accepted_on_day_45.replace(`covered": "2020-01-01"`, `covered": "2020-07-01"`)
+  with_tool(() => {
+    expect run_on(history).stdout.contains("  2020-06-01  UNCOVERED  no policy reaches this work\n")
+    expect refused_in(history)
+      == `[{"notice":{"policy":"M1","received":"2021-02-14","accepted":true},`
+        + `"reason":"work_outside_dates"}]`
   })
 }
 
