@@ -134,12 +134,14 @@ pub fn assess(history: History, terms: Terms, today: Date) -> Assessment fails P
     }
   }
 
+  // The same goes for an incident, however its reports are marked, and the job has to be insured.
   claim if succeeds {
     every outcome in result.incidents {
       if outcome.answer is :covered(cover) {
         every policy in history.policies {
           if policy.id == cover.policy {
             policy.earliest_covered <= outcome.occurred <= policy.through
+              and policy.insures(outcome.job)
           }
         }
       }
@@ -233,6 +235,33 @@ pub proof fn stays_as_the_record_grows(
     same_holder(
       notice, history, grown, terms, incident, twin, held.answer, kept.answer, today, later,
     )
+  }
+}
+
+// Once a report is accepted and proper, no change of terms leaves its incident uncovered.
+pub proof fn stays_covered_under_any_terms(
+  history: History,
+  terms: Terms,
+  new_terms: Terms,
+  incident: Incident,
+  notice: Notice,
+  today: Date,
+) {
+  require history.incidents.has(incident), incident.notices.has(notice)
+  require notice.accepted, is_proper(notice, incident, history, benefits_of(history, terms))
+  require notice.received <= today
+
+  claim if assess(history, new_terms, today) returns after {
+    any kept in after.incidents {
+      kept.incident == incident.id
+        and kept.answer is :covered(cover)
+        and cover.basis is :advance_report
+        and cover.reporting is :unlimited
+    }
+  }
+
+  if assess(history, new_terms, today) returns after {
+    has_outcome(incident, history, benefits_of(history, new_terms), today, after.incidents)
   }
 }
 

@@ -94,7 +94,8 @@ fn some_incident(edit rng: Rng, history: History) -> Incident {
   var notices = List<Notice>()
   for policy in history.policies {
     if flip(edit rng) {
-      notices.push(Notice { policy: policy.id, received: max(occurred, some_day(edit rng)) })
+      received = max(occurred, some_day(edit rng))
+      notices.push(Notice { policy: policy.id, received, accepted: rng.below(4) == 0 })
     }
   }
 

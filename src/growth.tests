@@ -1,4 +1,5 @@
-// Assesses a record as it stood on the day of a report, and again once more has been added.
+// Assesses a record as it stood on the day of a report, and again once more has been added or the
+// terms have changed.
 import ./answers { Answer, Cover }
 import ./careers { random_career }
 import ../cover { assess }
@@ -100,4 +101,25 @@ test "on random careers, the policy that held an incident on the day still holds
   }
 
   expect grown > 500
+}
+
+test "on random careers, a report that's marked once it's proper outlasts every benefit" {
+  later = date("2030-01-01")
+  var saved = 0
+  for seed in 0..10_000 {
+    career = random_career(u64(seed))
+    before = assess(career.history, career.terms, later) catch _ { continue }
+    [held] = before.incidents else continue
+    if held.answer is not :covered(Cover { basis: :advance_report, .. }) { continue }
+
+    var marked = copy career.history
+    for edit notice in marked.incidents[0].notices {
+      if not held.refused.any(refusal => refusal.notice == notice) { notice.accepted = true }
+    }
+
+    expect assess(marked, Terms {}, later).incidents == [held]
+    if assess(career.history, Terms {}, later).incidents != [held] { saved += 1 }
+  }
+
+  expect saved > 20  // Without the marks, these would have changed.
 }

@@ -53,7 +53,11 @@ pub data Incident { id: Id, job: Id, occurred: Date, notices: List<Notice> = [] 
   where notices.all(notice => occurred <= notice.received), "was reported before it occurred"
 
 // A report of an incident to one policy, ahead of any claim.
-pub data Notice { policy: Id, received: Date }
+pub data Notice {
+  policy: Id,
+  received: Date,
+  accepted: Bool = false,  // If so, it's never too late, whatever the terms now say.
+}
 
 pub fn Deadline.last_day(self) -> Date {
   match self {

@@ -17,17 +17,24 @@ pub data Refusal { notice: Notice, reason: Reason }
 
 pub type Reason = job_not_insured | work_outside_dates | report_outside_dates
 
-// A report is proper if the policy that received it would have taken a claim on that day.
+// A report is proper if the policy that received it would have taken a claim on that day. One that
+// was accepted is never too late, but has to meet every other condition.
 pub spec fn is_proper(
   notice: Notice,
   incident: Incident,
   history: History,
   benefits: Benefits,
 ) -> Bool {
-  history.policies.any(
-    policy => policy.id == notice.policy
-      and takes_claim(policy, benefits, incident.job, incident.occurred, notice.received)
-  )
+  any policy in history.policies {
+    policy.id == notice.policy
+      and if notice.accepted {
+        policy.from <= notice.received
+          and policy.insures(incident.job)
+          and policy.earliest_covered <= incident.occurred <= policy.through
+      } else {
+        takes_claim(policy, benefits, incident.job, incident.occurred, notice.received)
+      }
+  }
 }
 
 // Whether no proper report came before this one, or on the same day to a lower id.

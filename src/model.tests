@@ -191,7 +191,7 @@ fn was_proper(career: Career, earned_on: [Date], incident: Incident, notice: Not
     .flat_map(
       policy => routes(career, earned_on, policy, incident.job, incident.occurred, notice.received)
     )
-    .any(route => notice.received <= route.last_report)
+    .any(route => notice.accepted or notice.received <= route.last_report)
 }
 
 // Checks one career, and adds the kinds of answer that came up to `seen`.
