@@ -3,12 +3,11 @@
 ## Open questions
 The ticket's three faults decide these. Each goes when its fault is fixed.
 
-5. **Should a report that was once accepted survive a change to the past?** Today it doesn't, since each assessment judges it afresh. It can become improper if the terms change, or if a return to practice is entered late with a date on or before the report. For example, cutting grace from 60 days to 30 uncovers an incident that was reported on day 45, years ago. New terms can take back a free tail in the same way. Keeping either would need dated terms, or a record of what was accepted. Until then, assess each member under the terms that they had.
 6. **Does leave from a job that the member doesn't hold that day pause membership?** Yes, if they practice in no other job, though a day with no job and no leave counts. So leave that's left open after its job has ended can cost the free tail, and with it all past cover. The alternative is to end that leave with its job, which grants more tails.
 7. **Is a job that begins during leave from every job really not practiced?** It's taken so, unless that leave has no end, which is refused. If a sabbatical from the clinic is entered without its `job`, a locum within it shows "0 days practiced, 0 uncovered", and a real gap is hidden. Leave that names the locum by mistake does the same. The alternative is to refuse such a history, which would also refuse a contract that really began during parental leave.
 
 ## Rules that must always hold
-1. A policy never answers for work before its earliest covered date, for work after it ended, or for a job that it doesn't insure. A tail only adds time to report.
+1. A policy never answers for work before its earliest covered date, for work after it ended, or for a job that it doesn't insure. A tail, or marking a report as accepted, only adds time to report.
 2. I'm never told that I'm covered when it's too late to report, and never told that I'm uncovered while some policy would answer.
 3. Every day that I practiced is listed exactly once for each job, as covered or uncovered, and no other day is listed.
 4. An incident that I properly reported stays with the policy that received the report, however much time passes, and whatever is recorded about later days.
@@ -16,6 +15,7 @@ The ticket's three faults decide these. Each goes when its fault is fixed.
 6. If I report by the deadline that I'm shown, I'm in time, as long as my record doesn't change.
 7. If I retire on the date that's forecast, with no more leave or lapses, I get the free tail.
 8. My history is refused only for a problem that it really has.
+9. Once my report is accepted and proper, no change of terms leaves that incident uncovered.
 
 ## Other rules
 - Of several policies, the one that answers is one in force, then the one that leaves the longest time to report, then the one that covers the latest work, then the lowest id. "Other insurance" clauses and limits of liability aren't modelled.
@@ -24,7 +24,9 @@ The ticket's three faults decide these. Each goes when its fault is fixed.
 - The grace period and the free tail belong only to the mutual's own policies. The grace period follows each of them, even one that was renewed.
 - The deadline that's shown is that of the basis that answers now. A policy in force shows its last day, even if a tail or grace will follow.
 - If two of one policy's bases tie, a purchased tail is shown before the free tail, and either before grace.
-- A report is proper if the policy that received it would have answered a claim on the day that it arrived. Its contents aren't judged.
+- A report is proper if the policy that received it would have answered a claim on the day that it arrived. Its contents aren't judged. One that's marked as accepted is never too late, but the policy still has to have begun by then, insure the job and reach the day of the work.
+- The first proper report holds the incident, marked or not. So new terms that make an earlier, unmarked report proper or improper can move the incident to another policy.
+- A report that isn't marked can become improper if a return to practice is entered late, with a date on or before it.
 - An incident whose reports were all improper is treated like any other work of that day. A real policy may exclude incidents that the doctor already knew of, so each refused report is shown with its reason.
 - Cover by report is for the incident alone. The rest of that day's work may still be uncovered.
 - If proper reports reach two policies on the same day, the lower id holds the incident.

@@ -53,9 +53,11 @@ Dates are written YYYY-MM-DD, and a range includes both ends. Lists may be in an
 | `policies` | Each has `id`, `issuer` (`"mutual"` or `"other"`), `from`, `through`, `earliest_covered`, `only_jobs?` (a list of ids; by default it insures all) and `tails?`. |
 | a policy's `tails?` | Each has `bought`, and `reporting`, which is `"unlimited"` or `{"through": DATE}`. |
 | `leave?` | Each has `from`, `through?` and `job?`. By default it's leave from every job. |
-| `incidents?` | Each has `id`, `job`, `occurred` and `notices?`, which are its advance reports, each with `policy` and `received`. |
+| `incidents?` | Each has `id`, `job`, `occurred` and `notices?`, which are its advance reports, each with `policy`, `received` and `accepted?` (false). An accepted report is never too late. It's proper if the policy had begun when it was received, insures the job, and reaches the day of the work. |
 | `retired_after?` | The last day of practice before the first retirement. Keep it if the member returns, since reports made under its free tail depend on it. |
 | `retired_again_after?` | A list, with the last day of practice before each later retirement. |
+
+Terms have no dates. Unmarked reports and free tails are judged under the terms supplied, so new terms can take either back. Mark each report that was accepted, and assess retired members under the terms that they retired under.
 
 [NOTES.md](NOTES.md) has the rules that were decided where the spec is silent.
 
@@ -79,6 +81,8 @@ These hold for every assessment that it returns.
 - Each incident that has occurred is listed once, and no other is.
 - One that was properly reported is given, with no deadline, to the policy that received the first proper report. Nothing else has the basis "advance report". Any other incident is answered by the rules for periods.
 - It keeps that answer on every later day, whatever is recorded about other incidents or the days after the report, such as a renewal, a tail or its cancellation, a first or later retirement, or a return to practice. This supposes the same terms, and that the longer history isn't refused. It doesn't cover any other change to what the record says of the report's own day or earlier ones, such as a backdated job or tail, or an overwritten retirement.
+- Once a report is accepted and proper, its incident is covered with no deadline under any terms.
+- No mark gives an incident to a policy that doesn't insure its job, or doesn't reach the day of the work.
 - Each improper report received so far is listed, with its true reason.
 
 **The free tail**
@@ -88,7 +92,7 @@ These hold for every assessment that it returns.
 - The stage, the unmet conditions and the date of a forfeit are right, and it's called granted on just the days when the tail of the latest retirement so far takes reports.
 - With no more leave or lapses, retiring on the forecast date or later earns it, and retiring on any earlier day from today on doesn't.
 
-The proofs begin at the values given to `assess`, and end at the assessment. They're against the rules as [NOTES.md](NOTES.md) reads them, so they don't settle its open questions, and they don't cover running out of time or memory. The main claims are on `assess` and `stays_as_the_record_grows`, in cover.stet.
+The proofs begin at the values given to `assess`, and end at the assessment. They're against the rules as [NOTES.md](NOTES.md) reads them, so they don't settle its open questions, and they don't cover running out of time or memory. The main claims are in cover.stet.
 
 ## What's only tested
 

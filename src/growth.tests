@@ -108,7 +108,8 @@ test "on random careers, a report that's marked once it's proper outlasts every 
   var saved = 0
   for seed in 0..10_000 {
     career = random_career(u64(seed))
-    before = assess(career.history, career.terms, later) catch _ { continue }
+    generous = Terms { ..career.terms, grace_days: 365 }
+    before = assess(career.history, generous, later) catch _ { continue }
     [held] = before.incidents else continue
     if held.answer is not :covered(Cover { basis: :advance_report, .. }) { continue }
 

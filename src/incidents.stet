@@ -182,8 +182,13 @@ fn is_taken(notice: Notice, incident: Incident, history: History, benefits: Bene
   history.policies.any(
     policy => policy.id == notice.policy
       and policy.insures(incident.job)
-      and windows_of(policy, benefits)
-        .any(window => window.admits(incident.occurred, notice.received))
+      and if notice.accepted {
+        policy.from <= notice.received
+          and policy.earliest_covered <= incident.occurred <= policy.through
+      } else {
+        windows_of(policy, benefits)
+          .any(window => window.admits(incident.occurred, notice.received))
+      }
   )
 }
 

@@ -9,12 +9,16 @@ fn insured() -> History {
   ])
 }
 
-fn outcome(occurred: Str, notices: [(Str, Str)], today: Str) -> Outcome {
+fn outcome(occurred: Str, notices: [(Str, Str)], today: Str, accepted_by: [Str] = []) -> Outcome {
   incident = Incident {
     id: "fall",
     job: "clinic",
     occurred: date(occurred),
-    notices: notices.map(((id, received)) => Notice { policy: id, received: date(received) }),
+    notices: notices.map(((id, received)) => Notice {
+      policy: id,
+      received: date(received),
+      accepted: accepted_by.has(id),
+    }),
   }
 
   outcome_of(incident, insured(), Benefits { grace_days: 30 }, date(today))
@@ -55,4 +59,28 @@ test "of two proper reports on one day, the one to the lower id holds it" {
   notices = [("old", "2021-01-15"), ("new", "2021-01-15")]
   expect outcome("2019-05-01", notices, "2024-01-01").answer == held_by("new")
   expect outcome("2019-05-01", notices.reversed(), "2024-01-01").answer == held_by("new")
+}
+
+test "an accepted report is never too late, but counts only once it has been received" {
+  notices = [("old", "2059-12-31")]
+  expect outcome("2019-05-01", notices, "2059-12-31", ["old"]).answer == held_by("old")
+  expect outcome("2019-05-01", notices, "2059-12-30", ["old"]).answer is :too_late(_)
+}
+
+test "an accepted report is refused if its policy hadn't begun, or doesn't reach the work" {
+  (occurred, id, received, reason) = each(
+    ("2019-05-01", "new", "2020-12-31", Reason.report_outside_dates),
+    ("2017-12-31", "new", "2021-01-01", Reason.work_outside_dates),
+    ("2021-01-01", "old", "2021-01-01", Reason.work_outside_dates),
+    ("2019-05-01", "ward", "2021-01-01", Reason.job_not_insured),
+  )
+
+  found = outcome(occurred, [(id, received)], "2060-01-01", [id])
+  expect found.answer is :too_late(_) and found.refused.map(refusal => refusal.reason) == [reason]
+}
+
+test "the first proper report holds it, marked or not" {
+  marked = each("old", "new")
+  notices = [("new", "2021-01-02"), ("old", "2021-01-01")]
+  expect outcome("2019-05-01", notices, "2024-01-01", [marked]).answer == held_by("old")
 }
