@@ -160,6 +160,46 @@ test "an accepted report can't bring in work before the earliest covered date" w
   })
 }
 
+// The member never came back to the clinic, and stayed insured for a year between jobs.
+const leave_left_open = """
+  \{"member": "Dr. Rao", "born": "1955-01-01", "retired_after": "2026-12-31",
+   "jobs": [\{"id": "clinic", "from": "2021-06-01", "through": "2023-06-30"},
+     \{"id": "ward", "from": "2024-07-01"}],
+   "policies": [\{"id": "M1", "issuer": "mutual", "from": "2021-06-01", "through": "2026-12-31",
+     "earliest_covered": "2021-06-01"}],
+   "leave": [\{"from": "2023-06-01", "job": "clinic"}]}
+  """
+
+test "leave from a job that has ended doesn't cost the free tail" with scenarios {
+  with_tool(() => {
+    expect run_on(leave_left_open).stdout == """
+      Dr. Rao, if a claim arrived on 2027-03-01
+
+      Job clinic: 730 days practiced, 0 uncovered
+        2021-06-01 to 2023-05-31  covered  M1, free tail with no deadline
+
+      Job ward: 914 days practiced, 0 uncovered
+        2024-07-01 to 2026-12-31  covered  M1, free tail with no deadline
+
+      Free tail: granted on retirement, 2026-12-31
+        2,010 days counted since 2021-06-01, of 1,826 needed
+
+      """
+  })
+}
+
+test "leave from all jobs pauses membership even between jobs" with scenarios {
+  history = leave_left_open.replace(`"job": "clinic"`, `"through": "2024-06-30"`)
+  with_tool(() => {
+    expect run_on(history).stdout.ends_with("""
+      Free tail: not earned by retirement, 2026-12-31
+        1,644 days counted since 2021-06-01, of 1,826 needed
+        Missing: the years of membership
+
+      """)
+  })
+}
+
 test "a wrong history exits with 1, and says what's wrong" with scenarios {
   with_tool(() => {
     expect run_changed("M-23", "M-18")
