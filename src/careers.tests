@@ -45,7 +45,7 @@ pub fn random_career(seed: u64) -> Career {
 
   for _ in 0..rng.below(3) {
     days = some_days(edit rng)
-    job: Text? = if flip(edit rng) { "job0" } else { none }
+    job: Text? = if flip(edit rng) { "job{rng.below(history.jobs.size)}" } else { none }
     through: Date? = if rng.below(6) > 0 { days.through } else { none }
     history.leave.push(Leave { from: days.from, through, job })
   }

@@ -118,18 +118,22 @@ fn History.next_retirement(self, day: Date) -> Date {
   if @retired_after is some(first) and day <= first { min(first, next) } else { next }
 }
 
+// A job is held from its first day through its last, or through the retirement that ends it.
+pub spec fn History.holds(self, job: Job, day: Date) -> Bool {
+  job.from <= day
+    and (if job.through is some(ended) { day <= ended })
+    and (if job.through is none {
+      every retired: Date { not (@retires_on(retired) and job.from <= retired < day) }
+    })
+}
+
 pub fn History.practices(self, job: Job, day: Date) -> Bool {
   claim result
-    == (job.from <= day
-      and (if job.through is some(ended) { day <= ended })
-      and (if job.through is none {
-        every retired: Date { not (@retires_on(retired) and job.from <= retired < day) }
-      })
-      and every leave in @leave {
-        day < leave.from
-          or leave.through is some(last) and last < day
-          or leave.job is some(id) and id != job.id
-      })
+    == (@holds(job, day) and every leave in @leave {
+      day < leave.from
+        or leave.through is some(last) and last < day
+        or leave.job is some(id) and id != job.id
+    })
 
   @employment(job).has(day) and not @leave.any(leave => leave.excuses(job, day))
 }
@@ -137,8 +141,10 @@ pub fn History.practices(self, job: Job, day: Date) -> Bool {
 // Leave from one job doesn't make this true while the member practices in another.
 pub fn History.is_away(self, day: Date) -> Bool {
   claim result
-    == ((any leave in @leave { leave.from <= day <= (leave.through else day) })
-      and every job in @jobs { not @practices(job, day) })
+    == ((any leave in @leave {
+      leave.from <= day <= (leave.through else day)
+        and (leave.job is none or any job in @jobs { leave.job == job.id and @holds(job, day) })
+    }) and every job in @jobs { not @practices(job, day) })
 
   @leave.any(leave => leave.span().has(day)) and not @jobs.any(job => @practices(job, day))
 }

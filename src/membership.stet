@@ -3,7 +3,7 @@ part proofs/membership
 
 import time { Date, date_of_epoch_day, epoch_day }
 import ./growth { agree_through }
-import ./history { History }
+import ./history { History, Leave }
 import ./spans { Span }
 import ./terms { FreeTailTerms }
 
@@ -118,6 +118,28 @@ pub fn membership_on(history: History, terms: FreeTailTerms, day: Date) -> Membe
   }
 
   membership
+}
+
+// Leave from a job never costs a day of membership on which the member didn't hold that job.
+pub proof fn leave_costs_no_day_outside_its_job(
+  history: History,
+  with_leave: History,
+  leave: Leave,
+  terms: FreeTailTerms,
+  day: Date,
+) {
+  require with_leave == History { ..history, leave: with_leave.leave }
+  require with_leave.leave.all(each => each == leave or history.leave.has(each))
+  require leave.job is some(id)
+    and not history.jobs.any(job => job.id == id and history.holds(job, day))
+
+  claim if is_counted(history, terms, day) { is_counted(with_leave, terms, day) }
+}
+
+// Whether the day adds to the days counted.
+spec fn is_counted(history: History, terms: FreeTailTerms, day: Date) -> Bool {
+  before = tally_on(history, terms, epoch_day(day) - 1).map(tally => tally.counted) else 0
+  tally_on(history, terms, epoch_day(day)) is some(tally) and tally.counted > before
 }
 
 // The days from a date to its anniversary. In a common year, that of February 29 is March 1.

@@ -21,13 +21,16 @@ fn retirements(career: Career) -> List<Date> {
   all.sorted()
 }
 
-fn practiced(career: Career, job: Job, day: Date) -> Bool {
+fn held(career: Career, job: Job, day: Date) -> Bool {
   if day < job.from or job.through is some(last) and day > last { return false }
-  if retirements(career).any(retired => job.from <= retired and retired < day) { return false }
+  not retirements(career).any(retired => job.from <= retired and retired < day)
+}
 
-  not career.history.leave.any(
-    leave => leave.from <= day <= (leave.through else day) and (leave.job else job.id) == job.id
-  )
+fn practiced(career: Career, job: Job, day: Date) -> Bool {
+  held(career, job, day)
+    and not career.history.leave.any(
+      leave => leave.from <= day <= (leave.through else day) and (leave.job else job.id) == job.id
+    )
 }
 
 // Every reason to refuse a career. A random one has no wrong ids, so only its dates are looked at.
@@ -80,7 +83,11 @@ fn membership(career: Career, offer: FreeTailTerms, last: Date) -> (Date, Int)? 
 
     if lapse > 0 { continue }
     since = since else day
-    on_leave = career.history.leave.any(leave => leave.from <= day <= (leave.through else day))
+    on_leave = career.history.leave.any(
+      leave => leave.from <= day <= (leave.through else day)
+        and (leave.job is none
+          or career.history.jobs.any(job => leave.job == job.id and held(career, job, day)))
+    )
     at_work = career.history.jobs.any(job => practiced(career, job, day))
     if offer.leave_counts or at_work or not on_leave { counted += 1 }
   }
