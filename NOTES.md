@@ -3,7 +3,6 @@
 ## Open questions
 The ticket's three faults decide these. Each goes when its fault is fixed.
 
-6. **Does leave from a job that the member doesn't hold that day pause membership?** Yes, if they practice in no other job, though a day with no job and no leave counts. So leave that's left open after its job has ended can cost the free tail, and with it all past cover. The alternative is to end that leave with its job, which grants more tails.
 7. **Is a job that begins during leave from every job really not practiced?** It's taken so, unless that leave has no end, which is refused. If a sabbatical from the clinic is entered without its `job`, a locum within it shows "0 days practiced, 0 uncovered", and a real gap is hidden. Leave that names the locum by mistake does the same. The alternative is to refuse such a history, which would also refuse a contract that really began during parental leave.
 
 ## Rules that must always hold
@@ -16,6 +15,7 @@ The ticket's three faults decide these. Each goes when its fault is fixed.
 7. If I retire on the date that's forecast, with no more leave or lapses, I get the free tail.
 8. My history is refused only for a problem that it really has.
 9. Once my report is accepted and proper, no change of terms leaves that incident uncovered.
+10. Leave from a job never costs me a day of membership on which I didn't hold that job.
 
 ## Other rules
 - Of several policies, the one that answers is one in force, then the one that leaves the longest time to report, then the one that covers the latest work, then the lowest id. "Other insurance" clauses and limits of liability aren't modelled.
@@ -37,6 +37,7 @@ The ticket's three faults decide these. Each goes when its fault is fixed.
 - A return to practice ends the free tail on the eve of the new job, unless the terms say that it survives. Incidents already reported under it stay.
 - Once a member has retired, the progress shown is that of their latest retirement so far. A tail that survives from an earlier one shows only in the periods that it covers.
 - Membership is the days with one of the mutual's policies in force. An allowed lapse doesn't restart it, but doesn't count. Nor does a day on leave, unless the terms count leave or the member practiced in another job.
+- Leave that names a job pauses membership only on days when that job is held, from its first day through its last, or through the retirement that ends it. Leave from all jobs pauses it even between jobs.
 - Insured days with no job count as membership, and a retirement needn't be a day of any job. So one year of practice and four of idle membership earn a five-year tail.
 - The years needed are counted in days, from the start of membership to its anniversary. In a common year, an anniversary or birthday of February 29 falls on March 1.
 - The forecast of the earliest retirement ignores leave, lapses and a retirement that are recorded for the future, so it gives no warning if a planned retirement is too early. There's none unless one of the mutual's policies is in force today.

@@ -89,6 +89,7 @@ These hold for every assessment that it returns.
 
 - Each retirement earns one exactly when the member retired old enough, with one of the mutual's policies in force, and with enough days of membership. Unless the terms allow a return, it ends on the eve of a new job, and nothing else ends it.
 - The days counted are those of a tally that goes one day at a time, and the days needed reach exactly to the anniversary. If that's after the year 9999, it's only proved that they reach past the end of the calendar.
+- Leave from a job never costs a day of membership on which the member didn't hold that job.
 - The stage, the unmet conditions and the date of a forfeit are right, and it's called granted on just the days when the tail of the latest retirement so far takes reports.
 - With no more leave or lapses, retiring on the forecast date or later earns it, and retiring on any earlier day from today on doesn't.
 

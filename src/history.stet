@@ -138,7 +138,7 @@ pub fn History.practices(self, job: Job, day: Date) -> Bool {
   @employment(job).has(day) and not @leave.any(leave => leave.excuses(job, day))
 }
 
-// Leave from one job doesn't make this true while the member practices in another.
+// Leave from one job makes this true only while that job is held, and no other is practiced.
 pub fn History.is_away(self, day: Date) -> Bool {
   claim result
     == ((any leave in @leave {
@@ -146,7 +146,11 @@ pub fn History.is_away(self, day: Date) -> Bool {
         and (leave.job is none or any job in @jobs { leave.job == job.id and @holds(job, day) })
     }) and every job in @jobs { not @practices(job, day) })
 
-  @leave.any(leave => leave.span().has(day)) and not @jobs.any(job => @practices(job, day))
+  // A job that's held and not practiced has leave from it, so the leave's job needn't be looked up.
+  @leave.any(leave => leave.span().has(day))
+    and not @jobs.any(job => @practices(job, day))
+    and (@leave.any(leave => leave.job is none and leave.span().has(day))
+      or @jobs.any(job => @employment(job).has(day)))
 }
 
 pub fn History.is_member(self, day: Date) -> Bool {

@@ -134,11 +134,19 @@ pub proof fn leave_costs_no_day_outside_its_job(
     and not history.jobs.any(job => job.id == id and history.holds(job, day))
 
   claim if is_counted(history, terms, day) { is_counted(with_leave, terms, day) }
+
+  counts_unless_away(history, terms, day)
+  counts_unless_away(with_leave, terms, day)
+  prove every job in history.jobs {
+    if history.practices(job, day) { with_leave.practices(job, day) }
+  }
+
+  prove if with_leave.is_away(day) { history.is_away(day) }
 }
 
 // Whether the day adds to the days counted.
 spec fn is_counted(history: History, terms: FreeTailTerms, day: Date) -> Bool {
-  before = tally_on(history, terms, epoch_day(day) - 1).map(tally => tally.counted) else 0
+  before = if tally_on(history, terms, epoch_day(day) - 1) is some(eve) { eve.counted } else { 0 }
   tally_on(history, terms, epoch_day(day)) is some(tally) and tally.counted > before
 }
 

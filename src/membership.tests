@@ -51,6 +51,24 @@ test "leave pauses the count, unless the terms count it or another job goes on" 
   expect count(moonlighting, "2021-07-01") == ("2021-01-01", 16)
 }
 
+test "leave from a job pauses the count only from its first day through its last" {
+  history = History {
+    ..doctor([insured("2021-01-01", "2021-12-31")]),
+    leave: [Leave { from: date("2021-01-01"), job: "clinic" }],
+  }
+
+  ended = History { ..history, jobs: [job("clinic", "2021-01-11", "2021-01-20")] }
+  retired = History {
+    ..history,
+    jobs: [job("clinic", "2021-01-11")],
+    retired_after: date("2021-01-20"),
+  }
+
+  (day, counted) = each(("2021-01-10", 10), ("2021-01-20", 10), ("2021-01-21", 11))
+  expect count(ended, day) == ("2021-01-01", counted)
+  expect count(retired, day) == ("2021-01-01", counted)
+}
+
 expect days_in_years(date("2020-02-29"), 1) == 366
 expect days_in_years(date("2020-02-29"), 4) == 1461
 expect days_in_years(date("2096-02-29"), 4) == 1461

@@ -64,6 +64,11 @@ proof fn tally_over(history: History, terms: FreeTailTerms, piece: Span, number:
   if number > epoch_day(piece.from) { tally_over(history, terms, piece, number - 1) }
 }
 
+proof fn counts_unless_away(history: History, terms: FreeTailTerms, day: Date) {
+  claim is_counted(history, terms, day)
+    == (history.is_member(day) and (terms.leave_counts or not history.is_away(day)))
+}
+
 proof fn calendar_repeats(early: Date, late: Date) {
   require early.year == late.year % 400, early.month == late.month, early.day == late.day
 
