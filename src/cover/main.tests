@@ -200,6 +200,45 @@ test "leave from all jobs pauses membership even between jobs" with scenarios {
   })
 }
 
+// The sabbatical from the clinic was entered without its job, and nothing insures the locum.
+const locum_in_sabbatical = """
+  \{"member": "Dr. Rao", "born": "1955-01-01",
+   "jobs": [\{"id": "clinic", "from": "2020-01-01"},
+     \{"id": "locum", "from": "2024-04-01", "through": "2024-06-30"}],
+   "policies": [\{"id": "M1", "issuer": "mutual", "from": "2020-01-01", "through": "2027-12-31",
+     "earliest_covered": "2020-01-01", "only_jobs": ["clinic"]}],
+   "leave": [\{"from": "2024-03-01", "through": "2024-08-31"}]}
+  """
+
+test "a job that begins during leave from all jobs is refused" with scenarios {
+  (history, id) = each(
+    (Text(locum_in_sabbatical), "locum"),
+    (leave_left_open.replace(`"job": "clinic"`, `"through": "2024-07-01"`), "ward"),
+  )
+
+  with_tool(() => {
+    expect run_on(history) == CommandResult {
+      exit_code: 1,
+      stderr: "cover: history: job '{id}' begins during leave from all jobs; "
+        + "end the leave sooner, or name the job that it's from\n",
+    }
+  })
+}
+
+test "leave that names a job is taken at its word" with scenarios {
+  (id, locum, counted) = each(
+    ("clinic", "91 days practiced, 91 uncovered", "2,524"),
+    ("locum", "0 days practiced, 0 uncovered", "2,617"),
+  )
+
+  history = locum_in_sabbatical.replace(`"2024-08-31"`, `"2024-08-31", "job": ` + json.quote(id))
+  with_tool(() => {
+    printed = run_on(history).stdout
+    expect printed.contains("\nJob locum: {locum}\n")
+    expect printed.contains("  {counted} days counted since 2020-01-01")
+  })
+}
+
 test "a wrong history exits with 1, and says what's wrong" with scenarios {
   with_tool(() => {
     expect run_changed("M-23", "M-18")
