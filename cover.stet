@@ -97,6 +97,15 @@ pub fn assess(history: History, terms: Terms, today: Date) -> Assessment fails P
     }
   }
 
+  // No job vanishes. Once it has begun, its first day is listed, unless leave names that very job.
+  claim if succeeds {
+    every at, job in history.jobs {
+      job.from > today
+        or result.jobs[at].periods.any(period => period.days.has(job.from))
+        or history.leave.any(leave => leave.job == job.id and leave.span().has(job.from))
+    }
+  }
+
   // Each incident that has occurred has one outcome, and there are no others.
   spec known = history.incidents.filter(incident => incident.occurred <= today)
 

@@ -50,9 +50,9 @@ fn contradictions(career: Career) -> List<Problem> {
     }
 
     if history.leave.any(
-      leave => leave.job is none and leave.through is none and leave.from <= job.from
+      leave => leave.job is none and leave.from <= job.from <= (leave.through else job.from)
     ) {
-      found.push(:job_begins_in_open_leave(job.id))
+      found.push(:job_begins_in_leave(job.id))
     }
 
     for incident in history.incidents.filter(incident => incident.job == job.id) {
@@ -295,7 +295,7 @@ test "the library agrees with the model, on careers that reach every kind of ans
   expect assessed > 5000  // The rest contradict themselves.
   expect seen.keys().sorted() == [
     "advance_report", "earned_twice", "earning", "forfeited", "free_tail", "grace_period",
-    "granted", "in_force", "incident_outside_practice", "job_begins_in_open_leave",
+    "granted", "in_force", "incident_outside_practice", "job_begins_in_leave",
     "job_outlasts_retirement", "missed", "purchased_tail", "ready", "retirement_without_return",
     "too_late", "uninsured",
   ]

@@ -7,7 +7,7 @@ pub type Problem =
   | unknown_job(Text)
   | unknown_policy(Text)
   | incident_outside_practice(Text)
-  | job_begins_in_open_leave(Text)
+  | job_begins_in_leave(Text)
   | job_outlasts_retirement(Text)
   | retirement_without_return(Date)
 
@@ -19,7 +19,7 @@ pub Problem is Shown {
       :unknown_policy(id) => "there's no policy '{id}'"
       :incident_outside_practice(id) =>
         "incident '{id}' is on a day that isn't recorded as practiced in its job"
-      :job_begins_in_open_leave(id) =>
+      :job_begins_in_leave(id) =>
         "job '{id}' begins during leave that has no end; give the leave a last day, or name its job"
       :job_outlasts_retirement(id) =>
         "job '{id}' runs past retirement; record a return to practice as a new job"
@@ -48,9 +48,9 @@ pub spec fn Problem.is_in(self, history: History) -> Bool {
         job.id == incident.job and not history.practices(job, incident.occurred)
       }
     }
-    :job_begins_in_open_leave(id) => any job in history.jobs {
+    :job_begins_in_leave(id) => any job in history.jobs {
       job.id == id and any leave in history.leave {
-        leave.through is none and leave.job is none and leave.span().has(job.from)
+        leave.job is none and leave.from <= job.from <= (leave.through else job.from)
       }
     }
     :job_outlasts_retirement(id) => any job in history.jobs {
@@ -126,11 +126,11 @@ pub fn check(history: History) {
   // Leave that nobody closed would hide every day of a later job.
   for leave in history.leave.filter(leave => leave.through is none and leave.job is none) {
     if history.jobs.first_where(job => job.from >= leave.from) is some(job) {
-      fail Problem.job_begins_in_open_leave(job.id)
+      fail Problem.job_begins_in_leave(job.id)
     }
   }
 
-  prove every id: Text { not Problem.job_begins_in_open_leave(id).is_in(history) }
+  prove every id: Text { not Problem.job_begins_in_leave(id).is_in(history) }
 
   for incident in history.incidents {
     job = history.jobs.first_where(job => job.id == incident.job)

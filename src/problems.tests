@@ -54,7 +54,7 @@ test "leave with no end can't swallow a later job" {
   var history = History { ..doctor(), leave: [leave] }
   check(history)
   history.jobs.push(job("locum", "2022-01-01"))
-  expect check(history) fails :job_begins_in_open_leave("locum")
+  expect check(history) fails :job_begins_in_leave("locum")
   check(History { ..history, leave: [Leave { ..leave, job: "clinic" }] })
 }
 
@@ -65,5 +65,5 @@ test "nor can it swallow a job that begins on its first day" {
   expect check(History {
     ..history,
     leave: [Leave { from: date("2020-01-01") }],
-  }) fails :job_begins_in_open_leave("locum")
+  }) fails :job_begins_in_leave("locum")
 }
