@@ -1,9 +1,7 @@
 # Notes
 
 ## Open questions
-The ticket's three faults decide these. Each goes when its fault is fixed.
-
-7. **Is a job that begins during leave from every job really not practiced?** It's taken so, unless that leave has no end, which is refused. If a sabbatical from the clinic is entered without its `job`, a locum within it shows "0 days practiced, 0 uncovered", and a real gap is hidden. Leave that names the locum by mistake does the same. The alternative is to refuse such a history, which would also refuse a contract that really began during parental leave.
+None.
 
 ## Rules that must always hold
 1. A policy never answers for work before its earliest covered date, for work after it ended, or for a job that it doesn't insure. A tail, or marking a report as accepted, only adds time to report.
@@ -42,4 +40,5 @@ The ticket's three faults decide these. Each goes when its fault is fixed.
 - The years needed are counted in days, from the start of membership to its anniversary. In a common year, an anniversary or birthday of February 29 falls on March 1.
 - The forecast of the earliest retirement ignores leave, lapses and a retirement that are recorded for the future, so it gives no warning if a planned retirement is too early. There's none unless one of the mutual's policies is in force today.
 - The date of birth isn't checked against the other dates.
-- A history is refused if it repeats an id within its jobs, policies or incidents, names an unknown job or policy, or has dates that run backward. So is one with a job that runs past a retirement, two retirements with no new job between them, an incident on a day that wasn't practiced, or a job that begins during open-ended leave from all jobs, even on its first day.
+- A history is refused if it repeats an id within its jobs, policies or incidents, names an unknown job or policy, or has dates that run backward. So is one with a job that runs past a retirement, two retirements with no new job between them, an incident on a day that wasn't practiced, or a job that begins during leave from all jobs, even on the leave's first or last day.
+- Leave that names a job is taken at its word, even on that job's first day. So leave that names a locum by mistake hides the locum's days.

@@ -57,13 +57,15 @@ Dates are written YYYY-MM-DD, and a range includes both ends. Lists may be in an
 | `retired_after?` | The last day of practice before the first retirement. Keep it if the member returns, since reports made under its free tail depend on it. |
 | `retired_again_after?` | A list, with the last day of practice before each later retirement. |
 
+A history is refused if any job begins during leave from all jobs, since that leave may have been meant for just one. To enter a contract that really began during leave, name the job in the leave, with one entry for each job that it's from. Leave that names a job is taken at its word, even on that job's first day.
+
 Terms have no dates. Unmarked reports and free tails are judged under the terms supplied, so new terms can take either back. Mark each report that was accepted, and assess retired members under the terms that they retired under.
 
 [NOTES.md](NOTES.md) has the rules that were decided where the spec is silent.
 
 ## What's proved
 
-`assess` never panics, and never loops forever. It refuses a history exactly when it has a repeated id, an unknown job or policy, an incident on a day that wasn't practiced, a job that runs past a retirement, two retirements with no new job between them, or a job that begins during open-ended leave from all jobs. The problem that it names is really there.
+`assess` never panics, and never loops forever. It refuses a history exactly when it has a repeated id, an unknown job or policy, an incident on a day that wasn't practiced, a job that runs past a retirement, two retirements with no new job between them, or a job that begins during leave from all jobs. The problem that it names is really there.
 
 These hold for every assessment that it returns.
 
@@ -71,6 +73,7 @@ These hold for every assessment that it returns.
 
 - No period or incident is given to a policy if the work was before that policy's earliest covered date, or after it ended.
 - Every day practiced up to today is in exactly one of its job's periods, and no other day is in any.
+- Once a job has begun, its first day is listed, unless that day is in leave that names the job.
 - A day is called covered only by a policy that insures the job and takes a report of that work today: in force, under a tail, or in grace. It's called uncovered only if no policy does.
 - The basis that's shown is one on which that policy takes the report today, and the deadline is that basis's last day. On the same record, the policy takes the report on every day until then.
 - A policy in force answers first, and then the one that leaves the longest to report.
@@ -93,7 +96,7 @@ These hold for every assessment that it returns.
 - The stage, the unmet conditions and the date of a forfeit are right, and it's called granted on just the days when the tail of the latest retirement so far takes reports.
 - With no more leave or lapses, retiring on the forecast date or later earns it, and retiring on any earlier day from today on doesn't.
 
-The proofs begin at the values given to `assess`, and end at the assessment. They're against the rules as [NOTES.md](NOTES.md) reads them, so they don't settle its open questions, and they don't cover running out of time or memory. The main claims are in cover.stet.
+The proofs begin at the values given to `assess`, and end at the assessment. They're against the rules as [NOTES.md](NOTES.md) reads them, and they don't cover running out of time or memory. The main claims are in cover.stet.
 
 ## What's only tested
 

@@ -97,15 +97,6 @@ pub fn assess(history: History, terms: Terms, today: Date) -> Assessment fails P
     }
   }
 
-  // No job vanishes. Once it has begun, its first day is listed, unless leave names that very job.
-  claim if succeeds {
-    every at, job in history.jobs {
-      job.from > today
-        or result.jobs[at].periods.any(period => period.days.has(job.from))
-        or history.leave.any(leave => leave.job == job.id and leave.span().has(job.from))
-    }
-  }
-
   // Each incident that has occurred has one outcome, and there are no others.
   spec known = history.incidents.filter(incident => incident.occurred <= today)
 
@@ -200,6 +191,24 @@ pub fn assess(history: History, terms: Terms, today: Date) -> Assessment fails P
     .map(incident => outcome_of(incident, history, benefits, today))
   progress = terms.free_tail.map(offer => free_tail.progress(history, offer, today))
   Assessment { member: history.member, today, jobs, incidents, free_tail: progress }
+}
+
+// No job vanishes. Once it has begun, its first day is listed, unless leave names that very job.
+pub proof fn no_job_vanishes(history: History, terms: Terms, today: Date, at: Size) {
+  require at < history.jobs.size
+
+  spec job = history.jobs[at]
+  claim if assess(history, terms, today) returns found and job.from <= today {
+    found.jobs[at].periods.any(period => period.days.has(job.from))
+      or history.leave.any(leave => leave.job == job.id and leave.span().has(job.from))
+  }
+
+  if assess(history, terms, today) returns found {
+    prove not Problem.job_begins_in_leave(job.id).is_in(history)
+    prove list_each_day_once(found.jobs[at].periods, history, job, today)
+    prove history.practices(job, job.from)
+      or history.leave.any(leave => leave.job == job.id and leave.span().has(job.from))
+  }
 }
 
 // Once an incident is properly reported, every later assessment gives it to the same policy, with

@@ -19,8 +19,8 @@ pub Problem is Shown {
       :unknown_policy(id) => "there's no policy '{id}'"
       :incident_outside_practice(id) =>
         "incident '{id}' is on a day that isn't recorded as practiced in its job"
-      :job_begins_in_leave(id) =>
-        "job '{id}' begins during leave that has no end; give the leave a last day, or name its job"
+      :job_begins_in_leave(id) => "job '{id}' begins during leave from all jobs; "
+        + "end the leave sooner, or name the job that it's from"
       :job_outlasts_retirement(id) =>
         "job '{id}' runs past retirement; record a return to practice as a new job"
       :retirement_without_return(day) =>
@@ -123,9 +123,9 @@ pub fn check(history: History) {
     if leave.job is some(id) { jobs.has(id) }
   }
 
-  // Leave that nobody closed would hide every day of a later job.
-  for leave in history.leave.filter(leave => leave.through is none and leave.job is none) {
-    if history.jobs.first_where(job => job.from >= leave.from) is some(job) {
+  // Such leave may have been meant for another job, and then it would hide days of this one.
+  for leave in history.leave.filter(leave => leave.job is none) {
+    if history.jobs.first_where(job => leave.span().has(job.from)) is some(job) {
       fail Problem.job_begins_in_leave(job.id)
     }
   }

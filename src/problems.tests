@@ -67,3 +67,14 @@ test "nor can it swallow a job that begins on its first day" {
     leave: [Leave { from: date("2020-01-01") }],
   }) fails :job_begins_in_leave("locum")
 }
+
+test "leave with an end can't either, from its first day through its last" {
+  leave = Leave { from: date("2024-03-01"), through: date("2024-08-31") }
+  var history = History { ..doctor(), leave: [leave] }
+  history.jobs.push(job("locum", each("2024-02-29", "2024-09-01")))
+  check(history)
+
+  history.jobs[1] = job("locum", each("2024-03-01", "2024-04-01", "2024-08-31"))
+  expect check(history) fails :job_begins_in_leave("locum")
+  check(History { ..history, leave: [Leave { ..leave, job: "locum" }] })
+}

@@ -265,7 +265,7 @@ test "each contradiction is explained" with scenarios {
     (
       `"2024-03-01", "through": "2024-08-31"`,
       `"2018-07-01"`,
-      "job 'clinic' begins during leave that has no end; give the leave a last day, or name its job",
+      "job 'clinic' begins during leave from all jobs; end the leave sooner, or name the job that it's from",
     ),
     (
       `"born"`,
