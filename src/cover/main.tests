@@ -253,6 +253,20 @@ test "a wrong history exits with 1, and says what's wrong" with scenarios {
   })
 }
 
+test "an unknown field in the terms exits with 1" with scenarios {
+  (terms, field) = each(
+    (`{"grace_day": 30}`, "grace_day"),
+    (`{"free_tail": {"years": 5, "min_age": 55, "leave_count": true}}`, "leave_count"),
+  )
+
+  with_tool(() => {
+    write_file("terms", terms)
+    refused = run_command("terms rao --today 2027-03-01")
+    expect refused.exit_code == 1 and refused.stdout == ""
+    expect refused.stderr.contains("{field} isn't allowed here")
+  })
+}
+
 test "each contradiction is explained" with scenarios {
   (part, replacement, message) = each(
     (`["hospital"]`, `["ward"]`, "there's no job 'ward'"),
