@@ -102,7 +102,7 @@ The proofs begin at the values given to `assess`, and end at the assessment. The
 
 A slow model that goes one day at a time is compared with the library on 10,000 random careers, including those that are refused. Besides much of what's proved, it covers which policy or basis is shown when deadlines tie, the joining of days into the longest periods, and each job's totals.
 
-Examples cover reading the JSON and its defaults, the words of the text report and of each problem, part of the JSON output, and the exit codes.
+Examples cover reading the JSON, with its defaults and unknown fields, the words of the text report and of each problem, every field, status, basis, reason and condition in the JSON output, and the exit codes.
 
 ## What's checked at run time
 

@@ -188,6 +188,14 @@ test "leave from a job that has ended doesn't cost the free tail" with scenarios
   })
 }
 
+test "the JSON of a granted free tail" with scenarios {
+  with_tool(() => {
+    expect json.parse(run_on(leave_left_open, "--json").stdout).at("free_tail").json()
+      == `{"as_of":"2026-12-31","stage":{"status":"granted"},`
+        + `"membership":{"since":"2021-06-01","days_counted":2010,"days_needed":1826},"unmet":[]}`
+  })
+}
+
 test "leave from all jobs pauses membership even between jobs" with scenarios {
   history = leave_left_open.replace(`"job": "clinic"`, `"through": "2024-06-30"`)
   with_tool(() => {
