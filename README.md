@@ -100,7 +100,7 @@ The proofs begin at the values given to `assess`, and end at the assessment. The
 
 ## What's only tested
 
-A slow model that goes one day at a time is compared with the library on 10,000 random careers, including those that are refused. Besides much of what's proved, it covers which policy or basis is shown when deadlines tie, the joining of days into the longest periods, and each job's totals.
+A slow model that goes one day at a time is compared with the library on 10,000 random careers, including those that are refused. Besides much of what's proved, it covers which policy or basis is shown when deadlines tie, the joining of days into the longest periods, and each job's totals. Random careers also test that marking the proper reports as accepted keeps an incident with the same policy once grace and the free tail are withdrawn.
 
 Examples cover reading the JSON, with its defaults and unknown fields, the words of the text report and of each problem, every field, status, basis, reason and condition in the JSON output, and the exit codes.
 

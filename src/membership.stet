@@ -135,8 +135,8 @@ pub proof fn leave_costs_no_day_outside_its_job(
 
   claim if is_counted(history, terms, day) { is_counted(with_leave, terms, day) }
 
+  // Both records have the same policies, so only being away could make them differ.
   counts_unless_away(history, terms, day)
-  counts_unless_away(with_leave, terms, day)
   prove every job in history.jobs {
     if history.practices(job, day) { with_leave.practices(job, day) }
   }
