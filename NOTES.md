@@ -23,7 +23,7 @@ None.
 - The deadline that's shown is that of the basis that answers now. A policy in force shows its last day, even if a tail or grace will follow.
 - If two of one policy's bases tie, a purchased tail is shown before the free tail, and either before grace.
 - A report is proper if the policy that received it would have answered a claim on the day that it arrived. Its contents aren't judged. One that's marked as accepted is never too late, but the policy still has to have begun by then, insure the job and reach the day of the work.
-- The first proper report holds the incident, marked or not. So new terms that make an earlier, unmarked report proper or improper can move the incident to another policy.
+- The first proper report holds the incident, marked or not. So the incident can move to another policy if an earlier, late report is marked, or if new terms make an earlier, unmarked one proper or improper.
 - A report that isn't marked can become improper if a return to practice is entered late, with a date on or before it.
 - An incident whose reports were all improper is treated like any other work of that day. A real policy may exclude incidents that the doctor already knew of, so each refused report is shown with its reason.
 - Cover by report is for the incident alone. The rest of that day's work may still be uncovered.
