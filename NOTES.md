@@ -14,11 +14,14 @@ None.
 8. My history is refused only for a problem that it really has.
 9. Once my report is accepted and proper, no change of terms leaves that incident uncovered.
 10. Leave from a job never costs me a day of membership on which I didn't hold that job.
+11. Work that isn't listed as at risk is covered on every day that's watched, and listed work really is uncovered on the day of its loss.
+12. If I buy the tail that's named, by the date that's shown, that work is never uncovered afterward.
+13. Looking ahead changes none of today's answers.
 
 ## Other rules
 - Of several policies, the one that answers is one in force, then the one that leaves the longest time to report, then the one that covers the latest work, then the lowest id. "Other insurance" clauses and limits of liability aren't modelled.
 - A policy takes no report before it begins, and a purchased tail takes none before it's bought.
-- A tail can be bought at any time, so one that's entered years late covers even an incident whose report was refused.
+- A tail on record is honored whenever it was bought, even after the offer closed. So one that's entered years late covers even an incident whose report was refused, and the look ahead counts on one that's planned for too late a day.
 - The grace period and the free tail belong only to the mutual's own policies. The grace period follows each of them, even one that was renewed.
 - The deadline that's shown is that of the basis that answers now. A policy in force shows its last day, even if a tail or grace will follow.
 - If two of one policy's bases tie, a purchased tail is shown before the free tail, and either before grace.
@@ -38,7 +41,14 @@ None.
 - Leave that names a job pauses membership only on days when that job is held, from its first day through its last, or through the retirement that ends it. Leave from all jobs pauses it even between jobs.
 - Insured days with no job count as membership, and a retirement needn't be a day of any job. So one year of practice and four of idle membership earn a five-year tail.
 - The years needed are counted in days, from the start of membership to its anniversary. In a common year, an anniversary or birthday of February 29 falls on March 1.
-- The forecast of the earliest retirement ignores leave, lapses and a retirement that are recorded for the future, so it gives no warning if a planned retirement is too early. There's none unless one of the mutual's policies is in force today.
+- The forecast of the earliest retirement ignores leave, lapses and a retirement that are recorded for the future, so only the look ahead warns if a planned retirement is too early. There's no forecast unless one of the mutual's policies is in force today.
 - The date of birth isn't checked against the other dates.
 - A history is refused if it repeats an id within its jobs, policies or incidents, names an unknown job or policy, or has dates that run backward. So is one with a job that runs past a retirement, two retirements with no new job between them, an incident on a day that wasn't practiced, or a job that begins during leave from all jobs, even on the leave's first or last day.
 - Leave that names a job is taken at its word, even on that job's first day. So leave that names a locum by mistake hides the locum's days.
+- A loss reads "uncovered now" if it's today, or else "uncovered as it's done" if it's the day of the work, or else "uncovered from" its day. Work that's covered again on the last day watched is "restored on" the day after its last uncovered one, so it may also be covered for a while between those two dates.
+- The tail to buy is on a policy that insures the job, reaches the work, has begun by the loss, and whose offer closes today or later. Of those, it's the one whose offer closes last, then the one that reaches furthest back, then the lowest id.
+- A tail is to be bought by the close of its offer or by the eve of the loss, whichever is earlier, or by the close if the work is uncovered now. An offer that closes after 9999-12-31 is ranked by its true close, and shown as closing on that day.
+- The policy to ask for an earlier covered date insures the job and is in force on the day of the loss. Of those, it's the one that ends last, then the lowest id. The date to ask for is the row's first day.
+- A job's consecutive days at risk are joined into the longest rows that agree in how the loss reads, the day restored, the tail's policy and date, and the policy to ask. Jobs and incidents keep the history's order, and rows and retirements go by date.
+- An incident whose work is at risk is to be reported to the policy that answers today, by the deadline shown today. It has no such line if it's uncovered today or a report holds it, and a report dated after today doesn't remove the line.
+- A retirement that won't earn the free tail is warned of once, even if it's entered twice, and even if no work is at risk. One dated today or earlier isn't.
