@@ -6,6 +6,7 @@ pub type Days = Int where it >= 0
 pub data Terms {
   grace_days: Days = 0,  // How long after one of its policies ends it still takes reports.
   free_tail: FreeTailTerms? = none,
+  tail_offer_days: Days = 0,  // How long after one of its policies ends it still sells a tail.
 }
 
 pub Terms is Json

@@ -1,5 +1,6 @@
 test "terms that leave a benefit out don't grant it" {
-  expect json.decode_strict<Terms>("\{}") == Terms { grace_days: 0, free_tail: none }
+  expect json.decode_strict<Terms>("\{}")
+    == Terms { grace_days: 0, free_tail: none, tail_offer_days: 0 }
   expect json.decode_strict<Terms>(`{"free_tail": {"years": 5, "min_age": 55}}`).free_tail
     == FreeTailTerms {
       years: 5,
@@ -13,6 +14,7 @@ test "terms that leave a benefit out don't grant it" {
 test "a negative number, or a free tail without its conditions, is refused" {
   text = each(
     `{"grace_days": -1}`,
+    `{"tail_offer_days": -1}`,
     `{"free_tail": {"years": 5}}`,
     `{"free_tail": {"min_age": 55}}`,
     `{"free_tail": {"years": 5, "min_age": 55, "max_lapse_days": -1}}`,
