@@ -80,3 +80,21 @@ fn Span.first_piece(self, others: [Span]) -> Span {
 
   piece
 }
+
+// The runs of this span's days that none of `others` holds. Those have to be sorted by first day.
+pub fn Span.without(self, others: [Span]) -> List<Span> {
+  var gaps = List<Span>(), rest = self
+  for other in others {
+    if other.through < rest.from or rest.through < other.from { continue }
+    if rest.from < other.from {
+      eve = other.from.plus_days(-1) else panic("an earlier day is left")
+      gaps.push(Span { from: rest.from, through: eve })
+    }
+
+    if rest.through <= other.through { return gaps }
+    rest.from = other.through.plus_days(1) else panic("a later day is left")
+  }
+
+  gaps.push(rest)
+  gaps
+}
