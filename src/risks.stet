@@ -3,7 +3,9 @@
 import time { Date }
 import ./answers { ranked_windows }
 import ./history { History, Job }
+import ./remedies { TailOffer, policy_to_ask, tail_to_buy }
 import ./spans { Span }
+import ./terms { Terms }
 import ./windows { Benefits, Window }
 
 pub data Risk {
@@ -11,6 +13,8 @@ pub data Risk {
   days: Span,
   lost: Loss,
   restored: Date? = none,  // From this day on it's covered again, to the end of the horizon.
+  tail: TailOffer? = none,
+  backdate: Text? = none,  // The policy to ask to cover work from the first of these days.
 }
 
 // The first day that's watched on which a claim would be uncovered.
@@ -19,7 +23,13 @@ pub type Loss =
   | as_done   // The day of the work, which is still to come.
   | on(Date)  // A day after both today and the work.
 
-pub fn risks_of(history: History, benefits: Benefits, job: Job, horizon: Span) -> List<Risk> {
+pub fn risks_of(
+  history: History,
+  terms: Terms,
+  benefits: Benefits,
+  job: Job,
+  horizon: Span,
+) -> List<Risk> {
   employment = history.employment(job)
   work = Span.between(employment.from, min(employment.through, horizon.through)) else return []
   today = horizon.from
@@ -31,6 +41,7 @@ pub fn risks_of(history: History, benefits: Benefits, job: Job, horizon: Span) -
     + history.leave.map(leave => leave.span())
     + history.policies.map(policy => policy.term())
     + [Span { from: today, through: today }]
+  policies = history.policies.filter(policy => policy.insures(job.id))
   var risks = List<Risk>()
   for piece in work.cut_by(edges) {
     if not history.practices(job, piece.from) { continue }
@@ -44,6 +55,8 @@ pub fn risks_of(history: History, benefits: Benefits, job: Job, horizon: Span) -
       } else {
         none
       },
+      tail: tail_to_buy(policies, terms, piece.from, uncovered.from, today),
+      backdate: policy_to_ask(policies, uncovered.from),
     })
   }
 

@@ -3,10 +3,14 @@ import ./samples { date, doctor, policy, span }
 
 const grace = Benefits { grace_days: 30 }
 
+fn risks_through(until: Str, history: History) -> List<Risk> {
+  terms = Terms { grace_days: 30, tail_offer_days: 60 }
+  risks_of(history, terms, grace, history.jobs[0], span("2026-12-08", until))
+}
+
 // Each row's days, loss and day restored, when today is 2026-12-08.
 fn rows(history: History, until: Str) -> List<(Span, Loss, Date?)> {
-  risks_of(history, grace, history.jobs[0], span("2026-12-08", until))
-    .map(risk => (risk.days, risk.lost, risk.restored))
+  risks_through(until, history).map(risk => (risk.days, risk.lost, risk.restored))
 }
 
 fn expiring() -> Policy {
@@ -67,4 +71,24 @@ test "leave splits a row, and a policy that changes nothing doesn't" {
 
   expect rows(history, "2027-06-30").map(row => row.0)
     == [span("2015-01-01", "2021-12-31"), span("2022-01-02", "2026-12-31")]
+}
+
+test "rows are split where a remedy changes, and name no policy for another job" {
+  history = doctor([
+    expiring(),
+    policy("L1", "2026-01-01", "2026-12-31", earliest: "2010-01-01"),
+    Policy {
+      ..policy("K1", "2026-01-01", "2027-12-31", earliest: "2010-01-01"),
+      only_jobs: some([]),
+    },
+    policy("M2", "2027-01-10", "2027-12-31", earliest: "2027-01-20"),
+  ])
+
+  tail = TailOffer { policy: "L1", buy_by: date("2027-01-30") }
+  expect risks_through("2027-06-30", history).map(risk => (risk.days, risk.tail, risk.backdate))
+    == [
+      (span("2015-01-01", "2026-12-31"), some(tail), some("M2")),
+      (span("2027-01-01", "2027-01-09"), none, none),
+      (span("2027-01-10", "2027-01-19"), none, some("M2")),
+    ]
 }
