@@ -5,6 +5,7 @@ part src/proofs/cover
 
 import json { Json }
 import time { Date }
+import ./src/ahead { ahead_of }
 import ./src/answers
 import ./src/free_tail
 import ./src/growth { agree_through, is_same_incident }
@@ -13,6 +14,8 @@ import ./src/incidents { answers_right, is_proper, outcome_of }
 import ./src/membership
 import ./src/periods { are_answered_right, list_each_day_once, periods_of }
 import ./src/problems
+import ./src/remedies
+import ./src/risks
 import ./src/spans
 import ./src/terms
 import ./src/windows
@@ -49,6 +52,12 @@ pub type Outlook = free_tail.Outlook
 pub type Return = free_tail.Return
 pub type Condition = free_tail.Condition
 pub type Membership = membership.Membership
+pub type Ahead = ahead.Ahead
+pub type Risk = risks.Risk
+pub type Loss = risks.Loss
+pub type TailOffer = remedies.TailOffer
+pub type ReportDue = ahead.ReportDue
+pub type Shortfall = ahead.Shortfall
 
 // Only the claims mention this.
 pub type Benefits = windows.Benefits
@@ -59,6 +68,7 @@ pub data Assessment {
   jobs: List<JobPeriods>,    // In the order of the history's jobs.
   incidents: List<Outcome>,  // Those that have occurred by today, in the history's order.
   free_tail: Progress?,      // This is none if the terms don't offer one.
+  ahead: Ahead? = none,      // Only `look_ahead` gives this.
 }
 
 pub Assessment is Json
@@ -191,6 +201,19 @@ pub fn assess(history: History, terms: Terms, today: Date) -> Assessment fails P
     .map(incident => outcome_of(incident, history, benefits, today))
   progress = terms.free_tail.map(offer => free_tail.progress(history, offer, today))
   Assessment { member: history.member, today, jobs, incidents, free_tail: progress }
+}
+
+pub data UntilBeforeToday { until: Date, today: Date }
+
+// Assesses today, and also warns of the cover that would be lost by `until` if what's on record
+// happens and nothing else does, not even a renewal.
+pub fn look_ahead(history: History, terms: Terms, today: Date, until: Date) -> Assessment
+    fails Problem | UntilBeforeToday {
+  horizon = Span.between(today, until) else fail UntilBeforeToday { until, today }
+  var assessment = assess(history, terms, today)
+  assessment.ahead =
+    ahead_of(history, terms, benefits_of(history, terms), assessment.incidents, horizon)
+  assessment
 }
 
 // No job vanishes. Once it has begun, its first day is listed, unless leave names that very job.

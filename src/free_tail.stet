@@ -163,7 +163,7 @@ pub fn progress(history: History, terms: FreeTailTerms, today: Date) -> Progress
 }
 
 // What would stand in the way if `day` were the last day of practice.
-fn unmet_on(history: History, terms: FreeTailTerms, day: Date) -> List<Condition> {
+pub fn unmet_on(history: History, terms: FreeTailTerms, day: Date) -> List<Condition> {
   claim every condition: Condition {
     result.count_of(condition) == Int(not condition.is_met(history, terms, day))
   }

@@ -1,6 +1,7 @@
 // Other systems read the assessment's JSON, so every name that it can hold is written out here.
 import json
 import time { Date }
+import ./ahead { Ahead, ReportDue, Shortfall }
 import ./answers { Answer, Cover, Lapse }
 import ../cover { Assessment, JobPeriods }
 import ./free_tail { Condition, Outlook, Progress, Return, Stage }
@@ -8,6 +9,8 @@ import ./history { Notice }
 import ./incidents { Outcome, Reason, Refusal }
 import ./membership { Membership }
 import ./periods { Period }
+import ./remedies { TailOffer }
+import ./risks { Loss, Risk }
 import ./samples { date, span }
 import ./windows { Basis }
 
@@ -124,4 +127,42 @@ test "the free tail's membership, and each unmet condition" {
       + `"membership":{"since":"2027-01-01","days_counted":60,"days_needed":1826},"unmet":[`
       + condition_name(condition)
       + `]}`
+}
+
+const nothing_ahead = Ahead { until: day, risks: [], reports: [], retirements: [] }
+
+test "a risk, with each loss, and with or without its restoring and its remedies" {
+  (lost, loss) =
+    each((Loss.now, `"now"`), (Loss.as_done, `"as_done"`), (Loss.on(day), `{"on":"2027-03-01"}`))
+  bare = Risk { job: "clinic", days: span("2020-01-01", "2020-12-31"), lost }
+  (risk, rest) = each(
+    (bare, ""),
+    (
+      Risk { ..bare, restored: day, tail: TailOffer { policy: "M1", buy_by: day }, backdate: "M2" },
+      `,"restored":"2027-03-01","tail":{"policy":"M1","buy_by":"2027-03-01"},"backdate":"M2"`,
+    ),
+  )
+
+  expect part(Assessment { ..blank(), ahead: Ahead { ..nothing_ahead, risks: [risk] } }, "ahead")
+    == `{"until":"2027-03-01","risks":[{"job":"clinic",`
+      + `"days":{"from":"2020-01-01","through":"2020-12-31"},"lost":`
+      + loss
+      + rest
+      + `}],"reports":[],"retirements":[]}`
+}
+
+test "a report that's due, and a retirement that falls short" {
+  condition = each(Condition.all)
+  ahead = Ahead {
+    ..nothing_ahead,
+    reports: [ReportDue { incident: "fall", policy: "M1", report_by: day }],
+    retirements: [Shortfall { on: day, unmet: [condition] }],
+  }
+
+  expect part(Assessment { ..blank(), ahead }, "ahead")
+    == `{"until":"2027-03-01","risks":[],`
+      + `"reports":[{"incident":"fall","policy":"M1","report_by":"2027-03-01"}],`
+      + `"retirements":[{"on":"2027-03-01","unmet":[`
+      + condition_name(condition)
+      + `]}]}`
 }

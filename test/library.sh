@@ -29,8 +29,14 @@ fn main() {
       Console.print("{listed.job} {period.days.day_count()} {period.answer.name}")
     }
   }
+
+  until = Date { year: 2027, month: 1, day: 31 }
+  ahead = cover.look_ahead(history, terms, Date { year: 2027, month: 1, day: 8 }, until).ahead
+  for risk in ahead?.risks else [] {
+    Console.print("{risk.job} {risk.days.day_count()} {risk.lost.name}")
+  }
 }
 END
 
 stet run src/main.stet > out
-echo 'clinic 8 uninsured' | diff - out
+printf 'clinic 8 uninsured\nclinic 8 now\nclinic 23 as_done\n' | diff - out
