@@ -1,10 +1,12 @@
 // An assessment as text for a person to read.
 import printf
 import unicode
+import ./ahead { Ahead }
 import ./answers { Answer }
 import ../cover { Assessment, JobPeriods }
 import ./free_tail { Condition, Progress }
 import ./incidents { Outcome, Reason }
+import ./risks { Risk }
 import ./windows { Basis }
 
 pub fn text_of(assessment: Assessment) -> Text {
@@ -12,6 +14,7 @@ pub fn text_of(assessment: Assessment) -> Text {
   for listed in assessment.jobs { sections.push(job_section(listed)) }
   for outcome in assessment.incidents { sections.push(incident_section(outcome)) }
   if assessment.free_tail is some(progress) { sections.push(free_tail_section(progress)) }
+  if assessment.ahead is some(ahead) { sections.push(ahead_section(ahead)) }
   sections.join("\n")
 }
 
@@ -56,12 +59,55 @@ fn free_tail_section(progress: Progress) -> Text {
     section += line("  {counted} counted since {membership.since}, of {needed} needed")
   }
 
-  if not progress.unmet.is_empty() {
-    section += line("  Missing: {progress.unmet.map(condition_name).join(", ")}")
+  if not progress.unmet.is_empty() { section += line("  {missing(progress.unmet)}") }
+  section
+}
+
+fn ahead_section(ahead: Ahead) -> Text {
+  if ahead.risks.is_empty() and ahead.reports.is_empty() and ahead.retirements.is_empty() {
+    return line("Nothing is at risk through {ahead.until}")
+  }
+
+  var section = line("At risk through {ahead.until}:")
+  for risk in ahead.risks { section += risk_lines(risk) }
+  for due in ahead.reports {
+    section += line("  Report incident {due.incident} to {due.policy} by {due.report_by}")
+  }
+
+  for shortfall in ahead.retirements {
+    section += line(
+      "  Retiring on {shortfall.on} won't earn the free tail. {missing(shortfall.unmet)}"
+    )
   }
 
   section
 }
+
+fn risk_lines(risk: Risk) -> Text {
+  var loss: Text = match risk.lost {
+    :now => "uncovered now"
+    :as_done => "uncovered as it's done"
+    :on(day) => "uncovered from {day}"
+  }
+
+  if risk.restored is some(day) { loss += ", restored on {day}" }
+  var lines = line("  {risk.job}, {risk.days.from} to {risk.days.through}: {loss}")
+  if risk.tail is some(tail) {
+    lines += line("    Buy a tail on {tail.policy} by {tail.buy_by}")
+  }
+
+  if risk.backdate is some(policy) {
+    lines += line("    Ask {policy} to cover work from {risk.days.from}")
+  }
+
+  if risk.tail is none and risk.backdate is none {
+    lines += line("    Find a new policy to cover work from {risk.days.from}")
+  }
+
+  lines
+}
+
+fn missing(unmet: [Condition]) -> Text { "Missing: {unmet.map(condition_name).join(", ")}" }
 
 fn row(subject: Str, answer: Answer) -> List<Text> {
   (status, reason) = explain(answer)

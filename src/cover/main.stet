@@ -1,8 +1,8 @@
-// cover TERMS HISTORY [--today DATE] [--json]
+// cover TERMS HISTORY [--today DATE] [--until DATE] [--json]
 //
 // Reads the mutual's terms and one member's history, and prints the library's assessment.
 import cli
-import cover { History, Terms }
+import cover { Assessment, History, Problem, Terms, UntilBeforeToday }
 import io
 import json { Json }
 import system
@@ -14,15 +14,20 @@ data Options {
   terms: cli.File,    // the mutual's terms, as JSON
   history: cli.File,  // one member's history, as JSON
   today: Date?,       // the day on which the claim arrives, if not today in UTC
+  until: Date?,       // also warn of the cover that would be lost by this day
   is_json: Bool,      // print JSON
 }
 
 Options is cli.Cli {
-  terms as "TERMS", history as "HISTORY", today as "--today DATE", is_json as "--json"
+  terms as "TERMS",
+  history as "HISTORY",
+  today as "--today DATE",
+  until as "--until DATE",
+  is_json as "--json"
 }
 
 // The ways that a run can fail. Each one holds the message for the user.
-type Failure = invalid_input(Text) | read_failed(Text) | write_failed(Text)
+type Failure = invalid_input(Text) | wrong_option(Text) | read_failed(Text) | write_failed(Text)
 
 // It's strict because a misspelled field, such as "only_job", would otherwise widen the cover.
 fn load<T: Json + Owned>(file: cli.File) -> T {
@@ -30,11 +35,18 @@ fn load<T: Json + Owned>(file: cli.File) -> T {
   json.decode_strict<T>(contents) catch e { fail Failure.invalid_input("{file}: {e}") }
 }
 
+fn assess(history: History, terms: Terms, today: Date, until: Date?) -> Assessment {
+  last_day = until else return cover.assess(history, terms, today)
+  cover.look_ahead(history, terms, today, last_day) catch UntilBeforeToday(_) {
+    fail Failure.wrong_option("--until {last_day} is before today, {today}")
+  }
+}
+
 fn run(options: Options) {
   terms = load<Terms>(options.terms)
   history = load<History>(options.history)
   today = options.today else time.date(Clock.now())
-  assessment = cover.assess(history, terms, today) catch problem {
+  assessment = assess(history, terms, today, options.until) catch Problem(problem) {
     fail Failure.invalid_input("{options.history}: {problem}")
   }
 
@@ -59,7 +71,7 @@ fn main() -> u8 {
   run(options) catch failure {
     return match failure {
       :invalid_input(message) => report_error(1, message)
-      :read_failed(message) => report_error(2, message)
+      :wrong_option(message) | :read_failed(message) => report_error(2, message)
       :write_failed(message) => report_error(3, message)
     }
   }
