@@ -11,11 +11,11 @@ import ./samples { date }
 import ./terms { FreeTailTerms }
 import ./windows { Basis }
 
-fn shifted(day: Date, days: Int) -> Date { day.plus_days(days) else panic("it's within range") }
+pub fn shifted(day: Date, days: Int) -> Date { day.plus_days(days) else panic("it's within range") }
 
-fn days_up_to(last: Date) -> List<Date> { date("2019-02-01").through(last) }
+pub fn days_up_to(last: Date) -> List<Date> { date("2019-02-01").through(last) }
 
-fn retirements(career: Career) -> List<Date> {
+pub fn retirements(career: Career) -> List<Date> {
   var all = copy career.history.retired_again_after
   if career.history.retired_after is some(first) { all.push(first) }
   all.sorted()
@@ -26,7 +26,7 @@ fn held(career: Career, job: Job, day: Date) -> Bool {
   not retirements(career).any(retired => job.from <= retired and retired < day)
 }
 
-fn practiced(career: Career, job: Job, day: Date) -> Bool {
+pub fn practiced(career: Career, job: Job, day: Date) -> Bool {
   held(career, job, day)
     and not career.history.leave.any(
       leave => leave.from <= day <= (leave.through else day) and (leave.job else job.id) == job.id
@@ -101,7 +101,7 @@ fn days_needed(since: Date, offer: FreeTailTerms) -> Int {
   days
 }
 
-fn unmet(career: Career, offer: FreeTailTerms, last: Date) -> List<Condition> {
+pub fn unmet(career: Career, offer: FreeTailTerms, last: Date) -> List<Condition> {
   Condition.all.filter(condition => not match condition {
     :policy_in_force => is_member(career, last)
     :years => membership(career, offer, last) is some((since, counted))
@@ -110,7 +110,7 @@ fn unmet(career: Career, offer: FreeTailTerms, last: Date) -> List<Condition> {
   })
 }
 
-fn would_earn(career: Career, offer: FreeTailTerms, last: Date) -> Bool {
+pub fn would_earn(career: Career, offer: FreeTailTerms, last: Date) -> Bool {
   unmet(career, offer, last).is_empty()
 }
 
@@ -165,7 +165,7 @@ fn routes(
   found.filter(route => worked <= route.last_work)
 }
 
-fn day_answer(career: Career, earned_on: [Date], job: Str, worked: Date) -> Answer {
+pub fn day_answer(career: Career, earned_on: [Date], job: Str, worked: Date) -> Answer {
   today = career.today
   all = career.history.policies.flat_map(
     policy => routes(career, earned_on, policy, job, worked, today)
@@ -192,7 +192,7 @@ fn day_answer(career: Career, earned_on: [Date], job: Str, worked: Date) -> Answ
   :covered(Cover { policy: best.policy, basis: best.basis, reporting })
 }
 
-fn was_proper(career: Career, earned_on: [Date], incident: Incident, notice: Notice) -> Bool {
+pub fn was_proper(career: Career, earned_on: [Date], incident: Incident, notice: Notice) -> Bool {
   career.history.policies
     .filter(policy => policy.id == notice.policy)
     .flat_map(
