@@ -1,6 +1,7 @@
 #!/usr/bin/env python3
 # Builds the command, and runs it on a history far larger than any real one: 80 years with a
-# policy for each week, 10 jobs at once, 1,000 spells of leave and 1,000 incidents.
+# policy for each week, 10 jobs at once, 1,000 spells of leave and 1,000 incidents. It assesses
+# the last day, and looks ahead from the first to the end of the calendar.
 import json
 import subprocess
 import tempfile
@@ -44,6 +45,8 @@ with tempfile.TemporaryDirectory() as scratch:
 
     command = ["./cover", "terms", "history", "--today", day(7 * WEEKS - 1), "--json"]
     result = json.loads(subprocess.check_output(command, cwd=scratch))
+    command = ["./cover", "terms", "history", "--today", day(0), "--until", "9999-12-31", "--json"]
+    ahead = json.loads(subprocess.check_output(command, cwd=scratch))["ahead"]
 
 assert len(result["jobs"]) == JOBS
 for job in result["jobs"]:
@@ -54,3 +57,16 @@ for job in result["jobs"]:
 statuses = [incident["answer"]["status"] for incident in result["incidents"]]
 assert statuses == ["covered", "too_late"] * (SPELLS // 2)
 assert result["free_tail"]["membership"]["days_counted"] == 7 * WEEKS - SPELLS
+
+# An even week is lost on the day after it ends, and all the work after the last policy as it's done.
+rows = []
+for week in range(0, WEEKS, 2):
+    has_leave = week % 4 == 0 and week < 4 * SPELLS
+    for first, last in [(0, 2), (4, 6)] if has_leave else [(0, 6)]:
+        rows.append({"days": {"from": day(7 * week + first), "through": day(7 * week + last)},
+                     "lost": {"on": day(7 * week + 7)},
+                     "tail": {"policy": f"P{week}", "buy_by": day(7 * week + 6)},
+                     "backdate": f"P{week + 1}"})
+rows.append({"days": {"from": day(7 * WEEKS), "through": "9999-12-31"}, "lost": "as_done"})
+assert ahead["risks"] == [{"job": f"J{n}", **row} for n in range(JOBS) for row in rows]
+assert ahead["reports"] == [{"incident": "I0", "policy": "P0", "report_by": day(6)}]
