@@ -8,6 +8,61 @@ import ./terms { Terms }
 // A tail with no deadline that's still on offer.
 pub data TailOffer { policy: Text, buy_by: Date }
 
+// The `epoch_day` of the last day on which a tail is sold.
+spec fn closes_on(policy: Policy, terms: Terms) -> Int {
+  time.epoch_day(policy.through) + match policy.issuer {
+    :mutual => terms.tail_offer_days
+    :other => 0
+  }
+}
+
+spec fn sells_tail(policy: Policy, terms: Terms, worked: Date, lost_on: Date, today: Date) -> Bool {
+  policy.earliest_covered <= worked <= policy.through
+    and policy.from <= lost_on
+    and time.epoch_day(today) <= closes_on(policy, terms)
+}
+
+// The offer that closes last comes first, then the longest reach, and then the lowest id.
+spec fn is_no_worse(a: Policy, b: Policy, terms: Terms) -> Bool {
+  if closes_on(a, terms) != closes_on(b, terms) { return closes_on(a, terms) > closes_on(b, terms) }
+  a.earliest_covered < b.earliest_covered
+    or a.earliest_covered == b.earliest_covered and a.id <= b.id
+}
+
+// Whether this is the tail to name, with its date. It's none only if no policy sells one.
+pub spec fn is_best_tail(
+  found: TailOffer?,
+  policies: [Policy],
+  terms: Terms,
+  worked: Date,
+  lost_on: Date,
+  today: Date,
+) -> Bool {
+  offer =
+    found else return not policies.any(policy => sells_tail(policy, terms, worked, lost_on, today))
+  latest = if lost_on <= today { time.epoch_day(end_of_time) } else { time.epoch_day(lost_on) - 1 }
+  any best in policies {
+    best.id == offer.policy
+      and sells_tail(best, terms, worked, lost_on, today)
+      and time.epoch_day(offer.buy_by) == min(closes_on(best, terms), latest)
+      and every rival in policies {
+        if sells_tail(rival, terms, worked, lost_on, today) { is_no_worse(best, rival, terms) }
+      }
+  }
+}
+
+// Whether this is the policy to ask. It's none only if no policy is in force at the loss.
+pub spec fn is_best_to_ask(found: Text?, policies: [Policy], lost_on: Date) -> Bool {
+  id = found else return not policies.any(policy => policy.from <= lost_on <= policy.through)
+  any best in policies {
+    best.id == id and best.from <= lost_on <= best.through and every rival in policies {
+      if rival.from <= lost_on <= rival.through {
+        rival.through < best.through or rival.through == best.through and best.id <= rival.id
+      }
+    }
+  }
+}
+
 pub fn tail_to_buy(
   policies: [Policy],
   terms: Terms,
@@ -15,6 +70,8 @@ pub fn tail_to_buy(
   lost_on: Date,
   today: Date,
 ) -> TailOffer? {
+  claim is_best_tail(result, policies, terms, worked, lost_on, today)
+
   best = try policies
     .filter(
       policy => policy.earliest_covered <= worked <= policy.through
@@ -30,6 +87,8 @@ pub fn tail_to_buy(
 
 // The id of the policy to ask for an earlier covered date.
 pub fn policy_to_ask(policies: [Policy], lost_on: Date) -> Text? {
+  claim is_best_to_ask(result, policies, lost_on)
+
   policies
     .filter(policy => policy.term().has(lost_on))
     .min_by(policy => (-policy.through.day_number(), policy.id[..]))
