@@ -1,12 +1,14 @@
 // The work in one job that's uncovered on some day between today and a later one, if only what's on
 // record happens. `horizon` is always those days.
+part proofs/risks
+
 import time { Date }
-import ./answers { ranked_windows }
-import ./history { History, Job }
-import ./remedies { TailOffer, policy_to_ask, tail_to_buy }
+import ./answers { is_refused }
+import ./history { History, Job, Policy }
+import ./remedies { TailOffer, is_best_tail, is_best_to_ask, policy_to_ask, tail_to_buy }
 import ./spans { Span }
 import ./terms { Terms }
-import ./windows { Benefits, Window }
+import ./windows { Benefits, Window, is_in_time, windows_of }
 
 pub data Risk {
   job: Text,
@@ -23,6 +25,113 @@ pub type Loss =
   | as_done   // The day of the work, which is still to come.
   | on(Date)  // A day after both today and the work.
 
+// The day of the loss, for one day's work.
+pub spec fn Loss.day(self, worked: Date, today: Date) -> Date {
+  match self {
+    :now => today
+    :as_done => worked
+    :on(day) => day
+  }
+}
+
+// Work is watched from today, or from its own day if that's later.
+pub spec fn is_watched(day: Date, worked: Date, horizon: Span) -> Bool {
+  horizon.has(day) and worked <= day
+}
+
+pub spec fn is_at_risk(
+  history: History,
+  benefits: Benefits,
+  job: Str,
+  worked: Date,
+  horizon: Span,
+) -> Bool {
+  any day: Date {
+    is_watched(day, worked, horizon) and is_refused(history, benefits, job, worked, day)
+  }
+}
+
+// Whether this is the first watched day on which the work is uncovered, and reads as it should.
+pub spec fn Loss.is_right(
+  self,
+  history: History,
+  benefits: Benefits,
+  job: Str,
+  worked: Date,
+  horizon: Span,
+) -> Bool {
+  today = horizon.from
+  lost_on = @day(worked, today)
+  is_watched(lost_on, worked, horizon)
+    and is_refused(history, benefits, job, worked, lost_on)
+    and (every day: Date {
+      if is_watched(day, worked, horizon) and day < lost_on {
+        not is_refused(history, benefits, job, worked, day)
+      }
+    })
+    and (self is :now) == (lost_on == today)
+    and (self is :as_done) == (today < lost_on and lost_on == worked)
+}
+
+// Whether this is the day after the last uncovered one, or none if the horizon ends uncovered.
+spec fn is_restored(
+  restored: Date?,
+  lost_on: Date,
+  history: History,
+  benefits: Benefits,
+  job: Str,
+  worked: Date,
+  horizon: Span,
+) -> Bool {
+  first = restored else return is_refused(history, benefits, job, worked, horizon.through)
+  lost_on < first <= horizon.through
+    and (every eve: Date {
+      if time.days_between(eve, first) == 1 { is_refused(history, benefits, job, worked, eve) }
+    })
+    and every day: Date {
+      if first <= day <= horizon.through { not is_refused(history, benefits, job, worked, day) }
+    }
+}
+
+// Whether all that the row says is true of this day's work.
+pub spec fn Risk.is_right_for(
+  self,
+  worked: Date,
+  history: History,
+  terms: Terms,
+  benefits: Benefits,
+  horizon: Span,
+) -> Bool {
+  opaque
+
+  policies = history.policies.filter(policy => policy.insures(@job))
+  lost_on = @lost.day(worked, horizon.from)
+  @lost.is_right(history, benefits, @job, worked, horizon)
+    and is_restored(@restored, lost_on, history, benefits, @job, worked, horizon)
+    and is_best_tail(@tail, policies, terms, worked, lost_on, horizon.from)
+    and is_best_to_ask(@backdate, policies, lost_on)
+}
+
+pub spec fn are_right(
+  risks: [Risk],
+  history: History,
+  terms: Terms,
+  benefits: Benefits,
+  horizon: Span,
+) -> Bool {
+  every risk in risks {
+    every worked: Date {
+      if risk.days.has(worked) { risk.is_right_for(worked, history, terms, benefits, horizon) }
+    }
+  }
+}
+
+spec fn are_in_order(risks: [Risk]) -> Bool {
+  every i in 0..risks.size {
+    every j in 0..i { risks[j].days.through < risks[i].days.from }
+  }
+}
+
 pub fn risks_of(
   history: History,
   terms: Terms,
@@ -30,62 +139,171 @@ pub fn risks_of(
   job: Job,
   horizon: Span,
 ) -> List<Risk> {
+  claim are_in_order(result) and every risk in result { risk.job == job.id }
+  claim are_right(result, history, terms, benefits, horizon)
+  claim every day: Date {
+    result.any(risk => risk.days.has(day))
+      == (history.practices(job, day) and is_at_risk(history, benefits, job.id, day, horizon))
+  }
+
   employment = history.employment(job)
   work = Span.between(employment.from, min(employment.through, horizon.through)) else return []
   today = horizon.from
-  windows =
-    ranked_windows(history, benefits, job.id, today).sorted_by(window => window.reporting.from)
+  policies = history.policies.filter(policy => policy.insures(job.id))
+  windows = windows_by_opening(policies, benefits)
 
   // Planned work is watched from its own day, so it also matters which policies are in force then.
   edges = windows.map(window => window.work)
     + history.leave.map(leave => leave.span())
-    + history.policies.map(policy => policy.term())
+    + policies.map(policy => policy.term())
     + [Span { from: today, through: today }]
-  policies = history.policies.filter(policy => policy.insures(job.id))
   var risks = List<Risk>()
-  for piece in work.cut_by(edges) {
+  pieces = work.cut_by(edges)
+  for at, piece in pieces {
+    invariant are_in_order(risks) and every risk in risks { risk.job == job.id }
+    invariant if at < pieces.size {
+      every risk in risks { risk.days.through < pieces[at].from }
+    }
+
+    invariant are_right(risks, history, terms, benefits, horizon)
+    invariant every day: Date {
+      risks.any(risk => risk.days.has(day))
+        == (history.practices(job, day)
+          and is_at_risk(history, benefits, job.id, day, horizon)
+          and pieces[..at].any(done => done.has(day)))
+    }
+
+    prove every window in windows { piece.is_uncut_by(window.work) }
+    prove every leave in history.leave { piece.is_uncut_by(leave.span()) }
+    prove every policy in policies { piece.is_uncut_by(policy.term()) }
+    prove piece.is_uncut_by(Span { from: today, through: today })
+    prove work.has(piece.through)
+    prove every day: Date {
+      if piece.has(day) {
+        history.practices(job, day) == history.practices(job, piece.from)
+      }
+    }
+
     if not history.practices(job, piece.from) { continue }
-    uncovered = uncovered_days(windows, piece.from, horizon) else continue
-    append(edit risks, Risk {
-      job: job.id,
-      days: piece,
-      lost: loss_on(uncovered.from, piece.from, today),
-      restored: if uncovered.through < horizon.through {
-        uncovered.through.plus_days(1)
-      } else {
-        none
-      },
-      tail: tail_to_buy(policies, terms, piece.from, uncovered.from, today),
-      backdate: policy_to_ask(policies, uncovered.from),
-    })
+    found = risk_in(piece, job.id, policies, windows, terms, horizon)
+    proof holds_throughout(found, piece, history, terms, benefits, job.id, windows, horizon)
+    if found is some(risk) { append(edit risks, risk) }
   }
 
   risks
 }
 
-// From the first watched day on which no window admits this work, through the last.
-fn uncovered_days(windows: [Window], worked: Date, horizon: Span) -> Span? {
-  watched = Span { from: max(horizon.from, worked), through: horizon.through }
-  gaps = watched.without(windows.filter_map(window => if window.work.has(worked) {
-    window.reporting
-  } else {
-    none
-  }))
+fn windows_by_opening(policies: [Policy], benefits: Benefits) -> List<Window> {
+  claim are_by_opening(result)
+  claim are_windows_of(result, policies, benefits)
 
-  Span { from: (try gaps.first()).from, through: (try gaps.last()).through }
+  var windows = List<Window>()
+  for at, policy in policies {
+    invariant are_windows_of(windows, policies[..at], benefits)
+
+    windows.append(windows_of(policy, benefits))
+  }
+
+  spec unsorted = windows
+  prove are_windows_of(unsorted, policies, benefits)
+  windows.sort_by(window => window.reporting.from)
+  prove every worked: Date {
+    every day: Date {
+      is_open(windows, worked, day) == is_open(unsorted, worked, day)
+    }
+  }
+
+  windows
 }
 
-fn loss_on(day: Date, worked: Date, today: Date) -> Loss {
-  if day == today { :now } else if day == worked { :as_done } else { :on(day) }
+// The row for days that are all like their first, or none if they aren't at risk.
+fn risk_in(
+  days: Span,
+  job: Str,
+  policies: [Policy],
+  windows: [Window],
+  terms: Terms,
+  horizon: Span,
+) -> Risk? {
+  proved require are_by_opening(windows), days.from <= horizon.through
+  claim is_found_right(result, days, job, policies, windows, terms, horizon)
+
+  worked = days.from
+  today = horizon.from
+  watched = Span { from: max(today, worked), through: horizon.through }
+  gaps = watched.without(reporting_days(windows, worked))
+  prove every day: Date {
+    gaps.any(gap => gap.has(day)) == (watched.has(day) and not is_open(windows, worked, day))
+  }
+
+  lost_on = (try gaps.first()).from
+  last_uncovered = (try gaps.last()).through
+  prove gaps.any(gap => gap.has(lost_on)) and gaps.any(gap => gap.has(last_uncovered))
+  prove every gap in gaps { lost_on <= gap.from and gap.through <= last_uncovered }
+  prove watched.has(lost_on) and not is_open(windows, worked, lost_on)
+  prove watched.has(last_uncovered) and not is_open(windows, worked, last_uncovered)
+  prove every day: Date {
+    if watched.has(day) and not is_open(windows, worked, day) { lost_on <= day <= last_uncovered }
+  }
+
+  restored = if last_uncovered < horizon.through { last_uncovered.plus_days(1) } else { none }
+  prove (restored is none) == (last_uncovered == horizon.through)
+  prove if restored is some(first) {
+    lost_on < first <= horizon.through and last_uncovered < first and every eve: Date {
+      if time.days_between(eve, first) == 1 { eve == last_uncovered }
+    }
+  }
+
+  Risk {
+    job,
+    days,
+    lost: if lost_on == today { :now } else if lost_on == worked { :as_done } else { :on(lost_on) },
+    restored,
+    tail: tail_to_buy(policies, terms, worked, lost_on, today),
+    backdate: policy_to_ask(policies, lost_on),
+  }
+}
+
+// The days on which each window takes a report of this work.
+fn reporting_days(windows: [Window], worked: Date) -> List<Span> {
+  proved require are_by_opening(windows)
+  claim every i in 0..result.size {
+    every j in 0..i { result[j].from <= result[i].from }
+  }
+
+  claim every day: Date {
+    result.any(days => days.has(day)) == is_open(windows, worked, day)
+  }
+
+  windows.filter_map(window => if window.work.has(worked) { window.reporting } else { none })
 }
 
 // Lengthens the last row if the next one only continues it.
 fn append(edit risks: List<Risk>, take next: Risk) {
+  proved require are_in_order(risks), every risk in risks { risk.days.through < next.days.from }
+  claim are_in_order(risks)
+  claim every risk in risks { risk.days.through <= (old next).days.through }
+  claim every day: Date {
+    risks.any(risk => risk.days.has(day))
+      == ((old next).days.has(day) or (old risks).any(risk => risk.days.has(day)))
+  }
+
+  claim every risk in risks {
+    every day: Date {
+      if risk.days.has(day) {
+        ((old next).days.has(day) and risk.reads_like(old next))
+          or (old risks).any(earlier => earlier.days.has(day) and risk.reads_like(earlier))
+      }
+    }
+  }
+
   if edit risks.last() is some(last)
       and last.days.through.plus_days(1) == next.days.from
-      and Risk { ..last, days: next.days } == next {
+      and last.reads_like(next) {
     last.days.through = next.days.through
   } else {
     risks.push(next)
   }
 }
+
+fn Risk.reads_like(self, other: Risk) -> Bool { Risk { ..self, days: other.days } == other }

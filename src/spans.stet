@@ -81,10 +81,27 @@ fn Span.first_piece(self, others: [Span]) -> Span {
   piece
 }
 
-// The runs of this span's days that none of `others` holds. Those have to be sorted by first day.
+// The runs of this span's days that none of `others` holds.
 pub fn Span.without(self, others: [Span]) -> List<Span> {
+  proved require every i in 0..others.size {
+    every j in 0..i { others[j].from <= others[i].from }
+  }
+
+  claim are_in_order(result)
+  claim every day: Date {
+    result.any(gap => gap.has(day)) == (@has(day) and not others.any(other => other.has(day)))
+  }
+
   var gaps = List<Span>(), rest = self
-  for other in others {
+  for at, other in others {
+    invariant @from <= rest.from and rest.through == @through
+    invariant are_in_order(gaps) and every gap in gaps { gap.through < rest.from }
+    invariant every done in others[..at] { done.through < rest.from or rest.through < done.from }
+    invariant every day: Date {
+      gaps.any(gap => gap.has(day))
+        == (@from <= day < rest.from and not others.any(each => each.has(day)))
+    }
+
     if other.through < rest.from or rest.through < other.from { continue }
     if rest.from < other.from {
       eve = other.from.plus_days(-1) else panic("an earlier day is left")

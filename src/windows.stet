@@ -113,6 +113,9 @@ pub fn windows_of(policy: Policy, benefits: Benefits) -> List<Window> {
 
   claim every window in result { window.belongs_to(policy, benefits) }
   claim leave_nothing_out(result, policy, benefits)
+  claim result.any(
+    window => window.work.from == policy.earliest_covered and window.work.through == policy.through
+  )
 
   work = Span { from: policy.earliest_covered, through: policy.through }
   in_force = Window { policy: policy.id, basis: :in_force, work, reporting: policy.term() }

@@ -1,0 +1,169 @@
+// Why the row that's worked out for a piece's first day is right for all of its days.
+part of risks
+
+spec fn are_by_opening(windows: [Window]) -> Bool {
+  every i in 0..windows.size {
+    every j in 0..i { windows[j].reporting.from <= windows[i].reporting.from }
+  }
+}
+
+spec fn is_open(windows: [Window], worked: Date, day: Date) -> Bool {
+  windows.any(window => window.admits(worked, day))
+}
+
+// Whether the windows admit just what the policies take, and show how far each of those reaches.
+spec fn are_windows_of(windows: [Window], policies: [Policy], benefits: Benefits) -> Bool {
+  (every worked: Date {
+    every day: Date {
+      is_open(windows, worked, day)
+        == policies.any(policy => is_in_time(policy, benefits, worked, day))
+    }
+  })
+    and every policy in policies {
+      windows.any(
+        window => window.work.from == policy.earliest_covered
+          and window.work.through == policy.through
+      )
+    }
+}
+
+// Whether this is the row for the first of `days`, going by the windows.
+spec fn is_found_right(
+  found: Risk?,
+  days: Span,
+  job: Str,
+  policies: [Policy],
+  windows: [Window],
+  terms: Terms,
+  horizon: Span,
+) -> Bool {
+  worked = days.from
+  today = horizon.from
+  risk = found else return every day: Date {
+    if is_watched(day, worked, horizon) { is_open(windows, worked, day) }
+  }
+
+  lost_on = risk.lost.day(worked, today)
+  risk.job == job
+    and risk.days == days
+    and is_watched(lost_on, worked, horizon)
+    and not is_open(windows, worked, lost_on)
+    and (every day: Date {
+      if is_watched(day, worked, horizon) and day < lost_on { is_open(windows, worked, day) }
+    })
+    and (risk.lost is :now) == (lost_on == today)
+    and (risk.lost is :as_done) == (today < lost_on and lost_on == worked)
+    and (match risk.restored {
+      none => not is_open(windows, worked, horizon.through)
+      some(first) => lost_on < first <= horizon.through
+        and (every eve: Date {
+          if time.days_between(eve, first) == 1 { not is_open(windows, worked, eve) }
+        })
+        and every day: Date {
+          if first <= day <= horizon.through { is_open(windows, worked, day) }
+        }
+    })
+    and is_best_tail(risk.tail, policies, terms, worked, lost_on, today)
+    and is_best_to_ask(risk.backdate, policies, lost_on)
+}
+
+proof fn holds_throughout(
+  found: Risk?,
+  piece: Span,
+  history: History,
+  terms: Terms,
+  benefits: Benefits,
+  job: Str,
+  windows: [Window],
+  horizon: Span,
+) {
+  spec policies = history.policies.filter(policy => policy.insures(job))
+
+  require are_windows_of(windows, policies, benefits)
+  require is_found_right(found, piece, job, policies, windows, terms, horizon)
+  require every window in windows { piece.is_uncut_by(window.work) }
+  require every policy in policies { piece.is_uncut_by(policy.term()) }
+  require piece.through <= horizon.from or horizon.from < piece.from
+  require piece.through <= horizon.through
+
+  claim if found is some(risk) { risk.job == job and risk.days == piece }
+  claim every worked: Date {
+    if piece.has(worked) {
+      is_at_risk(history, benefits, job, worked, horizon) == (found is not none)
+        and (if found is some(risk) {
+          risk.is_right_for(worked, history, terms, benefits, horizon)
+        })
+    }
+  } by {
+    holds_on(worked, found, piece, history, terms, benefits, job, windows, horizon)
+  }
+}
+
+proof fn holds_on(
+  worked: Date,
+  found: Risk?,
+  piece: Span,
+  history: History,
+  terms: Terms,
+  benefits: Benefits,
+  job: Str,
+  windows: [Window],
+  horizon: Span,
+) {
+  spec policies = history.policies.filter(policy => policy.insures(job))
+
+  require are_windows_of(windows, policies, benefits)
+  require is_found_right(found, piece, job, policies, windows, terms, horizon)
+  require every window in windows { piece.is_uncut_by(window.work) }
+  require every policy in policies { piece.is_uncut_by(policy.term()) }
+  require piece.through <= horizon.from or horizon.from < piece.from
+  require piece.through <= horizon.through, piece.has(worked)
+
+  claim is_at_risk(history, benefits, job, worked, horizon) == (found is not none)
+  claim if found is some(risk) { risk.is_right_for(worked, history, terms, benefits, horizon) }
+
+  prove every day: Date {
+    is_open(windows, worked, day) == is_open(windows, piece.from, day)
+  }
+
+  prove every day: Date {
+    is_refused(history, benefits, job, worked, day) == not is_open(windows, worked, day)
+  }
+
+  prove every policy in policies {
+    (policy.earliest_covered <= worked <= policy.through)
+      == (policy.earliest_covered <= piece.from <= policy.through)
+  }
+
+  // Only a policy in force takes a report of the piece's work within the piece.
+  prove every day: Date {
+    if piece.has(day) {
+      is_open(windows, piece.from, day) == is_open(windows, piece.from, piece.from)
+    }
+  }
+
+  if found is some(risk) {
+    first = risk.lost.day(piece.from, horizon.from)
+    lost_on = risk.lost.day(worked, horizon.from)
+    prove risk.lost.is_right(history, benefits, job, worked, horizon)
+    if risk.restored is some(restored) {
+      prove is_open(windows, piece.from, restored)
+      prove first < restored
+      prove lost_on < restored
+    }
+
+    prove is_restored(risk.restored, lost_on, history, benefits, job, worked, horizon)
+    prove every policy in policies {
+      (policy.from <= lost_on) == (policy.from <= first) or policy.through < piece.from
+    }
+
+    prove is_best_to_ask(risk.backdate, policies, lost_on)
+    prove if risk.lost is :as_done {
+      not policies.any(
+        policy => policy.earliest_covered <= worked <= policy.through and policy.from <= worked
+      )
+    }
+
+    prove is_best_tail(risk.tail, policies, terms, worked, lost_on, horizon.from)
+  }
+}
