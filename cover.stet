@@ -13,7 +13,7 @@ import ./src/history
 import ./src/incidents { answers_right, is_proper, outcome_of }
 import ./src/membership
 import ./src/periods { are_answered_right, list_each_day_once, periods_of }
-import ./src/problems
+import ./src/problems { job_ids_are_distinct }
 import ./src/remedies
 import ./src/risks
 import ./src/spans
@@ -122,6 +122,8 @@ pub fn assess(history: History, terms: Terms, today: Date) -> Assessment fails P
     }
   }
 
+  claim if succeeds { result.ahead is none }
+
   claim if succeeds {
     result.member == history.member and result.today == today and match terms.free_tail {
       some(offer) => result.free_tail is some(progress) and progress.is_right(history, offer, today)
@@ -209,8 +211,30 @@ pub data UntilBeforeToday { until: Date, today: Date }
 // happens and nothing else does, not even a renewal.
 pub fn look_ahead(history: History, terms: Terms, today: Date, until: Date) -> Assessment
     fails Problem | UntilBeforeToday {
+  claim never panics
+  claim terminates
+
+  // It refuses only a day that's past, or a history that `assess` refuses.
+  claim fails == (until < today or any problem: Problem { problem.is_in(history) })
+  claim if fails Problem(problem) { problem.is_in(history) }
+  claim if fails UntilBeforeToday(_) { until < today }
+
+  // Looking ahead changes none of today's answers.
+  claim if succeeds {
+    Assessment { ..result, ahead: none } == assess(history, terms, today)
+  }
+
+  claim if succeeds {
+    result.ahead is some(found)
+      and found.is_right(history, terms, benefits_of(history, terms), result.incidents, Span {
+        from: today,
+        through: until,
+      })
+  }
+
   horizon = Span.between(today, until) else fail UntilBeforeToday { until, today }
   var assessment = assess(history, terms, today)
+  proof job_ids_are_distinct(history)
   assessment.ahead =
     ahead_of(history, terms, benefits_of(history, terms), assessment.incidents, horizon)
   assessment

@@ -1,9 +1,10 @@
 // What a member stands to lose between today and a later day, and what they can do about it.
 import time { Date }
-import ./free_tail { Condition, unmet_on }
+import ./free_tail { Condition, qualifies, unmet_on }
 import ./history { History }
 import ./incidents { Outcome }
-import ./risks { Risk, risks_of }
+import ./problems { has_distinct_job_ids }
+import ./risks { Risk, are_right, is_at_risk, risks_of }
 import ./spans { Span }
 import ./terms { FreeTailTerms, Terms }
 import ./windows { Benefits }
@@ -21,6 +22,102 @@ pub data ReportDue { incident: Text, policy: Text, report_by: Date }
 // A planned retirement that won't earn the free tail.
 pub data Shortfall { on: Date, unmet: List<Condition> }
 
+// Whether each day's work that's at risk is in exactly one row of its job, and no other day is in
+// any.
+pub spec fn list_each_risk_once(
+  risks: [Risk],
+  history: History,
+  benefits: Benefits,
+  horizon: Span,
+) -> Bool {
+  (every risk in risks { history.jobs.any(job => job.id == risk.job) })
+    and (every job in history.jobs {
+      every day: Date {
+        is_listed(risks, job.id, day)
+          == (history.practices(job, day) and is_at_risk(history, benefits, job.id, day, horizon))
+      }
+    })
+    and go_by_date(risks)
+}
+
+pub spec fn is_listed(risks: [Risk], job: Str, day: Date) -> Bool {
+  risks.any(risk => risk.job == job and risk.days.has(day))
+}
+
+spec fn go_by_date(risks: [Risk]) -> Bool {
+  every i in 0..risks.size {
+    every j in 0..i {
+      if risks[j].job == risks[i].job { risks[j].days.through < risks[i].days.from }
+    }
+  }
+}
+
+// Whether the incident is at risk, and covered today though not by a report, as `due` says.
+spec fn ReportDue.is_for(self, outcome: Outcome, risks: [Risk]) -> Bool {
+  is_due(outcome, risks)
+    and @incident == outcome.incident
+    and outcome.answer is :covered(cover)
+    and @policy == cover.policy
+    and @report_by == cover.reporting.last_day()
+}
+
+spec fn is_due(outcome: Outcome, risks: [Risk]) -> Bool {
+  is_listed(risks, outcome.job, outcome.occurred)
+    and outcome.answer is :covered(cover)
+    and cover.basis is not :advance_report
+}
+
+// Whether each incident that's due is to be reported as today's answer says, and no other is.
+pub spec fn Ahead.has_right_reports(self, outcomes: [Outcome]) -> Bool {
+  (every due in @reports { outcomes.any(outcome => due.is_for(outcome, @risks)) })
+    and every outcome in outcomes {
+      if is_due(outcome, @risks) { @reports.any(due => due.is_for(outcome, @risks)) }
+    }
+}
+
+// Whether each planned retirement that won't earn the free tail is there once, with what it lacks.
+pub spec fn are_the_shortfalls(
+  found: [Shortfall],
+  history: History,
+  terms: FreeTailTerms,
+  horizon: Span,
+) -> Bool {
+  (every day: Date {
+    found.any(shortfall => shortfall.on == day)
+      == (history.retires_on(day)
+        and horizon.from < day <= horizon.through
+        and not qualifies(history, terms, day))
+  })
+    and (every i in 0..found.size {
+      every j in 0..i { found[j].on < found[i].on }
+    })
+    and every shortfall in found {
+      every condition: Condition {
+        shortfall.unmet.count_of(condition)
+          == Int(not condition.is_met(history, terms, shortfall.on))
+      }
+    }
+}
+
+// Whether all three lists are right, given today's `outcomes`.
+pub spec fn Ahead.is_right(
+  self,
+  history: History,
+  terms: Terms,
+  benefits: Benefits,
+  outcomes: [Outcome],
+  horizon: Span,
+) -> Bool {
+  @until == horizon.through
+    and list_each_risk_once(@risks, history, benefits, horizon)
+    and are_right(@risks, history, terms, benefits, horizon)
+    and @has_right_reports(outcomes)
+    and match terms.free_tail {
+      some(offer) => are_the_shortfalls(@retirements, history, offer, horizon)
+      none => @retirements.is_empty()
+    }
+}
+
 // `horizon` begins today, and `outcomes` are today's answers for the incidents.
 pub fn ahead_of(
   history: History,
@@ -29,7 +126,10 @@ pub fn ahead_of(
   outcomes: [Outcome],
   horizon: Span,
 ) -> Ahead {
-  risks = history.jobs.flat_map(job => risks_of(history, terms, benefits, job, horizon))
+  proved require has_distinct_job_ids(history)
+  claim result.is_right(history, terms, benefits, outcomes, horizon)
+
+  risks = all_risks(history, terms, benefits, horizon)
   reports = outcomes.filter_map(outcome => report_due(outcome, risks))
   Ahead {
     until: horizon.through,
@@ -43,7 +143,32 @@ pub fn ahead_of(
   }
 }
 
+fn all_risks(history: History, terms: Terms, benefits: Benefits, horizon: Span) -> List<Risk> {
+  proved require has_distinct_job_ids(history)
+  claim list_each_risk_once(result, history, benefits, horizon)
+  claim are_right(result, history, terms, benefits, horizon)
+
+  var risks = List<Risk>()
+  for at, job in history.jobs {
+    invariant every risk in risks { history.jobs[..at].any(done => done.id == risk.job) }
+    invariant go_by_date(risks) and are_right(risks, history, terms, benefits, horizon)
+    invariant every done in history.jobs[..at] {
+      every day: Date {
+        is_listed(risks, done.id, day)
+          == (history.practices(done, day) and is_at_risk(history, benefits, done.id, day, horizon))
+      }
+    }
+
+    prove every risk in risks { risk.job != job.id }
+    risks.append(risks_of(history, terms, benefits, job, horizon))
+  }
+
+  risks
+}
+
 fn report_due(outcome: Outcome, risks: [Risk]) -> ReportDue? {
+  claim if result is some(due) { due.is_for(outcome, risks) } else { not is_due(outcome, risks) }
+
   :covered(cover) = outcome.answer else return none
   if cover.basis is :advance_report { return none }
   if not risks.any(risk => risk.job == outcome.job and risk.days.has(outcome.occurred)) {
@@ -58,9 +183,44 @@ fn report_due(outcome: Outcome, risks: [Risk]) -> ReportDue? {
 }
 
 fn shortfalls(history: History, terms: FreeTailTerms, horizon: Span) -> List<Shortfall> {
+  claim are_the_shortfalls(result, history, terms, horizon)
+
   var planned = history.retirements().filter(day => horizon.from < day <= horizon.through).sorted()
   planned.dedup()  // A history may give the same retirement twice.
-  planned
-    .map(day => Shortfall { on: day, unmet: unmet_on(history, terms, day) })
-    .filter(shortfall => not shortfall.unmet.is_empty())
+  prove every day: Date {
+    planned.has(day) == (history.retires_on(day) and horizon.from < day <= horizon.through)
+  }
+
+  judged = planned.map(day => Shortfall { on: day, unmet: unmet_on(history, terms, day) })
+  prove every shortfall in judged {
+    planned.has(shortfall.on)
+      and shortfall.unmet.is_empty() == qualifies(history, terms, shortfall.on)
+  }
+
+  prove every day in planned { judged.any(shortfall => shortfall.on == day) }
+  prove every i in 0..planned.size {
+    every j in 0..i { planned[j] < planned[i] }
+  }
+
+  prove every i in 0..judged.size {
+    every j in 0..i { judged[j].on < judged[i].on }
+  }
+
+  found = judged.filter(shortfall => not shortfall.unmet.is_empty())
+  prove every i in 0..found.size {
+    every j in 0..i { found[j].on < found[i].on }
+  }
+
+  prove every shortfall in found {
+    every condition: Condition {
+      shortfall.unmet.count_of(condition) == Int(not condition.is_met(history, terms, shortfall.on))
+    }
+  }
+
+  prove every day: Date {
+    found.any(shortfall => shortfall.on == day)
+      == (planned.has(day) and not qualifies(history, terms, day))
+  }
+
+  found
 }

@@ -81,6 +81,25 @@ pub spec fn has_distinct_policy_ids(history: History) -> Bool {
   }
 }
 
+// A risk names its job by its id.
+pub spec fn has_distinct_job_ids(history: History) -> Bool {
+  every i in 0..history.jobs.size {
+    every j in 0..i { history.jobs[i].id != history.jobs[j].id }
+  }
+}
+
+pub proof fn job_ids_are_distinct(history: History) {
+  claim if every problem: Problem { not problem.is_in(history) } { has_distinct_job_ids(history) }
+
+  prove every i in 0..history.jobs.size {
+    every j in 0..i {
+      if history.jobs[i].id == history.jobs[j].id {
+        Problem.repeated_id(history.jobs[i].id).is_in(history)
+      }
+    }
+  }
+}
+
 // Fails with the first Problem that it finds.
 pub fn check(history: History) {
   claim if fails problem { problem.is_in(history) }

@@ -87,6 +87,7 @@ pub fn Span.without(self, others: [Span]) -> List<Span> {
     every j in 0..i { others[j].from <= others[i].from }
   }
 
+  claim never panics
   claim are_in_order(result)
   claim every day: Date {
     result.any(gap => gap.has(day)) == (@has(day) and not others.any(other => other.has(day)))
@@ -105,11 +106,20 @@ pub fn Span.without(self, others: [Span]) -> List<Span> {
     if other.through < rest.from or rest.through < other.from { continue }
     if rest.from < other.from {
       eve = other.from.plus_days(-1) else panic("an earlier day is left")
+      prove time.days_between(rest.from, other.from) >= 1
+        and time.days_between(eve, other.from) == 1
+      prove time.days_between(rest.from, eve) >= 0
+      prove rest.from <= eve
       gaps.push(Span { from: rest.from, through: eve })
     }
 
     if rest.through <= other.through { return gaps }
-    rest.from = other.through.plus_days(1) else panic("a later day is left")
+    next = other.through.plus_days(1) else panic("a later day is left")
+    prove time.days_between(other.through, rest.through) >= 1
+      and time.days_between(other.through, next) == 1
+    prove time.days_between(next, rest.through) >= 0
+    prove next <= rest.through
+    rest.from = next
   }
 
   gaps.push(rest)
