@@ -6,16 +6,16 @@ part src/proofs/cover
 import json { Json }
 import time { Date }
 import ./src/ahead { ahead_of }
-import ./src/answers
+import ./src/answers { is_refused, takes_claim }
 import ./src/free_tail
-import ./src/growth { agree_through, is_same_incident }
+import ./src/growth { adds_tail, agree_through, is_same_incident }
 import ./src/history
 import ./src/incidents { answers_right, is_proper, outcome_of }
 import ./src/membership
 import ./src/periods { are_answered_right, list_each_day_once, periods_of }
 import ./src/problems { job_ids_are_distinct }
 import ./src/remedies
-import ./src/risks
+import ./src/risks { tail_is_in_time }
 import ./src/spans
 import ./src/terms
 import ./src/windows
@@ -238,6 +238,141 @@ pub fn look_ahead(history: History, terms: Terms, today: Date, until: Date) -> A
   assessment.ahead =
     ahead_of(history, terms, benefits_of(history, terms), assessment.incidents, horizon)
   assessment
+}
+
+// If I buy the tail that's named, by the date that's shown, no later assessment calls that work
+// uncovered. Nor is that date ever past.
+pub proof fn the_named_tail_saves_the_work(
+  history: History,
+  with_tail: History,
+  terms: Terms,
+  today: Date,
+  until: Date,
+  risk: Risk,
+  offer: TailOffer,
+  bought: Date,
+  later: Date,
+) {
+  require risk.tail == offer, bought <= offer.buy_by, today <= later, bought <= later
+  require adds_tail(history, with_tail, offer.policy, Tail { bought, reporting: :unlimited })
+
+  claim if look_ahead(history, terms, today, until) returns before
+      and before.ahead is some(found)
+      and found.risks.has(risk)
+      and assess(with_tail, terms, later) returns after {
+    today <= offer.buy_by and every listed in after.jobs {
+      every period in listed.periods {
+        every worked: Date {
+          if listed.job == risk.job and risk.days.has(worked) and period.days.has(worked) {
+            period.answer is :covered(_)
+          }
+        }
+      }
+    }
+  }
+
+  if look_ahead(history, terms, today, until) returns before
+      and before.ahead is some(found)
+      and found.risks.has(risk)
+      and assess(with_tail, terms, later) returns after {
+    horizon = Span { from: today, through: until }
+    prove risk.is_right_for(risk.days.from, history, terms, benefits_of(history, terms), horizon)
+    prove today <= offer.buy_by by {
+      tail_is_in_time(
+        risk,
+        offer,
+        risk.days.from,
+        history,
+        terms,
+        benefits_of(history, terms),
+        horizon,
+      )
+    }
+
+    prove every worked: Date {
+      if risk.days.has(worked) and worked <= later {
+        not is_refused(with_tail, benefits_of(with_tail, terms), risk.job, worked, later)
+      }
+    } by {
+      saves_one_day(history, with_tail, terms, horizon, risk, offer, worked, bought, later)
+    }
+
+    prove every at, listed in after.jobs {
+      every period in listed.periods {
+        every worked: Date {
+          if period.days.has(worked) {
+            worked <= later
+              and period.answer.is_right(
+                with_tail,
+                benefits_of(with_tail, terms),
+                listed.job,
+                worked,
+                later,
+              )
+          }
+        }
+      }
+    } by {
+      prove list_each_day_once(listed.periods, with_tail, with_tail.jobs[at], later)
+      prove are_answered_right(
+        listed.periods,
+        with_tail,
+        benefits_of(with_tail, terms),
+        with_tail.jobs[at],
+        later,
+      )
+    }
+  }
+}
+
+// If I report an incident as I'm told, on any day from today until the date shown, it's proper.
+pub proof fn a_report_that_is_due_is_proper(
+  history: History,
+  terms: Terms,
+  today: Date,
+  until: Date,
+  due: ReportDue,
+  notice: Notice,
+) {
+  require notice.policy == due.policy, today <= notice.received <= due.report_by
+
+  claim if look_ahead(history, terms, today, until) returns before
+      and before.ahead is some(found)
+      and found.reports.has(due) {
+    any incident in history.incidents {
+      incident.id == due.incident
+        and is_proper(notice, incident, history, benefits_of(history, terms))
+    }
+  }
+
+  if look_ahead(history, terms, today, until) returns before
+      and before.ahead is some(found)
+      and found.reports.has(due) {
+    known = history.incidents.filter(incident => incident.occurred <= today)
+    prove before.incidents == assess(history, terms, today).incidents
+    at = before.incidents.find_where(outcome => due.is_for(outcome, found.risks)) else never
+    outcome = before.incidents[at]
+    prove outcome.is_right(known[at], history, benefits_of(history, terms), today)
+    prove outcome.answer.keeps_its_deadline(
+      history,
+      benefits_of(history, terms),
+      outcome.job,
+      outcome.occurred,
+      today,
+    )
+    prove history.policies.any(
+      policy => policy.id == due.policy
+        and takes_claim(
+          policy,
+          benefits_of(history, terms),
+          outcome.job,
+          outcome.occurred,
+          notice.received,
+        )
+    )
+    prove is_proper(notice, known[at], history, benefits_of(history, terms))
+    prove history.incidents.has(known[at])
+  }
 }
 
 // No job vanishes. Once it has begun, its first day is listed, unless leave names that very job.

@@ -53,7 +53,7 @@ spec fn go_by_date(risks: [Risk]) -> Bool {
 }
 
 // Whether the incident is at risk, and covered today though not by a report, as `due` says.
-spec fn ReportDue.is_for(self, outcome: Outcome, risks: [Risk]) -> Bool {
+pub spec fn ReportDue.is_for(self, outcome: Outcome, risks: [Risk]) -> Bool {
   is_due(outcome, risks)
     and @incident == outcome.incident
     and outcome.answer is :covered(cover)

@@ -3,10 +3,11 @@ part proofs/free_tail
 
 import json { Json }
 import time { Date }
-import ./growth { agree_through }
-import ./history { History }
+import ./growth { adds_tail, agree_through }
+import ./history { History, Tail }
 import ./membership {
-  Membership, days_in_years, matches_tally, membership_on, tallies_agree, tally_on, whole_years,
+  Membership, days_in_years, matches_tally, membership_on, tallies_agree, tally_ignores_tail,
+  tally_on, whole_years,
 }
 import ./spans { Span, end_of_time }
 import ./terms { FreeTailTerms }

@@ -60,6 +60,17 @@ pub spec fn is_same_incident(day: Date, a: Incident, b: Incident) -> Bool {
     and b.notices.all(notice => day < notice.received or a.notices.has(notice))
 }
 
+// Whether `after` is `before` with one more tail, on the policy with this id.
+pub spec fn adds_tail(before: History, after: History, id: Str, tail: Tail) -> Bool {
+  after == History { ..before, policies: after.policies }
+    and after.policies.size == before.policies.size
+    and every at, policy in before.policies {
+      after.policies[at] == Policy { ..policy, tails: after.policies[at].tails }
+        and after.policies[at].tails
+          == if policy.id == id { policy.tails + [tail] } else { policy.tails }
+    }
+}
+
 // The usual additions to a record do agree with it, so a claim about growth can't come to nothing.
 pub proof fn additions_agree(
   day: Date,

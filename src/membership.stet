@@ -2,8 +2,8 @@
 part proofs/membership
 
 import time { Date, date_of_epoch_day, epoch_day }
-import ./growth { agree_through }
-import ./history { History, Leave }
+import ./growth { adds_tail, agree_through }
+import ./history { History, Leave, Tail }
 import ./spans { Span }
 import ./terms { FreeTailTerms }
 

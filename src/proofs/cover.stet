@@ -77,3 +77,67 @@ proof fn same_holder(
     stays_proper(notice.received, b, a, terms, twin, incident, other)
   }
 }
+
+proof fn keeps_cover(
+  a: History,
+  b: History,
+  terms: Terms,
+  id: Str,
+  tail: Tail,
+  job: Str,
+  worked: Date,
+  day: Date,
+) {
+  require adds_tail(a, b, id, tail), not is_refused(a, benefits_of(a, terms), job, worked, day)
+
+  claim not is_refused(b, benefits_of(b, terms), job, worked, day)
+
+  if terms.free_tail is some(offer) { free_tail.outlasts_a_purchase(a, b, id, tail, offer) }
+  at = a.policies.find_where(policy => takes_claim(policy, benefits_of(a, terms), job, worked, day))
+    else never
+  prove every held in a.policies[at].tails { b.policies[at].tails.has(held) }
+  prove takes_claim(b.policies[at], benefits_of(b, terms), job, worked, day)
+}
+
+// Until the loss the work keeps the cover that it had, and from then on the tail answers.
+proof fn saves_one_day(
+  history: History,
+  with_tail: History,
+  terms: Terms,
+  horizon: Span,
+  risk: Risk,
+  offer: TailOffer,
+  worked: Date,
+  bought: Date,
+  later: Date,
+) {
+  spec tail = Tail { bought, reporting: :unlimited }
+
+  require risk.tail == offer,
+    risk.is_right_for(worked, history, terms, benefits_of(history, terms), horizon)
+  require adds_tail(history, with_tail, offer.policy, tail)
+  require horizon.from <= later, worked <= later, bought <= later
+
+  claim not is_refused(with_tail, benefits_of(with_tail, terms), risk.job, worked, later)
+
+  tail_is_in_time(risk, offer, worked, history, terms, benefits_of(history, terms), horizon)
+  lost_on = risk.lost.day(worked, horizon.from)
+  if later < lost_on {
+    keeps_cover(history, with_tail, terms, offer.policy, tail, risk.job, worked, later)
+  } else {
+    at = history.policies.find_where(
+      policy => policy.id == offer.policy
+        and policy.insures(risk.job)
+        and policy.from <= lost_on
+        and policy.earliest_covered <= worked <= policy.through
+    ) else never
+    prove with_tail.policies[at].tails.has(tail)
+    prove takes_claim(
+      with_tail.policies[at],
+      benefits_of(with_tail, terms),
+      risk.job,
+      worked,
+      later,
+    )
+  }
+}

@@ -73,3 +73,20 @@ proof fn forecast_is_right(outlook: Outlook, history: History, terms: FreeTailTe
     tally_goes_on(future, terms, today, retired, time.days_between(today, retired))
   }
 }
+
+pub proof fn outlasts_a_purchase(
+  a: History,
+  b: History,
+  id: Str,
+  tail: Tail,
+  terms: FreeTailTerms,
+) {
+  require adds_tail(a, b, id, tail)
+
+  claim every days in earned(a, terms) {
+    earned(b, terms).any(kept => kept.from == days.from and days.through <= kept.through)
+  } by {
+    tally_ignores_tail(a, b, id, tail, terms, time.epoch_day(days.from))
+    prove qualifies(a, terms, days.from) == qualifies(b, terms, days.from)
+  }
+}

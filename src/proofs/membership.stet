@@ -116,3 +116,23 @@ proof fn days_agree(day: Date, a: History, b: History, earlier: Date) {
   claim if a.is_member(earlier) { b.is_member(earlier) }
   claim if a.is_away(earlier) { b.is_away(earlier) }
 }
+
+pub proof fn tally_ignores_tail(
+  a: History,
+  b: History,
+  id: Str,
+  tail: Tail,
+  terms: FreeTailTerms,
+  number: Int,
+) {
+  require adds_tail(a, b, id, tail)
+  decreases number - first_day + 1
+
+  claim tally_on(a, terms, number) == tally_on(b, terms, number)
+
+  if number >= first_day {
+    prove a.is_member(date_of_epoch_day(number)) == b.is_member(date_of_epoch_day(number))
+    prove a.is_away(date_of_epoch_day(number)) == b.is_away(date_of_epoch_day(number))
+    tally_ignores_tail(a, b, id, tail, terms, number - 1)
+  }
+}

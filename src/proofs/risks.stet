@@ -167,3 +167,28 @@ proof fn holds_on(
     prove is_best_tail(risk.tail, policies, terms, worked, lost_on, horizon.from)
   }
 }
+
+// The named tail can be bought today, and takes over before the loss unless that's today.
+pub proof fn tail_is_in_time(
+  risk: Risk,
+  offer: TailOffer,
+  worked: Date,
+  history: History,
+  terms: Terms,
+  benefits: Benefits,
+  horizon: Span,
+) {
+  spec today = horizon.from
+  spec lost_on = risk.lost.day(worked, today)
+
+  require risk.tail == offer, risk.is_right_for(worked, history, terms, benefits, horizon)
+
+  claim today <= offer.buy_by and (lost_on == today or offer.buy_by < lost_on)
+  claim risk.lost.is_right(history, benefits, risk.job, worked, horizon)
+  claim any policy in history.policies {
+    policy.id == offer.policy
+      and policy.insures(risk.job)
+      and policy.from <= lost_on
+      and policy.earliest_covered <= worked <= policy.through
+  }
+}
