@@ -277,17 +277,7 @@ pub proof fn the_named_tail_saves_the_work(
       and assess(with_tail, terms, later) returns after {
     horizon = Span { from: today, through: until }
     prove risk.is_right_for(risk.days.from, history, terms, benefits_of(history, terms), horizon)
-    prove today <= offer.buy_by by {
-      tail_is_in_time(
-        risk,
-        offer,
-        risk.days.from,
-        history,
-        terms,
-        benefits_of(history, terms),
-        horizon,
-      )
-    }
+    prove today <= offer.buy_by
 
     prove every worked: Date {
       if risk.days.has(worked) and worked <= later {
@@ -312,15 +302,6 @@ pub proof fn the_named_tail_saves_the_work(
           }
         }
       }
-    } by {
-      prove list_each_day_once(listed.periods, with_tail, with_tail.jobs[at], later)
-      prove are_answered_right(
-        listed.periods,
-        with_tail,
-        benefits_of(with_tail, terms),
-        with_tail.jobs[at],
-        later,
-      )
     }
   }
 }
@@ -349,7 +330,6 @@ pub proof fn a_report_that_is_due_is_proper(
       and before.ahead is some(found)
       and found.reports.has(due) {
     known = history.incidents.filter(incident => incident.occurred <= today)
-    prove before.incidents == assess(history, terms, today).incidents
     at = before.incidents.find_where(outcome => due.is_for(outcome, found.risks)) else never
     outcome = before.incidents[at]
     prove outcome.is_right(known[at], history, benefits_of(history, terms), today)

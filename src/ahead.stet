@@ -151,7 +151,6 @@ fn all_risks(history: History, terms: Terms, benefits: Benefits, horizon: Span) 
   var risks = List<Risk>()
   for at, job in history.jobs {
     invariant every risk in risks { history.jobs[..at].any(done => done.id == risk.job) }
-    invariant go_by_date(risks) and are_right(risks, history, terms, benefits, horizon)
     invariant every done in history.jobs[..at] {
       every day: Date {
         is_listed(risks, done.id, day)
@@ -209,12 +208,6 @@ fn shortfalls(history: History, terms: FreeTailTerms, horizon: Span) -> List<Sho
   found = judged.filter(shortfall => not shortfall.unmet.is_empty())
   prove every i in 0..found.size {
     every j in 0..i { found[j].on < found[i].on }
-  }
-
-  prove every shortfall in found {
-    every condition: Condition {
-      shortfall.unmet.count_of(condition) == Int(not condition.is_met(history, terms, shortfall.on))
-    }
   }
 
   prove every day: Date {

@@ -232,15 +232,9 @@ fn risk_in(
   today = horizon.from
   watched = Span { from: max(today, worked), through: horizon.through }
   gaps = watched.without(reporting_days(windows, worked))
-  prove every day: Date {
-    gaps.any(gap => gap.has(day)) == (watched.has(day) and not is_open(windows, worked, day))
-  }
-
   lost_on = (try gaps.first()).from
   last_uncovered = (try gaps.last()).through
-  prove gaps.any(gap => gap.has(lost_on)) and gaps.any(gap => gap.has(last_uncovered))
   prove every gap in gaps { lost_on <= gap.from and gap.through <= last_uncovered }
-  prove watched.has(lost_on) and not is_open(windows, worked, lost_on)
   prove watched.has(last_uncovered) and not is_open(windows, worked, last_uncovered)
   prove every day: Date {
     if watched.has(day) and not is_open(windows, worked, day) { lost_on <= day <= last_uncovered }

@@ -104,6 +104,14 @@ pub fn Span.without(self, others: [Span]) -> List<Span> {
     }
 
     if other.through < rest.from or rest.through < other.from { continue }
+
+    // The days before this one begins are a gap, since the later ones begin no sooner.
+    prove every day: Date {
+      if rest.from <= day <= other.through {
+        others.any(each => each.has(day)) == (other.from <= day) or rest.through < day
+      }
+    }
+
     if rest.from < other.from {
       eve = other.from.plus_days(-1) else panic("an earlier day is left")
       prove time.days_between(rest.from, other.from) >= 1

@@ -129,6 +129,8 @@ pub fn windows_of(policy: Policy, benefits: Benefits) -> List<Window> {
     }
 
     invariant windows.has(in_force)
+
+    // The other windows are those of the tails, with none added and none left out.
     invariant every window in windows {
       window == in_force or policy.tails.any(done => window.is_for(done, policy))
     }

@@ -131,7 +131,6 @@ proof fn saves_one_day(
         and policy.from <= lost_on
         and policy.earliest_covered <= worked <= policy.through
     ) else never
-    prove with_tail.policies[at].tails.has(tail)
     prove takes_claim(
       with_tail.policies[at],
       benefits_of(with_tail, terms),

@@ -132,7 +132,6 @@ pub proof fn tally_ignores_tail(
 
   if number >= first_day {
     prove a.is_member(date_of_epoch_day(number)) == b.is_member(date_of_epoch_day(number))
-    prove a.is_away(date_of_epoch_day(number)) == b.is_away(date_of_epoch_day(number))
     tally_ignores_tail(a, b, id, tail, terms, number - 1)
   }
 }

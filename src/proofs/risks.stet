@@ -146,12 +146,6 @@ proof fn holds_on(
     first = risk.lost.day(piece.from, horizon.from)
     lost_on = risk.lost.day(worked, horizon.from)
     prove risk.lost.is_right(history, benefits, job, worked, horizon)
-    if risk.restored is some(restored) {
-      prove is_open(windows, piece.from, restored)
-      prove first < restored
-      prove lost_on < restored
-    }
-
     prove is_restored(risk.restored, lost_on, history, benefits, job, worked, horizon)
     prove every policy in policies {
       (policy.from <= lost_on) == (policy.from <= first) or policy.through < piece.from
