@@ -1,7 +1,7 @@
 # Notes
 
 ## Open questions
-None.
+- Should the look ahead warn of a tail that's on record for a future day after its offer closes? It doesn't, since a tail on record is honored whenever it was bought. So a member who plans to buy too late can read that nothing is at risk, if a free tail or grace lasts until then.
 
 ## Rules that must always hold
 1. A policy never answers for work before its earliest covered date, for work after it ended, or for a job that it doesn't insure. A tail, or marking a report as accepted, only adds time to report.

@@ -1,6 +1,6 @@
 # Gaps in Liability Cover
 
-A library, with a small command, that shows which periods of a doctor's past practice would be covered if a claim arrived today. Claims-made insurance answers only if both the work and the report fall within the right dates. Given the mutual's terms and one member's history, this names the policy that would answer for each period of each job and for each known incident, exposes the gaps, and shows progress toward the free tail.
+A library, with a small command, that shows which periods of a doctor's past practice would be covered if a claim arrived today. Claims-made insurance answers only if both the work and the report fall within the right dates. Given the mutual's terms and one member's history, this names the policy that would answer for each period of each job and for each known incident, exposes the gaps, and shows progress toward the free tail. It can also look ahead, to warn of cover that's about to be lost and say what would save it.
 
 ## The command
 
@@ -19,9 +19,29 @@ Here's part of [what it prints](examples/rao.txt):
 
 `--json` prints the same assessment as JSON. Without `--today`, it uses today's date in UTC. It exits with 0 whether or not there are gaps, 1 for invalid terms or history, 2 for a wrong option or an unreadable file, and 3 if output was lost.
 
+## Looking ahead
+
+`--until DATE` adds a last section, or `ahead` in the JSON. It supposes that the policies, tails, jobs, leave and retirements on record happen, and nothing else, not even a renewal. DATE may be any day from today through 9999-12-31, and an earlier one exits with 2. With `--until 2028-06-30`, the example's section includes:
+
+    At risk through 2028-06-30:
+      clinic, 2018-07-01 to 2020-12-31: uncovered now
+        Ask M-23 to cover work from 2018-07-01
+      clinic, 2021-01-01 to 2024-02-29: uncovered from 2028-01-31
+        Buy a tail on M-23 by 2027-12-31
+      clinic, 2028-01-01 to 2028-06-30: uncovered as it's done
+        Find a new policy to cover work from 2028-01-01
+
+Each day's work through DATE is watched from today, or from its own day if that's later, through DATE. It's at risk if a claim would be uncovered on any of those days, and the first of them is its loss. After the risks come the incidents to report while they're still covered, and the planned retirements that won't earn the free tail. The exit code is 0 whatever is at risk.
+
+The remedies have limits:
+
+- The tail to buy is one with no deadline. Work that's uncovered now stays so until it's bought.
+- We don't know other issuers' offers. We suppose that each sells such a tail through its policy's last day and no later, so ask them.
+- An earlier covered date helps only while that policy takes reports. Once it stops, the work is at risk again.
+
 ## The library
 
-Add it to a Stet project with `stet add DIR mutual/cover`, where DIR is this folder. The entry point is `assess` in cover.stet. It reads no files and no clock, and fails with a `Problem` if the history contradicts itself.
+Add it to a Stet project with `stet add DIR mutual/cover`, where DIR is this folder. The entry point is `assess` in cover.stet. It reads no files and no clock, and fails with a `Problem` if the history contradicts itself. `look_ahead(history, terms, today, until)` returns the same assessment with its `ahead` filled in, and also fails with `UntilBeforeToday`.
 
 ```stet
 import time { Date }
@@ -44,6 +64,7 @@ Dates are written YYYY-MM-DD, and a range includes both ends. Lists may be in an
 | Terms | |
 |-|-|
 | `grace_days?` | Days after one of the mutual's policies ends in which it still takes reports. The default is 0. |
+| `tail_offer_days?` | Days after one of the mutual's policies ends in which a tail on it is still sold. The default is 0. Only the look ahead uses it, and a tail on record is honored whenever it was bought. |
 | `free_tail?` | `years` of continuous membership, and `min_age` at retirement. `max_lapse_days?` (0) is the longest lapse that doesn't restart the count. `leave_counts?` (false) counts leave as membership. `survives_return?` (false) keeps the tail after a return to practice. |
 
 | History | |
@@ -96,13 +117,25 @@ These hold for every assessment that it returns.
 - The stage, the unmet conditions and the date of a forfeit are right, and it's called granted on just the days when the tail of the latest retirement so far takes reports.
 - With no more leave or lapses, retiring on the forecast date or later earns it, and retiring on any earlier day from today on doesn't.
 
-The proofs begin at the values given to `assess`, and end at the assessment. They're against the rules as [NOTES.md](NOTES.md) reads them, and they don't cover running out of time or memory. The main claims are in cover.stet.
+**Looking ahead**
+
+- `look_ahead` never panics, and never loops forever. It refuses only a DATE before today, or a history that `assess` refuses. It changes none of today's answers.
+- Work that isn't listed as at risk is covered on every day that's watched. Each day's work that's at risk is in exactly one row, no other day is in any, and a job's rows go by date.
+- A row's loss is the first watched day on which its work is uncovered. It's shown as restored exactly when it's covered on DATE, and on the day after its last uncovered one.
+- The tail, its date and the policy to ask are the ones that the rules name, and each is left out only if no policy fits.
+- The date to buy a tail by is never past. If that tail is bought by then, and nothing else in the record or the terms changes, no assessment from that day on calls the row's work uncovered.
+- An incident is to be reported exactly when its work is at risk and it's covered today, though not by a report. The policy and the deadline are today's, and a report to that policy on any day from today through that deadline is proper.
+- If the terms offer a free tail, each retirement after today, through DATE, that won't earn it is listed once, by date, with just what would be missing. No other is.
+
+The proofs begin at the values given to `assess` or `look_ahead`, and end at the assessment. They're against the rules as [NOTES.md](NOTES.md) reads them, and they don't cover running out of time or memory. The main claims are in cover.stet.
 
 ## What's only tested
 
 A slow model that goes one day at a time is compared with the library on 10,000 random careers, including those that are refused. Besides much of what's proved, it covers which policy or basis is shown when deadlines tie, the joining of days into the longest periods, and each job's totals. Random careers also test that marking the proper reports as accepted keeps an incident with the same policy once grace and the free tail are withdrawn.
 
-Examples cover reading the JSON, with its defaults and unknown fields, the words of the text report and of each problem, every field, status, basis, reason and condition in the JSON output, and the exit codes.
+A second model asks about each day's work on each day that's watched, and is compared with the look ahead on 10,000 random careers of a few weeks, of which over half aren't refused. It covers the joining of days into the longest rows, and the order of jobs and incidents. Random careers also test that an earlier covered date, given as asked, covers the row from today through that policy's last day.
+
+Examples cover reading the JSON, with its defaults and unknown fields, the words of the text report and of each problem, every field, status, basis, reason, loss and condition in the JSON output, and the exit codes.
 
 ## What's checked at run time
 
@@ -110,4 +143,4 @@ Dates that run backward, a blank id and a negative number of days are refused as
 
 ## Speed
 
-Time grows with the square of the number of policies and spells of leave, for each job. The example takes about a millisecond, and 4,160 policies with 10 jobs, 1,000 spells of leave and 1,000 incidents take about 5 seconds. 1,000 jobs held at once, with 1,000 spells of leave, take about 7.
+Time grows with the square of the number of policies and spells of leave, for each job. The example takes about a millisecond, and 4,160 policies with 10 jobs, 1,000 spells of leave and 1,000 incidents take about 5 seconds. 1,000 jobs held at once, with 1,000 spells of leave, take about 7. Looking ahead adds up to about 8 seconds to histories of those sizes, even through 9999-12-31, since it never goes day by day.
