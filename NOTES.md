@@ -1,7 +1,7 @@
 # Notes
 
 ## Open questions
-- Should the look ahead warn of a tail that's on record for a future day after its offer closes? It doesn't, since a tail on record is honored whenever it was bought. So a member who plans to buy too late can read that nothing is at risk, if a free tail or grace lasts until then.
+- Should a tail count toward the real deadline if it's to be bought only after the policy has stopped taking reports? The member is to get the longest, but a tail takes no report before it's bought, so that would break rule 6. Say that grace ends on 2027-01-30, and an unlimited tail is on record for 2027-02-15. A claim on 2027-02-01 would be refused, so the row says "report by 2027-01-30", and not "report at any time". If a tail whose sale is agreed should take reports before it's bought, that changes what's covered.
 
 ## Rules that must always hold
 1. A policy never answers for work before its earliest covered date, for work after it ended, or for a job that it doesn't insure. A tail, or marking a report as accepted, only adds time to report.
@@ -17,13 +17,18 @@
 11. Work that isn't listed as at risk is covered on every day that's watched, and listed work really is uncovered on the day of its loss.
 12. If I buy the tail that's named, by the date that's shown, that work is never uncovered afterward.
 13. Looking ahead changes none of today's answers.
+14. My real deadline is never earlier than the last day of the basis that I'm shown.
+15. The real deadline plays no part in what's covered, by which policy or on what basis.
 
 ## Other rules
-- Of several policies, the one that answers is one in force, then the one that leaves the longest time to report, then the one that covers the latest work, then the lowest id. "Other insurance" clauses and limits of liability aren't modelled.
+- Of several policies, the one that answers is one in force, then the one whose basis today leaves the longest time to report, then the one that covers the latest work, then the lowest id. "Other insurance" clauses and limits of liability aren't modelled.
 - A policy takes no report before it begins, and a purchased tail takes none before it's bought.
-- A tail on record is honored whenever it was bought, even after the offer closed. So one that's entered years late covers even an incident whose report was refused, and the look ahead counts on one that's planned for too late a day.
+- A tail on record is honored whenever it was bought, even after the offer closed. So one that's entered years late covers even an incident whose report was refused, and one that's planned for after the offer closes is counted on, with no warning.
 - The grace period and the free tail belong only to the mutual's own policies. The grace period follows each of them, even one that was renewed.
-- The deadline that's shown is that of the basis that answers now. A policy in force shows its last day, even if a tail or grace will follow.
+- A covered row shows the last day of the basis that answers now. If the real deadline is later, it adds "; report by DATE", or "; report at any time".
+- The real deadline is the last day through which the policy that answers takes the claim on every day from today. Its term, its grace, its purchased tails and the free tail all count, with the tails and retirements on record for a later day. No other policy counts, not even a renewal.
+- A tail that's bought by the day after the policy would stop taking reports extends the real deadline. One that's bought later doesn't, even if another policy covers the days between.
+- An incident that a report holds has no deadline.
 - If two of one policy's bases tie, a purchased tail is shown before the free tail, and either before grace.
 - A report is proper if the policy that received it would have answered a claim on the day that it arrived. Its contents aren't judged. One that's marked as accepted is never too late, but the policy still has to have begun by then, insure the job and reach the day of the work.
 - The first proper report holds the incident, marked or not. So the incident can move to another policy if an earlier, late report is marked, or if new terms make an earlier, unmarked one proper or improper.
@@ -50,5 +55,5 @@
 - A tail is to be bought by the close of its offer or by the eve of the loss, whichever is earlier, or by the close if the work is uncovered now. An offer that closes after 9999-12-31 is ranked by its true close, and shown as closing on that day.
 - The policy to ask for an earlier covered date insures the job and is in force on the day of the loss. Of those, it's the one that ends last, then the lowest id. The date to ask for is the row's first day.
 - A job's consecutive days at risk are joined into the longest rows that agree in how the loss reads, the day restored, the tail's policy and date, and the policy to ask. Jobs and incidents keep the history's order, and rows and retirements go by date.
-- An incident whose work is at risk is to be reported to the policy that answers today, by the deadline shown today. It has no such line if it's uncovered today or a report holds it, and a report dated after today doesn't remove the line.
+- An incident whose work is at risk is to be reported to the policy that answers today, by its real deadline. It has no such line if it's uncovered today or a report holds it, and a report dated after today doesn't remove the line.
 - A retirement that won't earn the free tail is warned of once, even if it's entered twice, and even if no work is at risk. One dated today or earlier isn't.
