@@ -39,8 +39,12 @@ test "the free tail keeps the last policy's work covered, and mends no earlier g
   jobs = assess(history, terms, date("2040-01-01")).jobs
   expect jobs[0].periods.map(period => "{period.days.through}") == ["2017-12-31", "2022-06-30"]
   expect jobs[0].periods[0].answer is :too_late(_)
-  expect jobs[0].periods[1].answer
-    == :covered(Cover { policy: "last", basis: :free_tail, reporting: :unlimited })
+  expect jobs[0].periods[1].answer == :covered(Cover {
+    policy: "last",
+    basis: :free_tail,
+    reporting: :unlimited,
+    deadline: :unlimited,
+  })
 
   // The policy insured this later work while it was in force, but the free tail doesn't.
   expect jobs[1].uncovered_days() == 31

@@ -4,7 +4,6 @@ part proofs/answers
 import json { Json }
 import time { Date }
 import ./history { Deadline, History, Policy }
-import ./spans { end_of_time }
 import ./windows {
   Basis, Benefits, Window, is_in_time, is_in_time_by, leave_nothing_out, windows_of,
 }
@@ -16,7 +15,12 @@ pub type Answer =
 
 pub Answer is Json { tag = :member("status") }
 
-pub data Cover { policy: Text, basis: Basis, reporting: Deadline }
+pub data Cover {
+  policy: Text,
+  basis: Basis,
+  reporting: Deadline,  // The last day of this basis.
+  deadline: Deadline,   // The real one, which also counts the policy's grace and tails that follow.
+}
 
 // Of the policies that insured the work, this one took reports the longest.
 pub data Lapse { policy: Text, last_report_day: Date }
@@ -166,13 +170,34 @@ pub fn ranked_windows(history: History, benefits: Benefits, job: Str, today: Dat
 
 pub fn answer(ranked: [Window], worked: Date, today: Date) -> Answer {
   if ranked.first_where(window => window.admits(worked, today)) is some(open) {
-    last_day = open.reporting.through
-    reporting: Deadline = if last_day == end_of_time { :unlimited } else { :through(last_day) }
-    return :covered(Cover { policy: open.policy, basis: open.basis, reporting })
+    return :covered(Cover {
+      policy: open.policy,
+      basis: open.basis,
+      reporting: Deadline.on(open.reporting.through),
+      deadline: Deadline.on(last_day_to_report(ranked, open, worked)),
+    })
   }
 
   closed = ranked.first_where(
     window => window.work.has(worked) and window.reporting.through < today
   ) else return :uninsured
   :too_late(Lapse { policy: closed.policy, last_report_day: closed.reporting.through })
+}
+
+// Follows `open` through its policy's later windows, until a day that none of them takes. A tail
+// beyond that day doesn't count, since a claim could arrive in between and be refused.
+fn last_day_to_report(ranked: [Window], open: Window, worked: Date) -> Date {
+  var last_day = open.reporting.through
+
+  // From the back, those that outlast `open` come in the order that they end, so one pass will do.
+  for window in reverse ranked {
+    if window.work.has(worked)
+        and last_day < window.reporting.through
+        and window.policy == open.policy
+        and time.days_between(last_day, window.reporting.from) <= 1 {
+      last_day = window.reporting.through
+    }
+  }
+
+  last_day
 }

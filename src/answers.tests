@@ -1,5 +1,5 @@
 import ./history { Policy, Tail }
-import ./samples { date, doctor, policy }
+import ./samples { date, doctor, policy, span }
 
 // The answer on 2025-06-01, for work at the clinic.
 fn answer_for(policies: List<Policy>, worked: Str) -> Answer {
@@ -21,10 +21,15 @@ fn current() -> Policy {
 
 test "a policy in force answers ahead of a tail, back to its earliest covered date" {
   policies: List<Policy> = [with_tail(earlier(), :unlimited), current()]
+  year_end = Deadline.through(date("2025-12-31"))
   expect answer_for(policies, "2018-01-01")
-    == :covered(Cover { policy: "new", basis: :in_force, reporting: :through(date("2025-12-31")) })
-  expect answer_for(policies, "2017-12-31")
-    == :covered(Cover { policy: "old", basis: :purchased_tail, reporting: :unlimited })
+    == :covered(Cover { policy: "new", basis: :in_force, reporting: year_end, deadline: year_end })
+  expect answer_for(policies, "2017-12-31") == :covered(Cover {
+    policy: "old",
+    basis: :purchased_tail,
+    reporting: :unlimited,
+    deadline: :unlimited,
+  })
 }
 
 test "among tails, the one that leaves the longest to report answers" {
@@ -52,4 +57,48 @@ test "a policy doesn't answer before it begins, or for another job" {
   next_year = policy("next", "2025-06-02", "2026-06-01", earliest: "2015-01-01")
   hospitals = Policy { ..current(), only_jobs: ["hospital"] }
   expect answer_for([next_year, hospitals], "2020-01-01") == :uninsured
+}
+
+fn tail(bought: Str, through: Str) -> Tail {
+  Tail { bought: date(bought), reporting: :through(date(through)) }
+}
+
+// The real deadline on 2025-06-01, for that day's work. The policy ends on 2025-12-31.
+fn deadline_with(tails: List<Tail>, benefits: Benefits = Benefits { grace_days: 30 }) -> Deadline {
+  today = date("2025-06-01")
+  ranked = ranked_windows(doctor([Policy { ..current(), tails }]), benefits, "clinic", today)
+  :covered(cover) = answer(ranked, today, today) else panic("the policy is in force")
+  cover.deadline
+}
+
+test "a planned tail extends the deadline only if it leaves no day on which a claim is refused" {
+  (bought, deadline) = each(
+    ("2026-01-30", Deadline.unlimited),
+    ("2026-01-31", Deadline.unlimited),
+    ("2026-02-01", Deadline.through(date("2026-01-30"))),
+  )
+
+  expect deadline_with([Tail { bought: date(bought), reporting: :unlimited }]) == deadline
+}
+
+test "the deadline follows one tail to the next, in any order, up to the first break" {
+  tails: List<Tail> = [
+    tail("2027-01-01", "2027-12-31"),
+    tail("2029-01-02", "2029-12-31"),
+    tail("2026-01-15", "2026-12-31"),
+    tail("2027-06-01", "2028-12-31"),
+    tail("2028-03-01", "2028-03-31"),
+  ]
+  expect deadline_with(tails) == :through(date("2028-12-31"))
+  expect deadline_with(tails.reversed()) == :through(date("2028-12-31"))
+}
+
+test "a free tail extends the deadline only for work up to its retirement" {
+  (retired, deadline) =
+    each(("2025-06-01", Deadline.unlimited), ("2025-05-31", Deadline.through(date("2025-12-31"))))
+  expect deadline_with([], Benefits { free_tails: [span(retired, "9999-12-31")] }) == deadline
+}
+
+test "grace that outlasts the calendar leaves no deadline" {
+  expect deadline_with([], Benefits { grace_days: Int.max_value() }) == :unlimited
 }

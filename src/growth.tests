@@ -10,7 +10,12 @@ import ./terms { FreeTailTerms, Terms }
 const offered = Terms { free_tail: FreeTailTerms { years: 5, min_age: 55 } }
 
 fn held_by(id: Str) -> Answer {
-  :covered(Cover { policy: id, basis: :advance_report, reporting: :unlimited })
+  :covered(Cover {
+    policy: id,
+    basis: :advance_report,
+    reporting: :unlimited,
+    deadline: :unlimited,
+  })
 }
 
 fn answers_on(today: Str, history: History) -> List<Answer> {

@@ -59,6 +59,10 @@ pub data Notice {
   accepted: Bool = false,  // If so, it's never too late, whatever the terms now say.
 }
 
+pub fn Deadline.on(last_day: Date) -> Deadline {
+  if last_day == end_of_time { :unlimited } else { :through(last_day) }
+}
+
 pub fn Deadline.last_day(self) -> Date {
   match self {
     :unlimited => end_of_time

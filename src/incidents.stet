@@ -142,7 +142,12 @@ fn answer_for(incident: Incident, history: History, benefits: Benefits, today: D
   claim answers_right(result, incident, history, benefits, today)
 
   if first_taken(incident, history, benefits) is some(notice) and notice.received <= today {
-    return :covered(Cover { policy: notice.policy, basis: :advance_report, reporting: :unlimited })
+    return :covered(Cover {
+      policy: notice.policy,
+      basis: :advance_report,
+      reporting: :unlimited,
+      deadline: :unlimited,
+    })
   }
 
   answer(ranked_windows(history, benefits, incident.job, today), incident.occurred, today)

@@ -25,7 +25,12 @@ fn outcome(occurred: Str, notices: [(Str, Str)], today: Str, accepted_by: [Str] 
 }
 
 fn held_by(id: Str) -> Answer {
-  :covered(Cover { policy: id, basis: :advance_report, reporting: :unlimited })
+  :covered(Cover {
+    policy: id,
+    basis: :advance_report,
+    reporting: :unlimited,
+    deadline: :unlimited,
+  })
 }
 
 test "a reported incident stays with its policy, under a new one and after all have ended" {

@@ -52,13 +52,17 @@ test "an assessment, which has no free_tail unless the terms offer one" {
 
 test "a job's periods, with each status, basis and deadline" {
   basis = each(Basis.all)
-  cover = Cover { policy: "M1", basis, reporting: :unlimited }
+  cover = Cover { policy: "M1", basis, reporting: :unlimited, deadline: :unlimited }
   covered = `{"status":"covered","policy":"M1","basis":` + basis_name(basis)
   (answer, written) = each(
-    (Answer.covered(cover), covered + `,"reporting":"unlimited"}`),
+    (Answer.covered(cover), covered + `,"reporting":"unlimited","deadline":"unlimited"}`),
     (
-      Answer.covered(Cover { ..cover, reporting: :through(day) }),
-      covered + `,"reporting":{"through":"2027-03-01"}}`,
+      Answer.covered(Cover {
+        ..cover,
+        reporting: :through(day),
+        deadline: :through(date("2027-03-31")),
+      }),
+      covered + `,"reporting":{"through":"2027-03-01"},"deadline":{"through":"2027-03-31"}}`,
     ),
     (
       Answer.too_late(Lapse { policy: "M1", last_report_day: day }),

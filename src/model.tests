@@ -183,13 +183,30 @@ pub fn day_answer(career: Career, earned_on: [Date], job: Str, worked: Date) -> 
     return :too_late(Lapse { policy: best.policy, last_report_day: best.last_report })
   }
 
-  reporting: Deadline = if best.last_report.year == 9999 {
-    :unlimited
-  } else {
-    :through(best.last_report)
-  }
+  :covered(Cover {
+    policy: best.policy,
+    basis: best.basis,
+    reporting: if best.last_report.year == 9999 { :unlimited } else { :through(best.last_report) },
+    deadline: real_deadline(career, earned_on, best.policy, job, worked),
+  })
+}
 
-  :covered(Cover { policy: best.policy, basis: best.basis, reporting })
+// The longest that this policy gives to a claim that arrives `on` that day.
+fn longest(career: Career, earned_on: [Date], id: Str, job: Str, worked: Date, on: Date) -> Date {
+  policy = career.history.policies.first_where(policy => policy.id == id) else panic("it answers")
+  routes(career, earned_on, policy, job, worked, on).map(route => route.last_report).max()
+    else panic("it reaches the work")
+}
+
+// Waits out the longest that the policy gives, and asks again the next day, until it's too late.
+fn real_deadline(career: Career, earned_on: [Date], id: Str, job: Str, worked: Date) -> Deadline {
+  var day = career.today
+  loop {
+    last_report = longest(career, earned_on, id, job, worked, day)
+    if last_report < day { return :through(last_report) }
+    if last_report.year == 9999 { return :unlimited }
+    day = shifted(last_report, 1)
+  }
 }
 
 pub fn was_proper(career: Career, earned_on: [Date], incident: Incident, notice: Notice) -> Bool {
@@ -225,7 +242,14 @@ fn compare(career: Career, assessment: Assessment, edit seen: Set<Text>) {
         or shifted(periods[i - 1].days.through, 1) < periods[i].days.from
     }
 
-    for period in periods { seen.add(kind(period.answer)) }
+    for period in periods {
+      seen.add(kind(period.answer))
+      :covered(cover) = period.answer else continue
+      if cover.deadline != cover.reporting { seen.add("later_deadline") }
+      at_last =
+        longest(career, earned_on, cover.policy, job.id, period.days.from, date("9999-12-31"))
+      if cover.deadline is :through(day) and day < at_last { seen.add("tail_after_a_break") }
+    }
   }
 
   known = history.incidents.filter(incident => incident.occurred <= today)
@@ -234,8 +258,12 @@ fn compare(career: Career, assessment: Assessment, edit seen: Set<Text>) {
     received = incident.notices.filter(notice => notice.received <= today)
     proper = received.filter(notice => was_proper(career, earned_on, incident, notice))
     expected: Answer = match proper.min_by(notice => (notice.received, notice.policy[..])) {
-      some(first) =>
-        :covered(Cover { policy: first.policy, basis: :advance_report, reporting: :unlimited })
+      some(first) => :covered(Cover {
+        policy: first.policy,
+        basis: :advance_report,
+        reporting: :unlimited,
+        deadline: :unlimited,
+      })
       none => day_answer(career, earned_on, incident.job, incident.occurred)
     }
 
@@ -296,7 +324,7 @@ test "the library agrees with the model, on careers that reach every kind of ans
   expect seen.keys().sorted() == [
     "advance_report", "earned_twice", "earning", "forfeited", "free_tail", "grace_period",
     "granted", "in_force", "incident_outside_practice", "job_begins_in_leave",
-    "job_outlasts_retirement", "missed", "purchased_tail", "ready", "retirement_without_return",
-    "too_late", "uninsured",
+    "job_outlasts_retirement", "later_deadline", "missed", "purchased_tail", "ready",
+    "retirement_without_return", "tail_after_a_break", "too_late", "uninsured",
   ]
 }

@@ -1,5 +1,5 @@
 import ./answers { Cover, Lapse }
-import ./history { Leave }
+import ./history { Deadline, Leave }
 import ./samples { date, doctor, policy, span }
 
 fn periods_on(today: Str, history: History) -> List<Period> {
@@ -7,7 +7,8 @@ fn periods_on(today: Str, history: History) -> List<Period> {
 }
 
 fn in_force(id: Str, through: Str) -> Answer {
-  :covered(Cover { policy: id, basis: :in_force, reporting: :through(date(through)) })
+  reporting = Deadline.through(date(through))
+  :covered(Cover { policy: id, basis: :in_force, reporting, deadline: reporting })
 }
 
 test "a new policy with a later earliest covered date exposes the years before it" {
