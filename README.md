@@ -11,8 +11,8 @@ Here's part of [what it prints](examples/rao.txt):
 
     Job clinic: 2,930 days practiced, 915 uncovered
       2018-07-01 to 2020-12-31  UNCOVERED  M-18 took reports only through 2025-06-30
-      2021-01-01 to 2024-02-29  covered    M-23, in force through 2027-12-31
-      2024-09-01 to 2027-01-08  covered    M-23, in force through 2027-12-31
+      2021-01-01 to 2024-02-29  covered    M-23, in force through 2027-12-31; report by 2028-01-30
+      2024-09-01 to 2027-01-08  covered    M-23, in force through 2027-12-31; report by 2028-01-30
 
     Free tail: not yet earned; with no more leave or lapses, retiring on 2028-07-02 would earn it
       1,285 days counted since 2023-01-01, of 1,826 needed

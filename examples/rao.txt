@@ -5,8 +5,8 @@ Job hospital: 2,191 days practiced, 0 uncovered
 
 Job clinic: 2,930 days practiced, 915 uncovered
   2018-07-01 to 2020-12-31  UNCOVERED  M-18 took reports only through 2025-06-30
-  2021-01-01 to 2024-02-29  covered    M-23, in force through 2027-12-31
-  2024-09-01 to 2027-01-08  covered    M-23, in force through 2027-12-31
+  2021-01-01 to 2024-02-29  covered    M-23, in force through 2027-12-31; report by 2028-01-30
+  2024-09-01 to 2027-01-08  covered    M-23, in force through 2027-12-31; report by 2028-01-30
 
 Job urgent-care: 1,095 days practiced, 1,095 uncovered
   2017-01-01 to 2018-06-30  UNCOVERED  no policy reaches this work

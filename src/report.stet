@@ -2,7 +2,7 @@
 import printf
 import unicode
 import ./ahead { Ahead }
-import ./answers { Answer }
+import ./answers { Answer, Cover }
 import ../cover { Assessment, JobPeriods }
 import ./free_tail { Condition, Progress }
 import ./incidents { Outcome, Reason }
@@ -117,16 +117,25 @@ fn row(subject: Str, answer: Answer) -> List<Text> {
 fn explain(answer: Answer) -> (Text, Text) {
   match answer {
     :covered(cover) => {
-      deadline: Text = match cover.reporting {
+      lasts: Text = match cover.reporting {
         :unlimited => "with no deadline"
         :through(last_day) => "through {last_day}"
       }
 
-      ("covered", "{cover.policy}, {basis_name(cover.basis)} {deadline}")
+      ("covered", "{cover.policy}, {basis_name(cover.basis)} {lasts}{time_to_report(cover)}")
     }
     :too_late(lapse) =>
       ("UNCOVERED", "{lapse.policy} took reports only through {lapse.last_report_day}")
     :uninsured => ("UNCOVERED", "no policy reaches this work")
+  }
+}
+
+// The real deadline is only worth adding if it's later than the basis's last day.
+fn time_to_report(cover: Cover) -> Text {
+  if cover.deadline.last_day() <= cover.reporting.last_day() { return "" }
+  match cover.deadline {
+    :unlimited => "; report at any time"
+    :through(last_day) => "; report by {last_day}"
   }
 }
 
