@@ -58,7 +58,7 @@ pub spec fn ReportDue.is_for(self, outcome: Outcome, risks: [Risk]) -> Bool {
     and @incident == outcome.incident
     and outcome.answer is :covered(cover)
     and @policy == cover.policy
-    and @report_by == cover.reporting.last_day()
+    and @report_by == cover.deadline.last_day()
 }
 
 spec fn is_due(outcome: Outcome, risks: [Risk]) -> Bool {
@@ -177,7 +177,7 @@ fn report_due(outcome: Outcome, risks: [Risk]) -> ReportDue? {
   ReportDue {
     incident: outcome.incident,
     policy: cover.policy,
-    report_by: cover.reporting.last_day(),
+    report_by: cover.deadline.last_day(),
   }
 }
 

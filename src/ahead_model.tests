@@ -102,7 +102,7 @@ fn model_ahead(take career: Career, until: Date) -> Ahead {
     if is_at_risk
         and not is_held
         and day_answer(career, earned_on, incident.job, incident.occurred) is :covered(cover) {
-      :through(report_by) = cover.reporting else panic("work with no deadline is never at risk")
+      :through(report_by) = cover.deadline else panic("work with no deadline is never at risk")
       ahead.reports.push(ReportDue { incident: incident.id, policy: cover.policy, report_by })
     }
   }

@@ -384,7 +384,7 @@ const reset_risk = """
 
   """
 
-const fall_due = "  Report incident fall to M1 by 2026-12-31\n"
+const fall_due = "  Report incident fall to M1 by 2027-01-30\n"
 
 test "a renewal that resets the earliest covered date is warned of" with scenarios {
   with_tool(() => {
@@ -393,7 +393,7 @@ test "a renewal that resets the earliest covered date is warned of" with scenari
       == `{"until":"2027-06-30","risks":[{"job":"clinic",`
         + `"days":{"from":"2020-01-01","through":"2026-12-31"},"lost":{"on":"2027-01-31"},`
         + `"tail":{"policy":"M1","buy_by":"2027-01-30"},"backdate":"M2"}],`
-        + `"reports":[{"incident":"fall","policy":"M1","report_by":"2026-12-31"}],"retirements":[]}`
+        + `"reports":[{"incident":"fall","policy":"M1","report_by":"2027-01-30"}],"retirements":[]}`
     expect not Case {}.run("--json").stdout.contains("ahead")
   })
 }
@@ -452,7 +452,8 @@ test "the offer closes with the policy by default, and for another issuer" with 
   with_tool(() => {
     expect Case { terms: tail_offered.replace(`"tail_offer_days": 60, `, "") }.section() == sooner
     history = renewal_resets.replace(`"M1", "issuer": "mutual"`, `"M1", "issuer": "other"`)
-    expect Case { history }.section() == sooner.replace("from 2027-01-31", "from 2027-01-01")
+    expect Case { history }.section()
+      == sooner.replace("from 2027-01-31", "from 2027-01-01").replace("2027-01-30", "2026-12-31")
     expect Case { terms: tail_offered.replace("60", "-1") }.run("--until 2027-06-30").exit_code == 1
   })
 }
@@ -735,5 +736,14 @@ test "each row has its own policy's deadline, and an uncovered one has none" wit
       == "2020-01-01 to 2026-12-31  UNCOVERED  M1 took reports only through 2027-01-30"
     expect too_late.answer_json()
       == `{"status":"too_late","policy":"M1","last_report_day":"2027-01-30"}`
+  })
+}
+
+test "an incident is due before a break in cover, though a planned tail follows it" with scenarios {
+  history = with_tail(renewal_resets, "2027-02-15", `"unlimited"`)
+  with_tool(() => {
+    section = Case { history }.section()
+    expect section.contains(": uncovered from 2027-01-31, restored on 2027-02-15\n")
+    expect section.ends_with(fall_due)
   })
 }
