@@ -191,8 +191,8 @@ fn last_day_to_report(ranked: [Window], open: Window, worked: Date) -> Date {
 
   // From the back, those that outlast `open` come in the order that they end, so one pass will do.
   for window in reverse ranked {
-    if window.work.has(worked)
-        and last_day < window.reporting.through
+    if last_day < window.reporting.through
+        and window.work.has(worked)
         and window.policy == open.policy
         and time.days_between(last_day, window.reporting.from) <= 1 {
       last_day = window.reporting.through
