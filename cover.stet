@@ -437,6 +437,7 @@ pub proof fn stays_covered_under_any_terms(
         and kept.answer is :covered(cover)
         and cover.basis is :advance_report
         and cover.reporting is :unlimited
+        and cover.deadline is :unlimited
     }
   }
 

@@ -47,6 +47,7 @@ pub spec fn Answer.is_right(
   match self {
     :covered(cover) => cover.is_offered(history, benefits, job, worked, today)
       and cover.is_the_best(history, benefits, job, worked, today)
+      and cover.has_real_deadline(history, benefits, job, worked, today)
     :too_late(lapse) => lapse.last_report_day < today
       and history.policies.any(
         policy => policy.id == lapse.policy
@@ -108,8 +109,28 @@ spec fn Cover.is_the_best(
   }
 }
 
-// Whether a doctor can safely wait for the deadline: the policy takes the claim on each day until
-// then.
+// Whether this policy takes the claim on every day from today through the deadline, and not on the
+// next. So the deadline is as late as it can safely be, and no other policy plays a part.
+spec fn Cover.has_real_deadline(
+  self,
+  history: History,
+  benefits: Benefits,
+  job: Str,
+  worked: Date,
+  today: Date,
+) -> Bool {
+  last_day = @deadline.last_day()
+  @reporting.last_day() <= last_day and every day: Date {
+    if today <= day and time.days_between(last_day, day) <= 1 {
+      (day <= last_day) == history.policies.any(
+        policy => policy.id == @policy and takes_claim(policy, benefits, job, worked, day)
+      )
+    }
+  }
+}
+
+// Whether a doctor can safely wait for either date that's shown: the policy takes the claim on each
+// day until the real deadline, which is never the earlier of the two.
 pub spec fn Answer.keeps_its_deadline(
   self,
   history: History,
@@ -119,8 +140,8 @@ pub spec fn Answer.keeps_its_deadline(
   today: Date,
 ) -> Bool {
   if self is :covered(cover) and cover.basis is not :advance_report {
-    today <= cover.reporting.last_day() and every later: Date {
-      if today <= later <= cover.reporting.last_day() {
+    today <= cover.reporting.last_day() <= cover.deadline.last_day() and every later: Date {
+      if today <= later <= cover.deadline.last_day() {
         history.policies.any(
           policy => policy.id == cover.policy and takes_claim(policy, benefits, job, worked, later)
         )
@@ -133,6 +154,7 @@ pub spec fn Answer.keeps_its_deadline(
 
 // Lists the windows of the policies that insure a job, with those that answer first at the front.
 pub fn ranked_windows(history: History, benefits: Benefits, job: Str, today: Date) -> List<Window> {
+  claim is_ranked(result, today)
   claim every worked: Date {
     answer(result, worked, today).is_right(history, benefits, job, worked, today)
   } by {
@@ -187,10 +209,36 @@ pub fn answer(ranked: [Window], worked: Date, today: Date) -> Answer {
 // Follows `open` through its policy's later windows, until a day that none of them takes. A tail
 // beyond that day doesn't count, since a claim could arrive in between and be refused.
 fn last_day_to_report(ranked: [Window], open: Window, worked: Date) -> Date {
+  claim open.reporting.through <= result
+  claim every day: Date {
+    if open.reporting.through < day <= result { is_open(ranked, open.policy, worked, day) }
+  }
+
+  claim if longer_ones_descend(ranked, open, worked) {
+    every next: Date {
+      if time.days_between(result, next) == 1 { not is_open(ranked, open.policy, worked, next) }
+    }
+  }
+
   var last_day = open.reporting.through
 
   // From the back, those that outlast `open` come in the order that they end, so one pass will do.
-  for window in reverse ranked {
+  for at, window in reverse ranked {
+    invariant open.reporting.through <= last_day
+    invariant every day: Date {
+      if open.reporting.through < day <= last_day { is_open(ranked, open.policy, worked, day) }
+    }
+
+    invariant if longer_ones_descend(ranked, open, worked) {
+      every i in at..ranked.size {
+        if ranked[i].policy == open.policy
+            and ranked[i].work.has(worked)
+            and last_day < ranked[i].reporting.through {
+          time.days_between(last_day, ranked[i].reporting.from) > 1
+        }
+      }
+    }
+
     if last_day < window.reporting.through
         and window.work.has(worked)
         and window.policy == open.policy

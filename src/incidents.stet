@@ -68,6 +68,7 @@ pub spec fn answers_right(
     found is :covered(cover)
       and cover.basis is :advance_report
       and cover.reporting is :unlimited
+      and cover.deadline is :unlimited
       and incident.notices.any(
         first => first.policy == cover.policy
           and is_first_proper(first, incident, history, benefits)

@@ -1,6 +1,6 @@
 // The days practiced in one job, as periods that each have one answer.
 import time { Date }
-import ./answers { Answer, answer, ranked_windows }
+import ./answers { Answer, answer, answers_agree, ranked_windows }
 import ./history { History, Job }
 import ./spans { Span }
 import ./windows { Benefits }
@@ -70,6 +70,8 @@ pub fn periods_of(history: History, benefits: Benefits, job: Job, today: Date) -
       if piece.has(day) {
         answer(windows, day, today) == answer(windows, piece.from, today)
       }
+    } by {
+      answers_agree(windows, day, piece.from, today)
     }
 
     if not history.practices(job, piece.from) { continue }

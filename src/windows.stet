@@ -85,7 +85,7 @@ pub spec fn leave_nothing_out(windows: [Window], policy: Policy, benefits: Benef
   every worked: Date {
     every reported: Date {
       (if is_in_time(policy, benefits, worked, reported) {
-        windows.any(window => window.admits(worked, reported))
+        windows.any(window => window.policy == policy.id and window.admits(worked, reported))
       })
         and every basis: Basis {
           every last_day: Date {

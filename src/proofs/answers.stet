@@ -6,7 +6,7 @@ spec fn is_real(window: Window, history: History, benefits: Benefits, job: Str) 
   any policy in history.policies { policy.insures(job) and window.belongs_to(policy, benefits) }
 }
 
-spec fn is_ranked(windows: [Window], today: Date) -> Bool {
+pub spec fn is_ranked(windows: [Window], today: Date) -> Bool {
   every i in 0..windows.size {
     every j in 0..i {
       (is_in_force(windows[i], today), windows[i].reporting.through)
@@ -17,6 +17,22 @@ spec fn is_ranked(windows: [Window], today: Date) -> Bool {
 
 spec fn is_in_force(window: Window, today: Date) -> Bool {
   window.basis is :in_force and window.reporting.has(today)
+}
+
+// Whether one of this policy's windows takes the report.
+spec fn is_open(windows: [Window], policy: Str, worked: Date, reported: Date) -> Bool {
+  windows.any(window => window.policy == policy and window.admits(worked, reported))
+}
+
+// Whether each window for this work that outlasts `open` ends no later than those before it.
+spec fn longer_ones_descend(windows: [Window], open: Window, worked: Date) -> Bool {
+  every i in 0..windows.size {
+    every j in 0..i {
+      if windows[j].work.has(worked) and open.reporting.through < windows[j].reporting.through {
+        windows[i].reporting.through <= windows[j].reporting.through
+      }
+    }
+  }
 }
 
 proof fn answer_is_right(
@@ -50,6 +66,15 @@ proof fn answer_is_right(
       and cover.reporting.last_day() == open.reporting.through
     prove answer(ranked, worked, today) is :covered(cover)
       and cover.is_the_best(history, benefits, job, worked, today)
+    prove longer_ones_descend(ranked, open, worked)
+    prove every day: Date {
+      is_open(ranked, open.policy, worked, day) == history.policies.any(
+        policy => policy.id == open.policy and takes_claim(policy, benefits, job, worked, day)
+      )
+    }
+
+    prove answer(ranked, worked, today) is :covered(cover)
+      and cover.has_real_deadline(history, benefits, job, worked, today)
   } else if ranked.find_where(
     window => window.work.has(worked) and window.reporting.through < today
   ) is some(at) {
@@ -63,6 +88,35 @@ proof fn answer_is_right(
     prove every day: Date {
       if closed.reporting.through < day <= today { is_refused(history, benefits, job, worked, day) }
     }
+  }
+}
+
+// Two days' work that the same windows reach has the same answer, with the same deadline.
+pub proof fn answers_agree(ranked: [Window], a: Date, b: Date, today: Date) {
+  require is_ranked(ranked, today)
+  require every window in ranked { window.work.has(a) == window.work.has(b) }
+
+  claim answer(ranked, a, today) == answer(ranked, b, today)
+
+  prove ranked.find_where(window => window.admits(a, today))
+    == ranked.find_where(window => window.admits(b, today))
+
+  if ranked.find_where(window => window.admits(a, today)) is some(at) {
+    open = ranked[at]
+    prove longer_ones_descend(ranked, open, a) and longer_ones_descend(ranked, open, b)
+    prove every day: Date {
+      is_open(ranked, open.policy, a, day) == is_open(ranked, open.policy, b, day)
+    }
+
+    for_a = last_day_to_report(ranked, open, a)
+    for_b = last_day_to_report(ranked, open, b)
+    if for_a != for_b {
+      next = min(for_a, for_b).plus_days(1) else never
+      prove open.reporting.through < next <= max(for_a, for_b)
+      prove is_open(ranked, open.policy, a, next) != is_open(ranked, open.policy, b, next)
+    }
+
+    prove for_a == for_b
   }
 }
 
