@@ -158,7 +158,7 @@ fn all_risks(history: History, terms: Terms, benefits: Benefits, horizon: Span) 
       }
     }
 
-    prove every risk in risks { risk.job != job.id }
+    prove every risk in risks { risk.job != job.id }  // So the new rows overlap no earlier one.
     risks.append(risks_of(history, terms, benefits, job, horizon))
   }
 

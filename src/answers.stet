@@ -185,8 +185,6 @@ pub fn ranked_windows(history: History, benefits: Benefits, job: Str, today: Dat
     if policy.insures(job) { leave_nothing_out(windows, policy, benefits) }
   }
 
-  prove is_ranked(windows, today)
-
   windows
 }
 

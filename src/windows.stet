@@ -122,6 +122,8 @@ pub fn windows_of(policy: Policy, benefits: Benefits) -> List<Window> {
   var windows: List<Window> = [in_force]
   for at, tail in policy.tails {
     invariant every window in windows { window.policy == policy.id and window.work == work }
+
+    // So far, they take reports on just the days of the term and of the tails that are done.
     invariant every day: Date {
       windows.any(window => window.reporting.has(day))
         == (policy.from <= day
