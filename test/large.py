@@ -1,7 +1,8 @@
 #!/usr/bin/env python3
 # Builds the command, and runs it on a history far larger than any real one: 80 years with a
 # policy for each week, 10 jobs at once, 1,000 spells of leave and 1,000 incidents. It assesses
-# the last day, and looks ahead from the first to the end of the calendar.
+# the last day, and looks ahead from the first to the end of the calendar. Then it follows one
+# policy's deadline through a tail for each of those weeks.
 import json
 import subprocess
 import tempfile
@@ -37,9 +38,15 @@ history = {
                   for n in range(SPELLS)],
 }
 terms = {"free_tail": {"years": 5, "min_age": 55}}
+
+# One policy for all those years, and then a planned tail for each week, except the next to last.
+tails = [{"bought": day(7 * week), "reporting": {"through": day(7 * week + 6)}}
+         for week in range(WEEKS, 2 * WEEKS) if week != 2 * WEEKS - 2]
+chained = {**history, "incidents": [],
+           "policies": [{**policy(0), "through": day(7 * WEEKS - 1), "tails": tails}]}
 with tempfile.TemporaryDirectory() as scratch:
     subprocess.run(["stet", "build", "src/cover/main.stet", "-o", f"{scratch}/cover"], check=True)
-    for name, value in [("terms", terms), ("history", history)]:
+    for name, value in [("terms", terms), ("history", history), ("chained", chained)]:
         with open(f"{scratch}/{name}", "w") as file:
             json.dump(value, file)
 
@@ -47,6 +54,8 @@ with tempfile.TemporaryDirectory() as scratch:
     result = json.loads(subprocess.check_output(command, cwd=scratch))
     command = ["./cover", "terms", "history", "--today", day(0), "--until", "9999-12-31", "--json"]
     ahead = json.loads(subprocess.check_output(command, cwd=scratch))["ahead"]
+    command = ["./cover", "terms", "chained", "--today", day(7 * WEEKS - 1), "--json"]
+    followed = json.loads(subprocess.check_output(command, cwd=scratch))
 
 assert len(result["jobs"]) == JOBS
 for job in result["jobs"]:
@@ -70,3 +79,6 @@ for week in range(0, WEEKS, 2):
 rows.append({"days": {"from": day(7 * WEEKS), "through": "9999-12-31"}, "lost": "as_done"})
 assert ahead["risks"] == [{"job": f"J{n}", **row} for n in range(JOBS) for row in rows]
 assert ahead["reports"] == [{"incident": "I0", "policy": "P0", "report_by": day(6)}]
+
+deadlines = [period["answer"]["deadline"] for job in followed["jobs"] for period in job["periods"]]
+assert deadlines == [{"through": day(7 * (2 * WEEKS - 2) - 1)}] * (JOBS * (SPELLS + 1))
