@@ -19,6 +19,14 @@ Here's part of [what it prints](examples/rao.txt):
 
 `--json` prints the same assessment as JSON. Without `--today`, it uses today's date in UTC. It exits with 0 whether or not there are gaps, 1 for invalid terms or history, 2 for a wrong option or an unreadable file, and 3 if output was lost.
 
+## The real deadline
+
+A covered row shows the basis on which its policy answers today, and that basis's last day. The real deadline for a claim to reach that policy can be later, since it counts the policy's term, its grace period, its purchased tails and the free tail. Tails and retirements that are on record for a later day count too. No other policy does, not even a renewal.
+
+Where it's later, the row adds "; report by DATE", or "; report at any time". In the JSON and the library, every covered answer has it as `deadline`, beside the basis's own `reporting`. Both are `"unlimited"` or `{"through": DATE}`. An incident that a report holds has no deadline.
+
+The deadline never runs past a day on which the policy would refuse the claim. A tail takes no report before it's bought, so one that's planned for after such a day doesn't count yet.
+
 ## Looking ahead
 
 `--until DATE` adds a last section, or `ahead` in the JSON. It supposes that the policies, tails, jobs, leave and retirements on record happen, and nothing else, not even a renewal. DATE may be any day from today through 9999-12-31, and an earlier one exits with 2. With `--until 2028-06-30`, the example's section includes:
@@ -31,7 +39,7 @@ Here's part of [what it prints](examples/rao.txt):
       clinic, 2028-01-01 to 2028-06-30: uncovered as it's done
         Find a new policy to cover work from 2028-01-01
 
-Each day's work through DATE is watched from today, or from its own day if that's later, through DATE. It's at risk if a claim would be uncovered on any of those days, and the first of them is its loss. After the risks come the incidents to report while they're still covered, and the planned retirements that won't earn the free tail. The exit code is 0 whatever is at risk.
+Each day's work through DATE is watched from today, or from its own day if that's later, through DATE. It's at risk if a claim would be uncovered on any of those days, and the first of them is its loss. After the risks come the incidents to report, each by its real deadline, and the planned retirements that won't earn the free tail. The exit code is 0 whatever is at risk.
 
 The remedies have limits:
 
@@ -80,6 +88,8 @@ Dates are written YYYY-MM-DD, and a range includes both ends. Lists may be in an
 
 A history is refused if any job begins during leave from all jobs, since that leave may have been meant for just one. To enter a contract that really began during leave, name the job in the leave, with one entry for each job that it's from. Leave that names a job is taken at its word, even on that job's first day.
 
+Enter a tail only once its sale is agreed. A tail on record is counted on, and there's no warning if it's planned for after its offer closes.
+
 Terms have no dates. Unmarked reports and free tails are judged under the terms supplied, so new terms can take either back. Mark each report that was accepted, and assess retired members under the terms that they retired under.
 
 [NOTES.md](NOTES.md) has the rules that were decided where the spec is silent.
@@ -96,8 +106,9 @@ These hold for every assessment that it returns.
 - Every day practiced up to today is in exactly one of its job's periods, and no other day is in any.
 - Once a job has begun, its first day is listed, unless that day is in leave that names the job.
 - A day is called covered only by a policy that insures the job and takes a report of that work today: in force, under a tail, or in grace. It's called uncovered only if no policy does.
-- The basis that's shown is one on which that policy takes the report today, and the deadline is that basis's last day. On the same record, the policy takes the report on every day until then.
-- A policy in force answers first, and then the one that leaves the longest to report.
+- The basis that's shown is one on which that policy takes the report today, and `reporting` is that basis's last day.
+- On the same record, that policy takes the report on every day from today through the real deadline, and not on the next day. The real deadline is never earlier than the basis's last day.
+- A policy in force answers first, and then the one whose basis today leaves the longest to report.
 - For uncovered work, the date that's shown is the last day so far on which any policy would have taken a report of it, and the policy named would have. If none is named, none ever would have.
 
 **Incidents**
@@ -124,18 +135,18 @@ These hold for every assessment that it returns.
 - A row's loss is the first watched day on which its work is uncovered. It's shown as restored exactly when it's covered on DATE, and on the day after its last uncovered one.
 - The tail, its date and the policy to ask are the ones that the rules name, and each is left out only if no policy fits.
 - The date to buy a tail by is never past. If that tail is bought by then, and nothing else in the record or the terms changes, no assessment from that day on calls the row's work uncovered.
-- An incident is to be reported exactly when its work is at risk and it's covered today, though not by a report. The policy and the deadline are today's, and a report to that policy on any day from today through that deadline is proper.
+- An incident is to be reported exactly when its work is at risk and it's covered today, though not by a report. The policy and the real deadline are today's, and a report to that policy on any day from today through that deadline is proper.
 - If the terms offer a free tail, each retirement after today, through DATE, that won't earn it is listed once, by date, with just what would be missing. No other is.
 
 The proofs begin at the values given to `assess` or `look_ahead`, and end at the assessment. They're against the rules as [NOTES.md](NOTES.md) reads them, and they don't cover running out of time or memory. The main claims are in cover.stet.
 
 ## What's only tested
 
-A slow model that goes one day at a time is compared with the library on 10,000 random careers, including those that are refused. Besides much of what's proved, it covers which policy or basis is shown when deadlines tie, the joining of days into the longest periods, and each job's totals. Random careers also test that marking the proper reports as accepted keeps an incident with the same policy once grace and the free tail are withdrawn.
+A slow model that goes one day at a time is compared with the library on 10,000 random careers, including those that are refused. Besides much of what's proved, it covers which policy or basis is shown when their last days tie, the joining of days into the longest periods, and each job's totals. Random careers also test that marking the proper reports as accepted keeps an incident with the same policy once grace and the free tail are withdrawn.
 
 A second model asks about each day's work on each day that's watched, and is compared with the look ahead on 10,000 random careers of a few weeks, of which over half aren't refused. It covers the joining of days into the longest rows, and the order of jobs and incidents. Random careers also test that an earlier covered date, given as asked, covers the row from today through that policy's last day.
 
-Examples cover reading the JSON, with its defaults and unknown fields, the words of the text report and of each problem, every field, status, basis, reason, loss and condition in the JSON output, and the exit codes.
+Examples cover reading the JSON, with its defaults and unknown fields, the words of the text report and of each problem, when a row adds its real deadline, every field, status, basis, reason, loss and condition in the JSON output, and the exit codes.
 
 ## What's checked at run time
 
