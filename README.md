@@ -96,6 +96,8 @@ Terms have no dates. Unmarked reports and free tails are judged under the terms 
 
 ## What's proved
 
+The proofs begin at the history and terms given to `assess` or `look_ahead`, and end at the assessment. Reading the files and printing the result are only tested. The proofs take the record at its word, so a wrong date gives a wrong answer, and what they say of later days holds for the same record and terms, unless a rule says otherwise. They follow the rules in [NOTES.md](NOTES.md), where cover depends only on the dates and the job, and not on a policy's exclusions or limits. They don't cover running out of time or memory. The main claims are in cover.stet.
+
 `assess` never panics, and never loops forever. It refuses a history exactly when it has a repeated id, an unknown job or policy, an incident on a day that wasn't practiced, a job that runs past a retirement, two retirements with no new job between them, or a job that begins during leave from all jobs. The problem that it names is really there.
 
 These hold for every assessment that it returns.
@@ -103,42 +105,42 @@ These hold for every assessment that it returns.
 **Periods**
 
 - No period or incident is given to a policy if the work was before that policy's earliest covered date, or after it ended.
-- Every day practiced up to today is in exactly one of its job's periods, and no other day is in any.
+- Every day practiced up to today is in exactly one of its job's periods, and no other day is in any. A day on leave from that job isn't practiced.
 - Once a job has begun, its first day is listed, unless that day is in leave that names the job.
 - A day is called covered only by a policy that insures the job and takes a report of that work today: in force, under a tail, or in grace. It's called uncovered only if no policy does.
 - The basis that's shown is one on which that policy takes the report today, and `reporting` is that basis's last day.
-- On the same record, that policy takes the report on every day from today through the real deadline, and not on the next day. The real deadline is never earlier than the basis's last day.
+- That policy takes the report on every day from today through the real deadline, and not on the next day. The real deadline is never earlier than the basis's last day.
 - A policy in force answers first, and then the one whose basis today leaves the longest to report.
-- For uncovered work, the date that's shown is the last day so far on which any policy would have taken a report of it, and the policy named would have. If none is named, none ever would have.
+- Uncovered work shows the last day so far on which it could have been reported, and a policy that would have taken it then. It shows none only if there has been no such day.
 
 **Incidents**
 
 - Each incident that has occurred is listed once, and no other is.
-- One that was properly reported is given, with no deadline, to the policy that received the first proper report. Nothing else has the basis "advance report". Any other incident is answered by the rules for periods.
-- It keeps that answer on every later day, whatever is recorded about other incidents or the days after the report, such as a renewal, a tail or its cancellation, a first or later retirement, or a return to practice. This supposes the same terms, and that the longer history isn't refused. It doesn't cover any other change to what the record says of the report's own day or earlier ones, such as a backdated job or tail, or an overwritten retirement.
+- One that was properly reported is held, with no deadline, by the policy that received the first proper report. Nothing else has the basis "advance report". Any other incident is answered by the rules for periods.
+- It stays with that policy whatever is recorded about other incidents, or about the days after the report: a renewal, a new tail, a tail that's cut short, a retirement or a return to practice. This supposes the same terms, and a history that isn't refused.
+- That doesn't cover a change to the record of the report's own day or earlier ones. Deleting a tail, backdating a job or overwriting a retirement can undo a report that isn't marked as accepted.
 - Once a report is accepted and proper, its incident is covered with no deadline under any terms.
-- No mark gives an incident to a policy that doesn't insure its job, or doesn't reach the day of the work.
+- Marking a report as accepted never gives an incident to a policy that doesn't insure its job, or doesn't reach the day of the work.
 - Each improper report received so far is listed, with its true reason.
 
 **The free tail**
 
 - Each retirement earns one exactly when the member retired old enough, with one of the mutual's policies in force, and with enough days of membership. Unless the terms allow a return, it ends on the eve of a new job, and nothing else ends it.
-- The days counted are those of a tally that goes one day at a time, and the days needed reach exactly to the anniversary. If that's after the year 9999, it's only proved that they reach past the end of the calendar.
+- The days counted are the days with one of the mutual's policies in force, since the last lapse that was too long. Days that leave pauses are left out, unless the terms count them.
+- The days needed run from the start of that membership to its anniversary. If that's after the year 9999, it's only proved that they reach past the end of the calendar.
 - Leave from a job never costs a day of membership on which the member didn't hold that job.
-- The stage, the unmet conditions and the date of a forfeit are right, and it's called granted on just the days when the tail of the latest retirement so far takes reports.
-- With no more leave or lapses, retiring on the forecast date or later earns it, and retiring on any earlier day from today on doesn't.
+- The progress shown is that of the latest retirement so far, or of retiring today if there's been none. It says truly whether the tail is earned, which conditions are missing, and when it was forfeited. It says "granted" on just the days when that retirement's tail takes reports.
+- If the member stays with the mutual and takes no leave after today, retiring on the forecast date or later earns it, and retiring sooner doesn't. The forecast ignores leave and lapses that are already on record for later days, and it counts on renewals that aren't. To check a planned retirement, look ahead.
 
 **Looking ahead**
 
 - `look_ahead` never panics, and never loops forever. It refuses only a DATE before today, or a history that `assess` refuses. It changes none of today's answers.
 - Work that isn't listed as at risk is covered on every day that's watched. Each day's work that's at risk is in exactly one row, no other day is in any, and a job's rows go by date.
-- A row's loss is the first watched day on which its work is uncovered. It's shown as restored exactly when it's covered on DATE, and on the day after its last uncovered one.
-- The tail, its date and the policy to ask are the ones that the rules name, and each is left out only if no policy fits.
-- The date to buy a tail by is never past. If that tail is bought by then, and nothing else in the record or the terms changes, no assessment from that day on calls the row's work uncovered.
+- A row's loss is the first watched day on which its work is uncovered. If that work is covered again on DATE, and only then, it's shown as restored on the day after its last uncovered one.
+- The tail to buy, the date to buy it by and the policy to ask are chosen as NOTES.md says, and each is left out only if no policy fits. That an earlier covered date would cover the work is only tested.
+- The date to buy a tail by is never past. If that tail is bought by then, with no deadline, no assessment from that day on calls the row's work uncovered.
 - An incident is to be reported exactly when its work is at risk and it's covered today, though not by a report. The policy and the real deadline are today's, and a report to that policy on any day from today through that deadline is proper.
 - If the terms offer a free tail, each retirement after today, through DATE, that won't earn it is listed once, by date, with just what would be missing. No other is.
-
-The proofs begin at the values given to `assess` or `look_ahead`, and end at the assessment. They're against the rules as [NOTES.md](NOTES.md) reads them, and they don't cover running out of time or memory. The main claims are in cover.stet.
 
 ## What's only tested
 
