@@ -747,3 +747,76 @@ test "an incident is due before a break in cover, though a planned tail follows 
     expect section.ends_with(fall_due)
   })
 }
+
+// The cases for the forecast. Each adds to the record with one policy.
+fn with_fields(history: Str, fields: Str) -> Text { history.replace(`"jobs"`, fields + `, "jobs"`) }
+
+// She has the years on 2027-05-31, if she takes no leave.
+fn joined_in_2022(fields: Str) -> Text {
+  history = one_policy().replace("2020-01-01", "2022-06-01").replace("2026-12-31", "2027-12-31")
+  with_fields(history, fields)
+}
+
+fn Case.expect_forecast(self, day: Str?) {
+  words: Text = match day {
+    some(first) => "; with no more leave or lapses, retiring on {first} would earn it"
+    none => ""
+  }
+
+  expect @run("").stdout.contains("\nFree tail: not yet earned{words}\n")
+  stage = json.parse(@run("--json").stdout).at("free_tail").at("stage")
+  expect stage.at("earliest_retirement").text() == day
+}
+
+const booked_leave = `"leave": [{"from": "2027-01-01", "through": "2027-03-31"}]`
+
+test "the forecast counts leave that's booked, whatever retirement is planned" with scenarios {
+  history = joined_in_2022(
+    each(
+      booked_leave + `, "retired_after": "2027-05-31"`,
+      Text(booked_leave),
+      booked_leave.replace("}", `, "job": "clinic"}`) + `, "retired_after": "2026-12-31"`,
+    )
+  )
+
+  with_tool(() => {
+    Case { history }.expect_forecast("2027-08-29")
+    expect Case { history }.run("").stdout.ends_with("""
+      Free tail: not yet earned; with no more leave or lapses, retiring on 2027-08-29 would earn it
+        1,652 days counted since 2022-06-01, of 1,826 needed
+        Missing: the years of membership
+
+      """)
+  })
+}
+
+test "leave doesn't put the forecast off if it counts, or comes afterward" with scenarios {
+  case = each(
+    Case {
+      history: joined_in_2022(booked_leave + `, "retired_after": "2027-05-31"`),
+      terms: tail_offered.replace("55", `55, "leave_counts": true`),
+    },
+    Case { history: joined_in_2022(`"leave": [{"from": "2027-06-01"}]`) },
+  )
+
+  with_tool(() => case.expect_forecast("2027-05-31"))
+}
+
+test "there's no forecast if leave with no end comes first" with scenarios {
+  history = joined_in_2022(`"leave": [{"from": "2027-01-01"}]`)
+  with_tool(() => Case { history }.expect_forecast(none))
+}
+
+test "a lapse on record restarts the forecast, unless the terms allow it" with scenarios {
+  history = with_policy(
+    `"id": "M2", "issuer": "mutual", "from": "2027-02-01", "through": "2028-01-31", `
+      + `"earliest_covered": "2027-02-01"`
+  ).replace("1965-01-01", "1972-06-01")
+  with_tool(() => {
+    Case { history: one_policy().replace("1965-01-01", "1972-06-01") }.expect_forecast("2027-06-01")
+    Case { history }.expect_forecast("2032-01-31")
+    Case { history, terms: tail_offered.replace("55", `55, "max_lapse_days": 31`) }.expect_forecast(
+      "2027-06-01"
+    )
+  })
+}
