@@ -3,7 +3,7 @@ import time { Date }
 import ./careers { random_career }
 import ../cover { assess }
 import ./free_tail { Stage }
-import ./history { History, Job }
+import ./history { History }
 import ./samples { date, doctor, policy }
 import ./terms { FreeTailTerms, Terms }
 
@@ -14,8 +14,8 @@ fn stage_on(today: Date, history: History, offer: FreeTailTerms) -> Stage {
   progress.stage
 }
 
-// The member renews tomorrow, takes no more leave, and stops on `last_day`.
-fn retiring(history: History, today: Date, last_day: Date) -> History {
+// The member keeps to the record, renews the policy that ends last, and stops on `last_day`.
+fn retiring(history: History, last_day: Date) -> History {
   var future = History {
     ..history,
     incidents: [],
@@ -23,19 +23,18 @@ fn retiring(history: History, today: Date, last_day: Date) -> History {
     retired_again_after: [],
   }
 
-  future.leave.retain(leave => leave.from <= today)
-  for edit job in future.jobs {
-    if job.from > today {
-      // A planned job is put off and not removed, since past leave or a policy may name it.
-      job = Job { id: job.id, from: date("9999-12-31") }
-    } else if job.through is some(ended) and ended > last_day {
-      job.through = last_day
-    }
-  }
+  // Retiring cuts a job short, and gives up one that hasn't begun.
+  future.jobs.retain(job => job.from <= last_day)
+  for edit job in future.jobs { job.through = job.through.map(ended => min(ended, last_day)) }
+  kept = future.jobs.map(job => job.id)
+  future.leave.retain(leave => leave.job is none or kept.any(id => leave.job == id))
+  for edit insured in future.policies { insured.only_jobs = none }
 
-  for edit leave in future.leave { leave.through = min(leave.through else today, today) }
-  renewal = policy("renewal", "{shifted(today, 1)}", "9999-12-31", earliest: "2015-01-01")
-  future.policies.push(renewal)
+  ends = history.policies.filter(ours => ours.issuer is :mutual).map(ours => ours.through).max()
+    else panic("only a member has a forecast")
+  future.policies.push(
+    policy("renewal", "{shifted(ends, 1)}", "9999-12-31", earliest: "2015-01-01")
+  )
   future
 }
 
@@ -44,8 +43,8 @@ fn try_forecast(history: History, offer: FreeTailTerms, today: Date) -> Bool {
   :earning(outlook) = stage_on(today, history, offer) else return false
   day = outlook.earliest_retirement else return false
   eve = shifted(day, -1)
-  expect stage_on(day, retiring(history, today, day), offer) == :granted
-  expect stage_on(day, retiring(history, today, eve), offer) == :missed
+  expect stage_on(day, retiring(history, day), offer) == :granted
+  expect stage_on(day, retiring(history, eve), offer) == :missed
   true
 }
 

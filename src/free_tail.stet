@@ -3,7 +3,7 @@ part proofs/free_tail
 
 import json { Json }
 import time { Date }
-import ./growth { adds_tail, agree_through }
+import ./growth { adds_tail, agree_through, keeps_to_and_renews }
 import ./history { History, Tail }
 import ./membership {
   Membership, days_in_years, matches_tally, membership_on, tallies_agree, tally_ignores_tail,
@@ -87,26 +87,19 @@ pub spec fn qualifies(history: History, terms: FreeTailTerms, retired: Date) -> 
     and Condition.age.is_met(history, terms, retired)
 }
 
-// Whether, in every future without leave or lapses, retiring earns the free tail from that date on,
-// and on no day before it.
+// Whether, for a member who keeps to the record and renews, retiring on that date earns the free
+// tail, and retiring on any other day between today and it doesn't. With no date, no day does.
 spec fn Outlook.is_right(self, history: History, terms: FreeTailTerms, today: Date) -> Bool {
   opaque
 
   if not history.is_member(today) { return @earliest_retirement is none }
-  every future: History {
+  (if @earliest_retirement is some(first) { today < first }) and every future: History {
     every retired: Date {
-      if agree_through(today, history, future) and goes_on(future, today, retired) {
-        qualifies(future, terms, retired)
-          == (@earliest_retirement is some(first) and first <= retired)
+      if today < retired <= (@earliest_retirement else end_of_time)
+          and keeps_to_and_renews(retired, history, future) {
+        qualifies(future, terms, retired) == (@earliest_retirement == retired)
       }
     }
-  }
-}
-
-// Whether there's no leave or lapse after today, through `last_day`.
-spec fn goes_on(history: History, today: Date, last_day: Date) -> Bool {
-  today <= last_day and every day: Date {
-    if today < day <= last_day { history.is_member(day) and not history.is_away(day) }
   }
 }
 
@@ -181,9 +174,7 @@ pub fn unmet_on(history: History, terms: FreeTailTerms, day: Date) -> List<Condi
 }
 
 fn earliest_retirement(history: History, terms: FreeTailTerms, today: Date) -> Date? {
-  claim Outlook { earliest_retirement: result }.is_right(history, terms, today) by {
-    forecast_is_right(Outlook { earliest_retirement: result }, history, terms, today)
-  }
+  claim Outlook { earliest_retirement: result }.is_right(history, terms, today)
 
   if not history.is_member(today) { return none }
   membership = try membership_on(history, terms, today)

@@ -60,6 +60,26 @@ pub spec fn is_same_incident(day: Date, a: Incident, b: Incident) -> Bool {
     and b.notices.all(notice => day < notice.received or a.notices.has(notice))
 }
 
+// Whether `future` has the jobs, leave and lapses of `history` through `day`, but no retirement
+// before that day, and no lapse once the mutual's last policy on record has ended.
+pub spec fn keeps_to_and_renews(day: Date, history: History, future: History) -> Bool {
+  agree_through(
+    day,
+    History { ..history, policies: [], retired_after: none, retired_again_after: [] },
+    History { ..future, policies: [] },
+  )
+    and every earlier: Date {
+      if earlier <= day {
+        future.is_member(earlier) == is_member_if_renewed(history, earlier)
+      }
+    }
+}
+
+pub spec fn is_member_if_renewed(history: History, day: Date) -> Bool {
+  history.is_member(day)
+    or every policy in history.policies { policy.issuer is :other or policy.through < day }
+}
+
 // Whether `after` is `before` with one more tail, on the policy with this id.
 pub spec fn adds_tail(before: History, after: History, id: Str, tail: Tail) -> Bool {
   after == History { ..before, policies: after.policies }

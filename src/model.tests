@@ -71,28 +71,60 @@ fn is_member(career: Career, day: Date) -> Bool {
   )
 }
 
-// The first day of the current membership, and the days counted.
-fn membership(career: Career, offer: FreeTailTerms, last: Date) -> (Date, Int)? {
-  var since: Date? = none, counted = 0, lapse = 0
-  for day in days_up_to(last) {
-    lapse = if is_member(career, day) { 0 } else { lapse + 1 }
-    if lapse > offer.max_lapse_days {
-      since = none
-      counted = 0
-    }
+// The first day of the current membership, the days counted, and the length of the current lapse.
+data Count { since: Date? = none, counted: Int = 0, lapse: Int = 0 }
 
-    if lapse > 0 { continue }
-    since = since else day
-    on_leave = career.history.leave.any(
-      leave => leave.from <= day <= (leave.through else day)
-        and (leave.job is none
-          or career.history.jobs.any(job => leave.job == job.id and held(career, job, day)))
-    )
-    at_work = career.history.jobs.any(job => practiced(career, job, day))
-    if offer.leave_counts or at_work or not on_leave { counted += 1 }
+fn Count.add(edit self, career: Career, offer: FreeTailTerms, day: Date) {
+  @lapse = if is_member(career, day) { 0 } else { @lapse + 1 }
+  if @lapse > offer.max_lapse_days {
+    @since = none
+    @counted = 0
   }
 
-  (try since, counted)
+  if @lapse > 0 { return }
+  @since = @since else day
+  on_leave = career.history.leave.any(
+    leave => leave.from <= day <= (leave.through else day)
+      and (leave.job is none
+        or career.history.jobs.any(job => leave.job == job.id and held(career, job, day)))
+  )
+  at_work = career.history.jobs.any(job => practiced(career, job, day))
+  if offer.leave_counts or at_work or not on_leave { @counted += 1 }
+}
+
+fn membership(career: Career, offer: FreeTailTerms, last: Date) -> (Date, Int)? {
+  var count = Count {}
+  for day in days_up_to(last) { count.add(career, offer, day) }
+  (try count.since, count.counted)
+}
+
+// Tries each day after today. Every record ends by 2022, and no terms ask for over five years.
+fn forecast(take career: Career, offer: FreeTailTerms) -> Date? {
+  if not is_member(career, career.today) { return none }
+  career.history.retired_after = none
+  career.history.retired_again_after.clear()
+  last = try career.history.policies
+    .filter(policy => policy.issuer is :mutual)
+    .max_by(policy => policy.through)
+  career.history.policies.push(Policy {
+    ..last,
+    from: shifted(last.through, 1),
+    through: date("9999-12-31"),
+  })
+
+  var count = Count {}
+  for day in days_up_to(date("2027-12-31")) {
+    count.add(career, offer, day)
+    if day > career.today
+        and is_member(career, day)
+        and count.since is some(since)
+        and whole_years(since, shifted(since, count.counted)) >= offer.years
+        and whole_years(career.history.born, day) >= offer.min_age {
+      return day
+    }
+  }
+
+  none
 }
 
 fn days_needed(since: Date, offer: FreeTailTerms) -> Int {
@@ -286,6 +318,14 @@ fn compare(career: Career, assessment: Assessment, edit seen: Set<Text>) {
     expect progress.as_of == last and progress.unmet == unmet(career, offer, last)
     expect progress.stage.name == stage_name(career, offer, last)
     seen.add(progress.stage.name)
+    if progress.stage is :earning(outlook) {
+      expect outlook.earliest_retirement == forecast(career, offer)
+      if outlook.earliest_retirement is not none {
+        seen.add("forecast")
+      } else if is_member(career, today) {
+        seen.add("never_earned")
+      }
+    }
   }
 }
 
@@ -322,9 +362,9 @@ test "the library agrees with the model, on careers that reach every kind of ans
 
   expect assessed > 5000  // The rest contradict themselves.
   expect seen.keys().sorted() == [
-    "advance_report", "earned_twice", "earning", "forfeited", "free_tail", "grace_period",
-    "granted", "in_force", "incident_outside_practice", "job_begins_in_leave",
-    "job_outlasts_retirement", "later_deadline", "missed", "purchased_tail", "ready",
-    "retirement_without_return", "tail_after_a_break", "too_late", "uninsured",
+    "advance_report", "earned_twice", "earning", "forecast", "forfeited", "free_tail",
+    "grace_period", "granted", "in_force", "incident_outside_practice", "job_begins_in_leave",
+    "job_outlasts_retirement", "later_deadline", "missed", "never_earned", "purchased_tail",
+    "ready", "retirement_without_return", "tail_after_a_break", "too_late", "uninsured",
   ]
 }
