@@ -10,7 +10,7 @@
 4. An incident that I properly reported stays with the policy that received the report, however much time passes, and whatever is recorded about later days.
 5. I get the free tail only if I retired as a member, old enough, and with enough days of membership.
 6. If I report by the deadline that I'm shown, I'm in time, as long as my record doesn't change.
-7. If I retire on the date that's forecast, with no more leave or lapses, I get the free tail.
+7. If I keep to my record and renew, retiring on the forecast day earns the free tail. No earlier day would earn it.
 8. My history is refused only for a problem that it really has.
 9. Once my report is accepted and proper, no change of terms leaves that incident uncovered.
 10. Leave from a job never costs me a day of membership on which I didn't hold that job.
@@ -46,7 +46,8 @@
 - Leave that names a job pauses membership only on days when that job is held, from its first day through its last, or through the retirement that ends it. Leave from all jobs pauses it even between jobs.
 - Insured days with no job count as membership, and a retirement needn't be a day of any job. So one year of practice and four of idle membership earn a five-year tail.
 - The years needed are counted in days, from the start of membership to its anniversary. In a common year, an anniversary or birthday of February 29 falls on March 1.
-- The forecast of the earliest retirement ignores leave, lapses and a retirement that are recorded for the future, so only the look ahead warns if a planned retirement is too early. There's no forecast unless one of the mutual's policies is in force today.
+- The forecast is the first day after today on which retiring would earn the free tail, counting the leave, jobs and lapses on record for later days. It supposes that the mutual's policy that ends last is renewed without a break, and sets aside any planned retirement, so a job with no end goes on. There's none if there's no such day, or if none of the mutual's policies is in force today.
+- A day after the forecast needn't earn the free tail, since a lapse may follow. Only the look ahead warns of a planned retirement that won't. A job that's planned for after the forecast day is a return to practice, and the forecast doesn't say that it would forfeit the tail.
 - The date of birth isn't checked against the other dates.
 - A history is refused if it repeats an id within its jobs, policies or incidents, names an unknown job or policy, or has dates that run backward. So is one with a job that runs past a retirement, two retirements with no new job between them, an incident on a day that wasn't practiced, or a job that begins during leave from all jobs, even on the leave's first or last day.
 - Leave that names a job is taken at its word, even on that job's first day. So leave that names a locum by mistake hides the locum's days.

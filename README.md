@@ -19,6 +19,10 @@ Here's part of [what it prints](examples/rao.txt):
 
 `--json` prints the same assessment as JSON. Without `--today`, it uses today's date in UTC. It exits with 0 whether or not there are gaps, 1 for invalid terms or history, 2 for a wrong option or an unreadable file, and 3 if output was lost.
 
+## The forecast
+
+The day that's forecast for the free tail is the first after today on which retiring would earn it. It counts the leave, jobs and lapses on record for later days, so "no more leave or lapses" means none beyond those. It supposes that the mutual's policy that ends last is renewed without a break, and sets aside any planned retirement. A later day needn't earn it too, since a lapse may follow.
+
 ## The real deadline
 
 A covered row shows the basis on which its policy answers today, and that basis's last day. The real deadline for a claim to reach that policy can be later, since it counts the policy's term, its grace period, its purchased tails and the free tail. Tails and retirements that are on record for a later day count too. No other policy does, not even a renewal.
@@ -130,7 +134,7 @@ These hold for every assessment that it returns.
 - The days needed run from the start of that membership to its anniversary. If that's after the year 9999, it's only proved that they reach past the end of the calendar.
 - Leave from a job never costs a day of membership on which the member didn't hold that job.
 - The progress shown is that of the latest retirement so far, or of retiring today if there's been none. It says truly whether the tail is earned, which conditions are missing, and when it was forfeited. It says "granted" on just the days when that retirement's tail takes reports.
-- If the member stays with the mutual and takes no leave after today, retiring on the forecast date or later earns it, and retiring sooner doesn't. The forecast ignores leave and lapses that are already on record for later days, and it counts on renewals that aren't. To check a planned retirement, look ahead.
+- If the member keeps to the leave, jobs and lapses on record, renews the mutual's last policy without a break and doesn't retire sooner, retiring on the forecast date earns it. No earlier day after today would. There's no forecast only if no such day would, or none of the mutual's policies is in force today. Nothing is promised of a later day, so to check a planned retirement, look ahead.
 
 **Looking ahead**
 

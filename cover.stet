@@ -8,7 +8,7 @@ import time { Date }
 import ./src/ahead { ahead_of }
 import ./src/answers { is_refused, takes_claim }
 import ./src/free_tail
-import ./src/growth { adds_tail, agree_through, is_same_incident }
+import ./src/growth { adds_tail, agree_through, is_same_incident, keeps_to_and_renews }
 import ./src/history
 import ./src/incidents { answers_right, is_proper, outcome_of }
 import ./src/membership
@@ -238,6 +238,28 @@ pub fn look_ahead(history: History, terms: Terms, today: Date, until: Date) -> A
   assessment.ahead =
     ahead_of(history, terms, benefits_of(history, terms), assessment.incidents, horizon)
   assessment
+}
+
+// If I keep to my record and renew, I'm granted the free tail for retiring on the forecast day, and
+// on no earlier one. If I'm a member and no day is forecast, there's none.
+pub proof fn the_forecast_comes_true(
+  history: History,
+  future: History,
+  terms: Terms,
+  today: Date,
+  retired: Date,
+) {
+  require history.is_member(today), today < retired
+  require keeps_to_and_renews(retired, history, future), future.retires_on(retired)
+
+  claim if assess(history, terms, today) returns before
+      and before.free_tail is some(so_far)
+      and so_far.stage is :earning(outlook)
+      and retired <= (outlook.earliest_retirement else retired)
+      and assess(future, terms, retired) returns after {
+    after.free_tail is some(judged)
+      and (judged.stage is :granted) == (outlook.earliest_retirement == retired)
+  }
 }
 
 // If I buy the tail that's named, by the date that's shown, no later assessment calls that work

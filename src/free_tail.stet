@@ -3,11 +3,11 @@ part proofs/free_tail
 
 import json { Json }
 import time { Date }
-import ./growth { adds_tail, agree_through, keeps_to_and_renews }
-import ./history { History, Tail }
+import ./growth { adds_tail, agree_through, is_member_if_renewed, keeps_to_and_renews }
+import ./history { History, Policy, Tail }
 import ./membership {
-  Membership, days_in_years, matches_tally, membership_on, tallies_agree, tally_ignores_tail,
-  tally_on, whole_years,
+  Membership, days_agree, days_in_years, first_day_with_years, matches_tally, membership_on,
+  tallies_agree, tallies_follow_days, tally_ignores_tail, tally_on, whole_years,
 }
 import ./spans { Span, end_of_time }
 import ./terms { FreeTailTerms }
@@ -28,8 +28,8 @@ pub type Stage =
 
 pub Stage is Json { tag = :member("status") }
 
-// The date supposes that there's no lapse or leave from now on. It's none if there's no policy in
-// force to go on from, or if it's past the end of the calendar.
+// The first day after today on which retiring would earn it, with the leave, jobs and lapses on
+// record, if the last policy is renewed. It's none if there's no such day, or no policy in force.
 pub data Outlook { earliest_retirement: Date? }
 
 pub data Return { returned_on: Date }
@@ -177,10 +177,37 @@ fn earliest_retirement(history: History, terms: FreeTailTerms, today: Date) -> D
   claim Outlook { earliest_retirement: result }.is_right(history, terms, today)
 
   if not history.is_member(today) { return none }
-  membership = try membership_on(history, terms, today)
-  has_years = try today.plus_days(max(membership.days_needed - membership.days_counted, 0))
+  supposed = carried_on(history)
+  first = first_day_to_qualify(supposed, terms, today)
+  proof forecast_is_right(Outlook { earliest_retirement: first }, history, supposed, terms, today)
+  first
+}
+
+// The first day after today on which retiring would earn it, with nothing supposed.
+fn first_day_to_qualify(history: History, terms: FreeTailTerms, today: Date) -> Date? {
+  claim if result is some(first) { today < first and qualifies(history, terms, first) }
+  claim every day: Date {
+    if today < day and qualifies(history, terms, day) { result is some(first) and first <= day }
+  }
+
+  tomorrow = try today.plus_days(1)
   is_old_enough = try history.born.plus_days(days_in_years(history.born, terms.min_age))
-  max(has_years, is_old_enough)
+  first_day_with_years(history, terms, max(tomorrow, is_old_enough))
+}
+
+// The record as it would be if the member never retired, and renewed the last policy for good.
+fn carried_on(history: History) -> History {
+  claim if history.policies.any(policy => policy.issuer is :mutual) {
+    is_carried_on(history, result)
+  }
+
+  var supposed = History { ..history, retired_after: none, retired_again_after: [] }
+  if history.policies.filter(policy => policy.issuer is :mutual).max_by(policy => policy.through)
+      is some(last) {
+    supposed.policies.push(Policy { ..last, through: end_of_time })
+  }
+
+  supposed
 }
 
 fn forfeited_on(history: History, terms: FreeTailTerms, retired: Date) -> Date? {

@@ -138,3 +138,22 @@ pub proof fn additions_agree(
     agree_through(day, history, grown)
   }
 }
+
+// Renewing the last policy and retiring on `day`, in place of any retirement that was planned, does
+// keep to the record, so the claims about the forecast can't come to nothing.
+pub proof fn renewing_keeps_to_it(day: Date, history: History, future: History, renewal: Policy) {
+  require future
+    == History { ..history, policies: future.policies, retired_after: day, retired_again_after: [] }
+
+  require future.policies == history.policies + [renewal]
+  require renewal.issuer is :mutual, day <= renewal.through
+  require every policy in history.policies {
+    policy.issuer is :other or policy.through < renewal.from
+  }
+
+  require any last in history.policies {
+    last.issuer is :mutual and time.days_between(last.through, renewal.from) == 1
+  }
+
+  claim keeps_to_and_renews(day, history, future)
+}

@@ -4,7 +4,7 @@ part proofs/membership
 import time { Date, date_of_epoch_day, epoch_day }
 import ./growth { adds_tail, agree_through }
 import ./history { History, Leave, Tail }
-import ./spans { Span }
+import ./spans { Span, end_of_time }
 import ./terms { FreeTailTerms }
 
 pub data Membership {
@@ -54,70 +54,145 @@ pub spec fn matches_tally(membership: Membership?, tally: Tally?, terms: FreeTai
   }
 }
 
+// The tally as the code keeps it.
+data Count { membership: Membership? = none, lapsed_days: Int = 0 }
+
+// Counts the days that come next, which are all alike.
+fn Count.add(edit self, piece: Span, history: History, terms: FreeTailTerms) {
+  proved require is_uniform(history, piece), @is_right(history, terms, epoch_day(piece.from) - 1)
+  claim never panics
+  claim @is_right(history, terms, epoch_day(piece.through))
+
+  proof tally_over(history, terms, piece, epoch_day(piece.through))
+  if not history.is_member(piece.from) {
+    @lapsed_days += piece.day_count()
+    if @lapsed_days > terms.max_lapse_days { @membership = none }
+    return
+  }
+
+  @lapsed_days = 0
+  var current = @membership else Membership {
+    since: piece.from,
+    days_counted: 0,
+    days_needed: days_in_years(piece.from, terms.years),
+  }
+
+  if counts_on(history, terms, piece.from) { current.days_counted += piece.day_count() }
+  @membership = current
+}
+
+// The days from joining through `last_day`, cut wherever a policy, leave or job begins or ends.
+fn pieces_through(history: History, last_day: Date) -> List<Span> {
+  claim never panics
+  claim every piece in result { is_uniform(history, piece) }
+  claim every at, piece in result { epoch_day(piece.from) == done_by(result, at, last_day) + 1 }
+  claim done_by(result, result.size, last_day) == epoch_day(last_day)
+  claim joins_after(history, done_by(result, 0, last_day))
+
+  insured = history.policies.filter(policy => policy.issuer is :mutual).map(policy => policy.term())
+  joined = insured.map(term => term.from).min() else return []
+  so_far = Span.between(joined, last_day) else return []
+  edges = insured
+    + history.leave.map(leave => leave.span())
+    + history.jobs.map(job => history.employment(job))
+
+  pieces = so_far.cut_by(edges)
+  prove every piece in pieces { is_uniform(history, piece) } by {
+    prove every policy in history.policies {
+      policy.issuer is :other or piece.is_uncut_by(policy.term())
+    }
+
+    prove every leave in history.leave { piece.is_uncut_by(leave.span()) }
+    prove every job in history.jobs { piece.is_uncut_by(history.employment(job)) }
+    is_alike_throughout(history, piece)
+  }
+
+  pieces
+}
+
 // The membership at the end of `day`, or none if there's none to continue.
 pub fn membership_on(history: History, terms: FreeTailTerms, day: Date) -> Membership? {
   claim never panics
   claim if result is some(found) { found.days_counted >= 0 }
   claim matches_tally(result, tally_on(history, terms, epoch_day(day)), terms)
 
-  insured = history.policies.filter(policy => policy.issuer is :mutual).map(policy => policy.term())
-  proof none_before_joining(history, terms, epoch_day(day))
-  joined = try insured.map(term => term.from).min()
-  so_far = try Span.between(joined, day)
-  proof none_before_joining(history, terms, epoch_day(joined) - 1)
-  edges = insured
-    + history.leave.map(leave => leave.span())
-    + history.jobs.map(job => history.employment(job))
-
-  var membership: Membership? = none, lapsed_days = 0
-  pieces = so_far.cut_by(edges)
+  var count = Count {}
+  pieces = pieces_through(history, day)
+  proof none_before_joining(history, terms, done_by(pieces, 0, day))
   for at, piece in pieces {
-    spec done = if at == 0 { epoch_day(joined) - 1 } else { epoch_day(pieces[at - 1].through) }
+    invariant count.is_right(history, terms, done_by(pieces, at, day))
 
-    invariant matches_tally(membership, tally_on(history, terms, done), terms)
-    invariant if tally_on(history, terms, done) is some(tally) { tally.lapsed == lapsed_days }
-    invariant 0 <= lapsed_days <= done - epoch_day(joined) + 1
-    invariant if membership is some(found) {
-      0 <= found.days_counted <= done - epoch_day(joined) + 1
-    }
-
-    prove epoch_day(piece.from) == done + 1
-    prove time.days_between(joined, piece.through) == epoch_day(piece.through) - epoch_day(joined)
-
-    // All the days of a piece are alike, since no policy begins or ends within it.
-    prove every policy in history.policies {
-      policy.issuer is :other or piece.is_uncut_by(policy.term())
-    }
-
-    // Nor does any leave.
-    prove every leave in history.leave { piece.is_uncut_by(leave.span()) }
-
-    // Nor does any job.
-    prove every job in history.jobs { piece.is_uncut_by(history.employment(job)) }
-    proof is_alike_throughout(history, piece)
-    proof tally_over(history, terms, piece, epoch_day(piece.through))
-
-    if not history.is_member(piece.from) {
-      lapsed_days += piece.day_count()
-      if lapsed_days > terms.max_lapse_days { membership = none }
-      continue
-    }
-
-    lapsed_days = 0
-    var current = membership else Membership {
-      since: piece.from,
-      days_counted: 0,
-      days_needed: days_in_years(piece.from, terms.years),
-    }
-
-    if terms.leave_counts or not history.is_away(piece.from) {
-      current.days_counted += piece.day_count()
-    }
-
-    membership = current
+    count.add(piece, history, terms)
   }
 
-  membership
+  count.membership
+}
+
+// Whether one of the mutual's policies is in force on `day`, and the years are complete by its end.
+pub spec fn has_years_on(history: History, terms: FreeTailTerms, day: Date) -> Bool {
+  history.is_member(day)
+    and tally_on(history, terms, epoch_day(day)) is some(tally)
+    and tally.counted >= days_in_years(tally.since, terms.years)
+}
+
+// The first day, from `earliest` on, that's a day of membership with the years complete.
+pub fn first_day_with_years(history: History, terms: FreeTailTerms, earliest: Date) -> Date? {
+  claim never panics
+  claim if result is some(first) { earliest <= first and has_years_on(history, terms, first) }
+  claim every day: Date {
+    if earliest <= day and has_years_on(history, terms, day) {
+      result is some(first) and first <= day
+    }
+  }
+
+  var count = Count {}
+  pieces = pieces_through(history, end_of_time)
+  proof none_before_joining(history, terms, done_by(pieces, 0, end_of_time))
+  for at, piece in pieces {
+    invariant count.is_right(history, terms, done_by(pieces, at, end_of_time))
+    invariant every day: Date {
+      if earliest <= day and epoch_day(day) <= done_by(pieces, at, end_of_time) {
+        not has_years_on(history, terms, day)
+      }
+    }
+
+    count.add(piece, history, terms)
+    if earliest <= piece.through and completed_in(piece, count, history, terms) is some(completed) {
+      return max(earliest, completed)
+    }
+  }
+
+  none
+}
+
+// The first day of the piece that has the years, given the count at its end. Its later days do too.
+fn completed_in(piece: Span, count: Count, history: History, terms: FreeTailTerms) -> Date? {
+  proved require is_uniform(history, piece),
+    count.is_right(history, terms, epoch_day(piece.through))
+  claim never panics
+  claim if result is some(first) { piece.has(first) }
+  claim every day: Date {
+    if piece.has(day) {
+      has_years_on(history, terms, day) == (result is some(first) and first <= day)
+    }
+  } by {
+    tally_over(history, terms, piece, epoch_day(day))
+    tally_over(history, terms, piece, epoch_day(piece.through))
+  }
+
+  membership = try count.membership
+  spare_days = membership.days_counted - membership.days_needed
+  if spare_days < 0 or not history.is_member(piece.from) { return none }
+  if spare_days >= piece.day_count() or not counts_on(history, terms, piece.from) {
+    return piece.from
+  }
+
+  piece.through.plus_days(-spare_days) else panic("that day is in the piece")
+}
+
+// Whether a day with one of the mutual's policies in force is counted.
+fn counts_on(history: History, terms: FreeTailTerms, day: Date) -> Bool {
+  terms.leave_counts or not history.is_away(day)
 }
 
 // Leave from a job never costs a day of membership on which the member didn't hold that job.

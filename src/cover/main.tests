@@ -758,14 +758,15 @@ fn joined_in_2022(fields: Str) -> Text {
 }
 
 fn Case.expect_forecast(self, day: Str?) {
-  words: Text = match day {
-    some(first) => "; with no more leave or lapses, retiring on {first} would earn it"
-    none => ""
+  var words = "", field = ""
+  if day is some(first) {
+    words = "; with no more leave or lapses, retiring on {first} would earn it"
+    field = `,"earliest_retirement":` + json.quote(first)
   }
 
   expect @run("").stdout.contains("\nFree tail: not yet earned{words}\n")
-  stage = json.parse(@run("--json").stdout).at("free_tail").at("stage")
-  expect stage.at("earliest_retirement").text() == day
+  expect json.parse(@run("--json").stdout).at("free_tail").at("stage").json()
+    == `{"status":"earning"` + field + "}"
 }
 
 const booked_leave = `"leave": [{"from": "2027-01-01", "through": "2027-03-31"}]`

@@ -17,6 +17,75 @@ pub proof fn stays_open(day: Date, a: History, b: History, terms: FreeTailTerms,
   }
 }
 
+// Whichever way the member keeps to the record, the supposed one says what retiring would earn.
+proof fn qualifies_as_supposed(
+  history: History,
+  supposed: History,
+  future: History,
+  terms: FreeTailTerms,
+  retired: Date,
+) {
+  require is_carried_on(history, supposed), keeps_to_and_renews(retired, history, future)
+
+  claim qualifies(future, terms, retired) == qualifies(supposed, terms, retired)
+
+  planned = History { ..history, policies: [], retired_after: none, retired_again_after: [] }
+  kept = History { ..future, policies: [] }
+  prove every day: Date {
+    if day <= retired { supposed.is_away(day) == future.is_away(day) }
+  } by {
+    days_agree(retired, planned, kept, day)
+    days_agree(retired, kept, planned, day)
+    prove supposed.is_away(day) == planned.is_away(day)
+    prove future.is_away(day) == kept.is_away(day)
+  }
+
+  tallies_follow_days(retired, supposed, future, terms, time.epoch_day(retired))
+}
+
+spec fn is_carried_on(history: History, supposed: History) -> Bool {
+  supposed == History {
+    ..history,
+    policies: supposed.policies,
+    retired_after: none,
+    retired_again_after: [],
+  }
+    and every day: Date {
+      supposed.is_member(day) == is_member_if_renewed(history, day)
+    }
+}
+
+proof fn forecast_is_right(
+  outlook: Outlook,
+  history: History,
+  supposed: History,
+  terms: FreeTailTerms,
+  today: Date,
+) {
+  require history.is_member(today), is_carried_on(history, supposed)
+  require if outlook.earliest_retirement is some(first) {
+    today < first and qualifies(supposed, terms, first)
+  }
+
+  require every day: Date {
+    if today < day and qualifies(supposed, terms, day) {
+      outlook.earliest_retirement is some(first) and first <= day
+    }
+  }
+
+  claim outlook.is_right(history, terms, today)
+
+  prove every future: History {
+    every retired: Date {
+      if keeps_to_and_renews(retired, history, future) {
+        qualifies(future, terms, retired) == qualifies(supposed, terms, retired)
+      }
+    }
+  } by {
+    qualifies_as_supposed(history, supposed, future, terms, retired)
+  }
+}
+
 pub proof fn outlasts_a_purchase(
   a: History,
   b: History,

@@ -1,14 +1,30 @@
 // Why counting a whole piece at once gives the same tally as going one day at a time.
 part of membership
 
+// Whether this is the tally at the end of the day with this `epoch_day`.
+spec fn Count.is_right(self, history: History, terms: FreeTailTerms, number: Int) -> Bool {
+  matches_tally(@membership, tally_on(history, terms, number), terms)
+    and (if tally_on(history, terms, number) is some(tally) { tally.lapsed == @lapsed_days })
+    and 0 <= @lapsed_days <= number - first_day + 1
+    and if @membership is some(found) { 0 <= found.days_counted <= number - first_day + 1 }
+}
+
+// The `epoch_day` that's been reached once `at` of the pieces through `last_day` are counted.
+spec fn done_by(pieces: [Span], at: Int, last_day: Date) -> Int {
+  claim result >= first_day - 1
+
+  if 0 < at <= pieces.size { return epoch_day(pieces[at - 1].through) }
+  if pieces.is_empty() { epoch_day(last_day) } else { epoch_day(pieces[0].from) - 1 }
+}
+
+spec fn joins_after(history: History, number: Int) -> Bool {
+  every policy in history.policies { policy.issuer is :other or number < epoch_day(policy.from) }
+}
+
 proof fn none_before_joining(history: History, terms: FreeTailTerms, number: Int) {
   decreases number - first_day + 1
 
-  claim if every policy in history.policies {
-    policy.issuer is :other or number < epoch_day(policy.from)
-  } {
-    tally_on(history, terms, number) is none
-  }
+  claim if joins_after(history, number) { tally_on(history, terms, number) is none }
 
   if number >= first_day { none_before_joining(history, terms, number - 1) }
 }
@@ -99,18 +115,47 @@ proof fn counts_to_anniversary(start: Date, years: u16, early: Date) {
 
 pub proof fn tallies_agree(day: Date, a: History, b: History, terms: FreeTailTerms, number: Int) {
   require agree_through(day, a, b), number <= epoch_day(day)
+
+  claim tally_on(a, terms, number) == tally_on(b, terms, number)
+
+  prove every earlier: Date {
+    if earlier <= day {
+      a.is_member(earlier) == b.is_member(earlier) and a.is_away(earlier) == b.is_away(earlier)
+    }
+  } by {
+    days_agree(day, a, b, earlier)
+    days_agree(day, b, a, earlier)
+  }
+
+  tallies_follow_days(day, a, b, terms, number)
+}
+
+// The tally asks only who's a member, and who's away.
+pub proof fn tallies_follow_days(
+  day: Date,
+  a: History,
+  b: History,
+  terms: FreeTailTerms,
+  number: Int,
+) {
+  require number <= epoch_day(day)
+  require every earlier: Date {
+    if earlier <= day {
+      a.is_member(earlier) == b.is_member(earlier) and a.is_away(earlier) == b.is_away(earlier)
+    }
+  }
+
   decreases number - first_day + 1
 
   claim tally_on(a, terms, number) == tally_on(b, terms, number)
 
   if number >= first_day {
-    days_agree(day, a, b, date_of_epoch_day(number))
-    days_agree(day, b, a, date_of_epoch_day(number))
-    tallies_agree(day, a, b, terms, number - 1)
+    prove date_of_epoch_day(number) <= day
+    tallies_follow_days(day, a, b, terms, number - 1)
   }
 }
 
-proof fn days_agree(day: Date, a: History, b: History, earlier: Date) {
+pub proof fn days_agree(day: Date, a: History, b: History, earlier: Date) {
   require agree_through(day, a, b), earlier <= day
 
   claim if a.is_member(earlier) { b.is_member(earlier) }
