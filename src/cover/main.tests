@@ -821,3 +821,42 @@ test "a lapse on record restarts the forecast, unless the terms allow it" with s
     )
   })
 }
+
+// The cases for last chances. Here the next insurer reaches back, so no work is at risk.
+fn fall_before_a_move(notices: Str = "[]") -> Text {
+  history = with_policy(
+    `"id": "N2", "issuer": "other", "from": "2027-01-01", "through": "2028-12-31", `
+      + `"earliest_covered": "2020-01-01"`
+  )
+  fall = `{"id": "fall", "job": "clinic", "occurred": "2022-05-01", "notices": ` + notices + "}"
+  with_fields(history, `"incidents": [` + fall + "]")
+}
+
+test "an incident is due by its real deadline, though the next insurer reaches it" with scenarios {
+  case = Case { history: fall_before_a_move(), until: each("2028-06-30", "2027-01-30") }
+  with_tool(() => {
+    expect case.section() == "At risk through {case.until}:\n" + fall_due
+    expect case.ahead_json().ends_with(
+      `"risks":[],"reports":[{"incident":"fall","policy":"M1","report_by":"2027-01-30"}],`
+        + `"retirements":[]}`
+    )
+  })
+}
+
+test "it isn't due if its deadline is later, if it has none, or if it's held" with scenarios {
+  case = each(
+    Case { history: fall_before_a_move(), until: "2027-01-29" },
+    Case {
+      history: with_fields(fall_before_a_move(), `"retired_after": "2026-12-31"`),
+      until: "9999-12-31",
+    },
+    Case {
+      history: fall_before_a_move(`[{"policy": "M1", "received": "2026-12-08"}]`),
+      until: "2028-06-30",
+    },
+  )
+
+  with_tool(() => {
+    expect case.section() == "Nothing is at risk through {case.until}\n"
+  })
+}
