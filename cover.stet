@@ -352,7 +352,7 @@ pub proof fn a_report_that_is_due_is_proper(
       and before.ahead is some(found)
       and found.reports.has(due) {
     known = history.incidents.filter(incident => incident.occurred <= today)
-    at = before.incidents.find_where(outcome => due.is_for(outcome, found.risks)) else never
+    at = before.incidents.find_where(outcome => due.is_for(outcome, until)) else never
     outcome = before.incidents[at]
     prove outcome.is_right(known[at], history, benefits_of(history, terms), today)
     prove outcome.answer.keeps_its_deadline(
@@ -374,6 +374,31 @@ pub proof fn a_report_that_is_due_is_proper(
     )
     prove is_proper(notice, known[at], history, benefits_of(history, terms))
     prove history.incidents.has(known[at])
+  }
+}
+
+// If I'm not told to report an incident, the policy that answers for it today still takes the
+// report on the day after the last one watched, and on every day until then.
+pub proof fn no_deadline_passes_in_silence(
+  history: History,
+  terms: Terms,
+  today: Date,
+  until: Date,
+  outcome: Outcome,
+  day: Date,
+) {
+  require today <= day, time.days_between(until, day) <= 1
+
+  claim if look_ahead(history, terms, today, until) returns before
+      and before.incidents.has(outcome)
+      and outcome.answer is :covered(cover)
+      and cover.basis is not :advance_report
+      and before.ahead is some(found)
+      and not found.reports.any(due => due.incident == outcome.incident) {
+    any policy in history.policies {
+      policy.id == cover.policy
+        and takes_claim(policy, benefits_of(history, terms), outcome.job, outcome.occurred, day)
+    }
   }
 }
 

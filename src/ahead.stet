@@ -52,26 +52,27 @@ spec fn go_by_date(risks: [Risk]) -> Bool {
   }
 }
 
-// Whether the incident is at risk, and covered today though not by a report, as `due` says.
-pub spec fn ReportDue.is_for(self, outcome: Outcome, risks: [Risk]) -> Bool {
-  is_due(outcome, risks)
+// Whether the incident has to be reported by `until`, as `due` says.
+pub spec fn ReportDue.is_for(self, outcome: Outcome, until: Date) -> Bool {
+  is_due(outcome, until)
     and @incident == outcome.incident
     and outcome.answer is :covered(cover)
     and @policy == cover.policy
     and @report_by == cover.deadline.last_day()
 }
 
-spec fn is_due(outcome: Outcome, risks: [Risk]) -> Bool {
-  is_listed(risks, outcome.job, outcome.occurred)
-    and outcome.answer is :covered(cover)
+spec fn is_due(outcome: Outcome, until: Date) -> Bool {
+  outcome.answer is :covered(cover)
     and cover.basis is not :advance_report
+    and cover.deadline is :through(last_day)
+    and last_day <= until
 }
 
 // Whether each incident that's due is to be reported as today's answer says, and no other is.
 pub spec fn Ahead.has_right_reports(self, outcomes: [Outcome]) -> Bool {
-  (every due in @reports { outcomes.any(outcome => due.is_for(outcome, @risks)) })
+  (every due in @reports { outcomes.any(outcome => due.is_for(outcome, @until)) })
     and every outcome in outcomes {
-      if is_due(outcome, @risks) { @reports.any(due => due.is_for(outcome, @risks)) }
+      if is_due(outcome, @until) { @reports.any(due => due.is_for(outcome, @until)) }
     }
 }
 
@@ -166,8 +167,6 @@ fn all_risks(history: History, terms: Terms, benefits: Benefits, horizon: Span) 
 }
 
 fn report_due(outcome: Outcome, risks: [Risk]) -> ReportDue? {
-  claim if result is some(due) { due.is_for(outcome, risks) } else { not is_due(outcome, risks) }
-
   :covered(cover) = outcome.answer else return none
   if cover.basis is :advance_report { return none }
   if not risks.any(risk => risk.job == outcome.job and risk.days.has(outcome.occurred)) {

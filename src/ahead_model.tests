@@ -96,13 +96,10 @@ fn model_ahead(take career: Career, until: Date) -> Ahead {
     is_held = incident.notices.any(
       notice => notice.received <= career.today and was_proper(career, earned_on, incident, notice)
     )
-    is_at_risk = ahead.risks.any(
-      row => row.job == incident.job and row.days.from <= incident.occurred <= row.days.through
-    )
-    if is_at_risk
-        and not is_held
-        and day_answer(career, earned_on, incident.job, incident.occurred) is :covered(cover) {
-      :through(report_by) = cover.deadline else panic("work with no deadline is never at risk")
+    if not is_held
+        and day_answer(career, earned_on, incident.job, incident.occurred) is :covered(cover)
+        and cover.deadline is :through(report_by)
+        and report_by <= until {
       ahead.reports.push(ReportDue { incident: incident.id, policy: cover.policy, report_by })
     }
   }
@@ -137,6 +134,7 @@ test "the look ahead agrees with the model, on careers that reach every kind of 
       == Assessment { ..today, ahead }
     assessed += 1
     if not ahead.reports.is_empty() { seen.add("report") }
+    if ahead.risks.is_empty() and not ahead.reports.is_empty() { seen.add("report alone") }
     if not ahead.retirements.is_empty() { seen.add("retirement") }
     for risk in ahead.risks {
       seen.add(risk.lost.name)
@@ -151,7 +149,8 @@ test "the look ahead agrees with the model, on careers that reach every kind of 
   // A policy that has begun and reaches the day's own work is in force, so "as_done" has no tail.
   expect seen.keys().sorted() == [
     "as_done", "as_done, backdate", "as_done, restored", "now", "now, backdate", "now, restored",
-    "now, tail", "on", "on, backdate", "on, restored", "on, tail", "report", "retirement",
+    "now, tail", "on", "on, backdate", "on, restored", "on, tail", "report", "report alone",
+    "retirement",
   ]
 }
 
