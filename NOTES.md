@@ -19,6 +19,7 @@
 13. Looking ahead changes none of today's answers.
 14. My real deadline is never earlier than the last day of the basis that I'm shown.
 15. The real deadline plays no part in what's covered, by which policy or on what basis.
+16. A look ahead never passes in silence over an incident's real deadline.
 
 ## Other rules
 - Of several policies, the one that answers is one in force, then the one whose basis today leaves the longest time to report, then the one that covers the latest work, then the lowest id. "Other insurance" clauses and limits of liability aren't modelled.
@@ -56,5 +57,5 @@
 - A tail is to be bought by the close of its offer or by the eve of the loss, whichever is earlier, or by the close if the work is uncovered now. An offer that closes after 9999-12-31 is ranked by its true close, and shown as closing on that day.
 - The policy to ask for an earlier covered date insures the job and is in force on the day of the loss. Of those, it's the one that ends last, then the lowest id. The date to ask for is the row's first day.
 - A job's consecutive days at risk are joined into the longest rows that agree in how the loss reads, the day restored, the tail's policy and date, and the policy to ask. Jobs and incidents keep the history's order, and rows and retirements go by date.
-- An incident whose work is at risk is to be reported to the policy that answers today, by its real deadline. It has no such line if it's uncovered today or a report holds it, and a report dated after today doesn't remove the line.
+- An incident is to be reported to the policy that answers today, by its real deadline, if that's on or before the last day watched. Its work needn't be at risk, so it has that line even if a renewal reaches back. It has no such line if it's uncovered today or a report holds it, and a report dated after today doesn't remove the line.
 - A retirement that won't earn the free tail is warned of once, even if it's entered twice, and even if no work is at risk. One dated today or earlier isn't.

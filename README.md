@@ -43,7 +43,7 @@ The deadline never runs past a day on which the policy would refuse the claim. A
       clinic, 2028-01-01 to 2028-06-30: uncovered as it's done
         Find a new policy to cover work from 2028-01-01
 
-Each day's work through DATE is watched from today, or from its own day if that's later, through DATE. It's at risk if a claim would be uncovered on any of those days, and the first of them is its loss. After the risks come the incidents to report, each by its real deadline, and the planned retirements that won't earn the free tail. The exit code is 0 whatever is at risk.
+Each day's work through DATE is watched from today, or from its own day if that's later, through DATE. It's at risk if a claim would be uncovered on any of those days, and the first of them is its loss. After the risks come the incidents to report, and the planned retirements that won't earn the free tail. An incident is to be reported if its real deadline is on or before DATE, even if a later policy reaches its work, since a new policy usually excludes an incident that's already known. The exit code is 0 whatever is at risk.
 
 The remedies have limits:
 
@@ -143,7 +143,7 @@ These hold for every assessment that it returns.
 - A row's loss is the first watched day on which its work is uncovered. If that work is covered again on DATE, and only then, it's shown as restored on the day after its last uncovered one.
 - The tail to buy, the date to buy it by and the policy to ask are chosen as NOTES.md says, and each is left out only if no policy fits. That an earlier covered date would cover the work is only tested.
 - The date to buy a tail by is never past. If that tail is bought by then, with no deadline, no assessment from that day on calls the row's work uncovered.
-- An incident is to be reported exactly when its work is at risk and it's covered today, though not by a report. The policy and the real deadline are today's, and a report to that policy on any day from today through that deadline is proper.
+- An incident is to be reported exactly when it's covered today, though not by a report, and its real deadline is on or before DATE. The policy and the real deadline are today's, and a report to that policy on any day from today through that deadline is proper. If such an incident isn't to be reported, its policy still takes the report on the day after DATE.
 - If the terms offer a free tail, each retirement after today, through DATE, that won't earn it is listed once, by date, with just what would be missing. No other is.
 
 ## What's only tested

@@ -400,6 +400,23 @@ pub proof fn no_deadline_passes_in_silence(
         and takes_claim(policy, benefits_of(history, terms), outcome.job, outcome.occurred, day)
     }
   }
+
+  if look_ahead(history, terms, today, until) returns before
+      and before.incidents.has(outcome)
+      and outcome.answer is :covered(cover)
+      and cover.basis is not :advance_report
+      and before.ahead is some(found)
+      and not found.reports.any(due => due.incident == outcome.incident) {
+    prove found.has_right_reports(before.incidents) and found.until == until
+    prove day <= cover.deadline.last_day()
+    prove outcome.answer.keeps_its_deadline(
+      history,
+      benefits_of(history, terms),
+      outcome.job,
+      outcome.occurred,
+      today,
+    )
+  }
 }
 
 // No job vanishes. Once it has begun, its first day is listed, unless leave names that very job.

@@ -16,7 +16,7 @@ pub data Ahead {
   retirements: List<Shortfall>,  // By date.
 }
 
-// An incident whose work is at risk, and that a report would still keep covered.
+// An incident that no report holds, and whose real deadline is on or before the last day watched.
 pub data ReportDue { incident: Text, policy: Text, report_by: Date }
 
 // A planned retirement that won't earn the free tail.
@@ -130,12 +130,10 @@ pub fn ahead_of(
   proved require has_distinct_job_ids(history)
   claim result.is_right(history, terms, benefits, outcomes, horizon)
 
-  risks = all_risks(history, terms, benefits, horizon)
-  reports = outcomes.filter_map(outcome => report_due(outcome, risks))
   Ahead {
     until: horizon.through,
-    risks,
-    reports,
+    risks: all_risks(history, terms, benefits, horizon),
+    reports: outcomes.filter_map(outcome => report_due(outcome, horizon.through)),
     retirements: if terms.free_tail is some(offer) {
       shortfalls(history, offer, horizon)
     } else {
@@ -166,18 +164,13 @@ fn all_risks(history: History, terms: Terms, benefits: Benefits, horizon: Span) 
   risks
 }
 
-fn report_due(outcome: Outcome, risks: [Risk]) -> ReportDue? {
-  :covered(cover) = outcome.answer else return none
-  if cover.basis is :advance_report { return none }
-  if not risks.any(risk => risk.job == outcome.job and risk.days.has(outcome.occurred)) {
-    return none
-  }
+fn report_due(outcome: Outcome, until: Date) -> ReportDue? {
+  claim if result is some(due) { due.is_for(outcome, until) } else { not is_due(outcome, until) }
 
-  ReportDue {
-    incident: outcome.incident,
-    policy: cover.policy,
-    report_by: cover.deadline.last_day(),
-  }
+  :covered(cover) = outcome.answer else return none
+  :through(report_by) = cover.deadline else return none
+  if cover.basis is :advance_report or until < report_by { return none }
+  ReportDue { incident: outcome.incident, policy: cover.policy, report_by }
 }
 
 fn shortfalls(history: History, terms: FreeTailTerms, horizon: Span) -> List<Shortfall> {

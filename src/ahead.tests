@@ -21,7 +21,7 @@ test "the last day may be today, and no earlier" {
   }
 }
 
-test "incidents are due in the history's order, if their own job and day are at risk" {
+test "incidents are due in the history's order, if their real deadline comes by the last day" {
   refused = Notice { policy: "M2", received: date("2026-01-01") }
   history = History {
     ..doctor([

@@ -408,8 +408,9 @@ test "an incident is due until its report has been received" with scenarios {
 test "nothing is at risk before grace ends, or with either remedy" with scenarios {
   tail = `"id": "M1", "tails": [{"bought": "2027-01-30", "reporting": "unlimited"}]`
   safe = each(
-    Case { until: "2027-01-30" },
-    Case { history: renewal_resets.replace(`covered": "2027-01-01"`, `covered": "2020-01-01"`) },
+    Case { until: "2027-01-29" },
+    Case { history: with_no_fall(), until: "2027-01-30" },
+    Case { history: with_no_fall().replace(`covered": "2027-01-01"`, `covered": "2020-01-01"`) },
     Case { history: renewal_resets.replace(`"id": "M1"`, tail) },
   )
 
@@ -417,6 +418,17 @@ test "nothing is at risk before grace ends, or with either remedy" with scenario
     expect safe.section() == "Nothing is at risk through {safe.until}\n"
     expect safe.ahead_json()
       == `{"until":` + json.quote(safe.until) + `,"risks":[],"reports":[],"retirements":[]}`
+  })
+}
+
+test "an incident is due on the last day of grace, and if the renewal reaches back" with scenarios {
+  case = each(
+    Case { until: "2027-01-30" },
+    Case { history: renewal_resets.replace(`covered": "2027-01-01"`, `covered": "2020-01-01"`) },
+  )
+
+  with_tool(() => {
+    expect case.section() == "At risk through {case.until}:\n" + fall_due
   })
 }
 
