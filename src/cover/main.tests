@@ -670,12 +670,12 @@ test "the deadline is the longer of a purchased tail and grace" with scenarios {
   })
 }
 
-// The clinic ends with M1, and an unlimited tail is on record.
-fn tail_planned_for(bought: Str) -> Text {
-  ended =
-    one_policy().replace(`"from": "2020-01-01"}`, `"from": "2020-01-01", "through": "2026-12-31"}`)
-  with_tail(ended, bought, `"unlimited"`)
+// The clinic ends with M1.
+fn clinic_closing() -> Text {
+  one_policy().replace(`"from": "2020-01-01"}`, `"from": "2020-01-01", "through": "2026-12-31"}`)
 }
+
+fn tail_planned_for(bought: Str) -> Text { with_tail(clinic_closing(), bought, `"unlimited"`) }
 
 test "a tail counts toward the deadline before it's bought" with scenarios {
   (today, row) = each(
@@ -870,5 +870,62 @@ test "it isn't due if its deadline is later, if it has none, or if it's held" wi
 
   with_tool(() => {
     expect case.section() == "Nothing is at risk through {case.until}\n"
+  })
+}
+
+fn with_a_years_tail() -> Text {
+  with_tail(clinic_closing(), "2026-12-01", `{"through": "2027-12-31"}`)
+}
+
+test "work that's lost later is listed if its tail's offer closes by the last day" with scenarios {
+  case = Case { history: with_a_years_tail(), until: each("2027-12-08", "2027-03-01") }
+  with_tool(() => {
+    expect case.section() == """
+      At risk through {case.until}:
+        clinic, 2020-01-01 to 2026-12-31: uncovered from 2028-01-01
+          Buy a tail on M1 by 2027-03-01
+
+      """
+    expect json.parse(case.ahead_json()).at("risks").json()
+      == `[{"job":"clinic","days":{"from":"2020-01-01","through":"2026-12-31"},`
+        + `"lost":{"on":"2028-01-01"},"tail":{"policy":"M1","buy_by":"2027-03-01"}}]`
+  })
+}
+
+test "it isn't listed if the offer closes after the last day, or has closed" with scenarios {
+  case = each(
+    Case { history: with_a_years_tail(), until: "2027-02-28" },
+    Case { history: with_a_years_tail(), until: "2027-12-08", today: "2027-03-02" },
+  )
+
+  with_tool(() => {
+    expect case.section() == "Nothing is at risk through {case.until}\n"
+  })
+}
+
+test "an offer that closes with the policy is warned of, if the tail is needed" with scenarios {
+  case = Case {
+    history: clinic_closing(),
+    terms: tail_offered.replace(`"tail_offer_days": 60, `, ""),
+    until: "2027-01-15",
+  }
+
+  safe = each(
+    with_fields(case.history, `"retired_after": "2026-12-31"`),
+    case.history.replace(
+      `"policies": [`,
+      `"policies": [{"id": "M2", "issuer": "mutual", "from": "2027-01-01", `
+        + `"through": "2027-12-31", "earliest_covered": "2020-01-01"},`,
+    ),
+  )
+
+  with_tool(() => {
+    expect case.section() == """
+      At risk through 2027-01-15:
+        clinic, 2020-01-01 to 2026-12-31: uncovered from 2027-01-31
+          Buy a tail on M1 by 2026-12-31
+
+      """
+    expect Case { ..case, history: safe }.section() == "Nothing is at risk through 2027-01-15\n"
   })
 }
