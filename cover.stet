@@ -328,6 +328,30 @@ pub proof fn the_named_tail_saves_the_work(
   }
 }
 
+// If one look would have me buy a tail by some date, any look that goes past that date lists the
+// same work, with the same loss and the same tail.
+pub proof fn no_offer_closes_in_silence(
+  history: History,
+  terms: Terms,
+  today: Date,
+  far: Date,
+  until: Date,
+  risk: Risk,
+  offer: TailOffer,
+  worked: Date,
+) {
+  require risk.tail == offer, risk.days.has(worked), offer.buy_by < until
+
+  claim if look_ahead(history, terms, today, far) returns longer
+      and longer.ahead is some(all)
+      and all.risks.has(risk)
+      and look_ahead(history, terms, today, until) returns shorter {
+    shorter.ahead is some(found) and any row in found.risks {
+      row.job == risk.job and row.days.has(worked) and row.lost == risk.lost and row.tail == offer
+    }
+  }
+}
+
 // If I report an incident as I'm told, on any day from today until the date shown, it's proper.
 pub proof fn a_report_that_is_due_is_proper(
   history: History,

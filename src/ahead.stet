@@ -27,6 +27,7 @@ pub data Shortfall { on: Date, unmet: List<Condition> }
 pub spec fn list_each_risk_once(
   risks: [Risk],
   history: History,
+  terms: Terms,
   benefits: Benefits,
   horizon: Span,
 ) -> Bool {
@@ -34,7 +35,8 @@ pub spec fn list_each_risk_once(
     and (every job in history.jobs {
       every day: Date {
         is_listed(risks, job.id, day)
-          == (history.practices(job, day) and is_at_risk(history, benefits, job.id, day, horizon))
+          == (history.practices(job, day)
+            and is_at_risk(history, terms, benefits, job.id, day, horizon))
       }
     })
     and go_by_date(risks)
@@ -110,7 +112,7 @@ pub spec fn Ahead.is_right(
   horizon: Span,
 ) -> Bool {
   @until == horizon.through
-    and list_each_risk_once(@risks, history, benefits, horizon)
+    and list_each_risk_once(@risks, history, terms, benefits, horizon)
     and are_right(@risks, history, terms, benefits, horizon)
     and @has_right_reports(outcomes)
     and match terms.free_tail {
@@ -144,7 +146,7 @@ pub fn ahead_of(
 
 fn all_risks(history: History, terms: Terms, benefits: Benefits, horizon: Span) -> List<Risk> {
   proved require has_distinct_job_ids(history)
-  claim list_each_risk_once(result, history, benefits, horizon)
+  claim list_each_risk_once(result, history, terms, benefits, horizon)
   claim are_right(result, history, terms, benefits, horizon)
 
   var risks = List<Risk>()
@@ -153,7 +155,8 @@ fn all_risks(history: History, terms: Terms, benefits: Benefits, horizon: Span) 
     invariant every done in history.jobs[..at] {
       every day: Date {
         is_listed(risks, done.id, day)
-          == (history.practices(done, day) and is_at_risk(history, benefits, done.id, day, horizon))
+          == (history.practices(done, day)
+            and is_at_risk(history, terms, benefits, done.id, day, horizon))
       }
     }
 

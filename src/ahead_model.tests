@@ -74,12 +74,29 @@ fn day_risk(edit career: Career, earned_on: [Date], job: Job, worked: Date, unti
   }
 }
 
+// The same for work that's covered on every day watched, if a longer look names a tail whose offer
+// closes by then. Every short career's last loss has come by May.
+fn last_chance(
+  edit career: Career,
+  earned_on: [Date],
+  job: Job,
+  worked: Date,
+  until: Date,
+) -> Risk? {
+  risk = try day_risk(edit career, earned_on, job, worked, date("2019-05-01"))
+  tail = try risk.tail
+  seller = try career.history.policies.first_where(policy => policy.id == tail.policy)
+  if close_of(career, seller) <= until { Risk { ..risk, restored: none } } else { none }
+}
+
 fn model_ahead(take career: Career, until: Date) -> Ahead {
   earned_on = earning_retirements(career)
   var ahead = Ahead { until, risks: [], reports: [], retirements: [] }
   for job in copy career.history.jobs {
     for day in days_up_to(until).filter(day => practiced(career, job, day)) {
-      var risk = day_risk(edit career, earned_on, job, day, until) else continue
+      var risk = day_risk(edit career, earned_on, job, day, until)
+        else last_chance(edit career, earned_on, job, day, until)
+        else continue
       if ahead.risks.last() is some(row)
           and (row.job, shifted(row.days.through, 1)) == (risk.job, day)
           and (row.lost, row.restored) == (risk.lost, risk.restored)
@@ -138,6 +155,7 @@ test "the look ahead agrees with the model, on careers that reach every kind of 
     if not ahead.retirements.is_empty() { seen.add("retirement") }
     for risk in ahead.risks {
       seen.add(risk.lost.name)
+      if risk.lost is :on(day) and until < day { seen.add("last chance") }
       if risk.restored is not none { seen.add("{risk.lost.name}, restored") }
       if risk.tail is not none { seen.add("{risk.lost.name}, tail") }
       if risk.backdate is not none { seen.add("{risk.lost.name}, backdate") }
@@ -148,9 +166,9 @@ test "the look ahead agrees with the model, on careers that reach every kind of 
 
   // A policy that has begun and reaches the day's own work is in force, so "as_done" has no tail.
   expect seen.keys().sorted() == [
-    "as_done", "as_done, backdate", "as_done, restored", "now", "now, backdate", "now, restored",
-    "now, tail", "on", "on, backdate", "on, restored", "on, tail", "report", "report alone",
-    "retirement",
+    "as_done", "as_done, backdate", "as_done, restored", "last chance", "now", "now, backdate",
+    "now, restored", "now, tail", "on", "on, backdate", "on, restored", "on, tail", "report",
+    "report alone", "retirement",
   ]
 }
 

@@ -2,7 +2,7 @@
 // job, and `lost_on` is the day of the loss.
 import time { Date }
 import ./history { Policy }
-import ./spans { end_of_time }
+import ./spans { Span, end_of_time }
 import ./terms { Terms }
 
 // A tail with no deadline that's still on offer.
@@ -49,6 +49,22 @@ pub spec fn is_best_tail(
         if sells_tail(rival, terms, worked, lost_on, today) { is_no_worse(best, rival, terms) }
       }
   }
+}
+
+// Whether there's a tail to name, and its offer, which is the last to close, does so in `horizon`.
+pub spec fn is_last_chance(
+  policies: [Policy],
+  terms: Terms,
+  worked: Date,
+  lost_on: Date,
+  horizon: Span,
+) -> Bool {
+  policies.any(policy => sells_tail(policy, terms, worked, lost_on, horizon.from))
+    and every policy in policies {
+      if sells_tail(policy, terms, worked, lost_on, horizon.from) {
+        closes_on(policy, terms) <= time.epoch_day(horizon.through)
+      }
+    }
 }
 
 // Whether this is the policy to ask. It's none only if no policy is in force at the loss.

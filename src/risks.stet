@@ -5,7 +5,9 @@ part proofs/risks
 import time { Date }
 import ./answers { is_refused }
 import ./history { History, Job, Policy }
-import ./remedies { TailOffer, is_best_tail, is_best_to_ask, policy_to_ask, tail_to_buy }
+import ./remedies {
+  TailOffer, is_best_tail, is_best_to_ask, is_last_chance, policy_to_ask, tail_to_buy,
+}
 import ./spans { Span }
 import ./terms { Terms }
 import ./windows { Benefits, Window, is_in_time, windows_of }
@@ -39,19 +41,43 @@ pub spec fn is_watched(day: Date, worked: Date, horizon: Span) -> Bool {
   horizon.has(day) and worked <= day
 }
 
+// Whether the work is uncovered on a watched day, or it will be later, and the last chance to buy
+// its tail comes within the horizon.
 pub spec fn is_at_risk(
   history: History,
+  terms: Terms,
   benefits: Benefits,
   job: Str,
   worked: Date,
   horizon: Span,
 ) -> Bool {
-  any day: Date {
+  policies = history.policies.filter(policy => policy.insures(job))
+  (any day: Date {
     is_watched(day, worked, horizon) and is_refused(history, benefits, job, worked, day)
-  }
+  })
+    or any lost_on: Date {
+      is_lost_on(lost_on, history, benefits, job, worked, horizon.from)
+        and is_last_chance(policies, terms, worked, lost_on, horizon)
+    }
 }
 
-// Whether this is the first watched day on which the work is uncovered, and reads as it should.
+// Whether this is the first day on which the work is uncovered, from today or from its own day.
+pub spec fn is_lost_on(
+  lost_on: Date,
+  history: History,
+  benefits: Benefits,
+  job: Str,
+  worked: Date,
+  today: Date,
+) -> Bool {
+  max(today, worked) <= lost_on
+    and is_refused(history, benefits, job, worked, lost_on)
+    and every day: Date {
+      if max(today, worked) <= day < lost_on { not is_refused(history, benefits, job, worked, day) }
+    }
+}
+
+// Whether this is the day on which the work is lost, and reads as it should.
 pub spec fn Loss.is_right(
   self,
   history: History,
@@ -62,18 +88,13 @@ pub spec fn Loss.is_right(
 ) -> Bool {
   today = horizon.from
   lost_on = @day(worked, today)
-  is_watched(lost_on, worked, horizon)
-    and is_refused(history, benefits, job, worked, lost_on)
-    and (every day: Date {
-      if is_watched(day, worked, horizon) and day < lost_on {
-        not is_refused(history, benefits, job, worked, day)
-      }
-    })
+  is_lost_on(lost_on, history, benefits, job, worked, today)
     and (self is :now) == (lost_on == today)
     and (self is :as_done) == (today < lost_on and lost_on == worked)
 }
 
-// Whether this is the day after the last uncovered one, or none if the horizon ends uncovered.
+// Whether this is the day after the last uncovered one. It's none if the horizon ends uncovered, or
+// ends before the loss.
 spec fn is_restored(
   restored: Date?,
   lost_on: Date,
@@ -83,7 +104,8 @@ spec fn is_restored(
   worked: Date,
   horizon: Span,
 ) -> Bool {
-  first = restored else return is_refused(history, benefits, job, worked, horizon.through)
+  first = restored else return horizon.through < lost_on
+    or is_refused(history, benefits, job, worked, horizon.through)
   lost_on < first <= horizon.through
     and (every eve: Date {
       if time.days_between(eve, first) == 1 { is_refused(history, benefits, job, worked, eve) }
@@ -143,7 +165,8 @@ pub fn risks_of(
   claim are_right(result, history, terms, benefits, horizon)
   claim every day: Date {
     result.any(risk => risk.days.has(day))
-      == (history.practices(job, day) and is_at_risk(history, benefits, job.id, day, horizon))
+      == (history.practices(job, day)
+        and is_at_risk(history, terms, benefits, job.id, day, horizon))
   }
 
   employment = history.employment(job)
@@ -169,7 +192,7 @@ pub fn risks_of(
     invariant every day: Date {
       risks.any(risk => risk.days.has(day))
         == (history.practices(job, day)
-          and is_at_risk(history, benefits, job.id, day, horizon)
+          and is_at_risk(history, terms, benefits, job.id, day, horizon)
           and pieces[..at].any(done => done.has(day)))
     }
 

@@ -89,7 +89,7 @@ proof fn holds_throughout(
   claim if found is some(risk) { risk.job == job and risk.days == piece }
   claim every worked: Date {
     if piece.has(worked) {
-      is_at_risk(history, benefits, job, worked, horizon) == (found is not none)
+      is_at_risk(history, terms, benefits, job, worked, horizon) == (found is not none)
         and (if found is some(risk) {
           risk.is_right_for(worked, history, terms, benefits, horizon)
         })
@@ -119,7 +119,7 @@ proof fn holds_on(
   require piece.through <= horizon.from or horizon.from < piece.from
   require piece.through <= horizon.through, piece.has(worked)
 
-  claim is_at_risk(history, benefits, job, worked, horizon) == (found is not none)
+  claim is_at_risk(history, terms, benefits, job, worked, horizon) == (found is not none)
   claim if found is some(risk) { risk.is_right_for(worked, history, terms, benefits, horizon) }
 
   prove every day: Date {
