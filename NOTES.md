@@ -19,7 +19,7 @@
 13. Looking ahead changes none of today's answers.
 14. My real deadline is never earlier than the last day of the basis that I'm shown.
 15. The real deadline plays no part in what's covered, by which policy or on what basis.
-16. A look ahead never passes in silence over an incident's real deadline.
+16. A look ahead never passes in silence over my last chance to buy a tail that I'll need, or over an incident's real deadline.
 
 ## Other rules
 - Of several policies, the one that answers is one in force, then the one whose basis today leaves the longest time to report, then the one that covers the latest work, then the lowest id. "Other insurance" clauses and limits of liability aren't modelled.
@@ -52,6 +52,7 @@
 - The date of birth isn't checked against the other dates.
 - A history is refused if it repeats an id within its jobs, policies or incidents, names an unknown job or policy, or has dates that run backward. So is one with a job that runs past a retirement, two retirements with no new job between them, an incident on a day that wasn't practiced, or a job that begins during leave from all jobs, even on the leave's first or last day.
 - Leave that names a job is taken at its word, even on that job's first day. So leave that names a locum by mistake hides the locum's days.
+- Work that's covered on every day watched is at risk too, if a look through 9999-12-31 would list it with a tail to buy, and that tail's offer closes on or before the last day watched. It has that look's loss and remedies, and is never shown as restored. It's the offer's close that counts, and not the date to buy by.
 - A loss reads "uncovered now" if it's today, or else "uncovered as it's done" if it's the day of the work, or else "uncovered from" its day. Work that's covered again on the last day watched is "restored on" the day after its last uncovered one, so it may also be covered for a while between those two dates.
 - The tail to buy is on a policy that insures the job, reaches the work, has begun by the loss, and whose offer closes today or later. Of those, it's the one whose offer closes last, then the one that reaches furthest back, then the lowest id.
 - A tail is to be bought by the close of its offer or by the eve of the loss, whichever is earlier, or by the close if the work is uncovered now. An offer that closes after 9999-12-31 is ranked by its true close, and shown as closing on that day.

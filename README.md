@@ -43,12 +43,15 @@ The deadline never runs past a day on which the policy would refuse the claim. A
       clinic, 2028-01-01 to 2028-06-30: uncovered as it's done
         Find a new policy to cover work from 2028-01-01
 
-Each day's work through DATE is watched from today, or from its own day if that's later, through DATE. It's at risk if a claim would be uncovered on any of those days, and the first of them is its loss. After the risks come the incidents to report, and the planned retirements that won't earn the free tail. An incident is to be reported if its real deadline is on or before DATE, even if a later policy reaches its work, since a new policy usually excludes an incident that's already known. The exit code is 0 whatever is at risk.
+Each day's work through DATE is watched from today, or from its own day if that's later, through DATE. It's at risk if a claim would be uncovered on any of those days, and the first of them is its loss. Work that would be lost after DATE is listed too, if the offer of its tail closes on or before DATE. It has the loss and the remedies that a look through 9999-12-31 gives it, and is never shown as restored.
+
+After the risks come the incidents to report, and the planned retirements that won't earn the free tail. An incident is to be reported if its real deadline is on or before DATE, even if a later policy reaches its work, since a new policy usually excludes an incident that's already known. The exit code is 0 whatever is at risk.
 
 The remedies have limits:
 
 - The tail to buy is one with no deadline. Work that's uncovered now stays so until it's bought.
 - We don't know other issuers' offers. We suppose that each sells such a tail through its policy's last day and no later, so ask them.
+- A row's remedies are for its first loss. If its work is restored and later lost again, the tail for that second loss isn't named.
 - An earlier covered date helps only while that policy takes reports. Once it stops, the work is at risk again.
 
 ## The library
@@ -139,8 +142,9 @@ These hold for every assessment that it returns.
 **Looking ahead**
 
 - `look_ahead` never panics, and never loops forever. It refuses only a DATE before today, or a history that `assess` refuses. It changes none of today's answers.
-- Work that isn't listed as at risk is covered on every day that's watched. Each day's work that's at risk is in exactly one row, no other day is in any, and a job's rows go by date.
-- A row's loss is the first watched day on which its work is uncovered. If that work is covered again on DATE, and only then, it's shown as restored on the day after its last uncovered one.
+- Work that isn't listed as at risk is covered on every day that's watched. Work that's covered on all those days is at risk exactly when it would be lost later, and the offer of the tail to buy for that loss closes on or before DATE. Each day's work that's at risk is in exactly one row, no other day is in any, and a job's rows go by date.
+- A row's loss is the first day on which its work is uncovered, from today or from its own day. If that work is lost by DATE and covered again on DATE, and only then, it's shown as restored on the day after its last uncovered one.
+- If one look says to buy a tail by some date, every look from the same day that goes past that date lists that work, with the same loss, tail and date.
 - The tail to buy, the date to buy it by and the policy to ask are chosen as NOTES.md says, and each is left out only if no policy fits. That an earlier covered date would cover the work is only tested.
 - The date to buy a tail by is never past. If that tail is bought by then, with no deadline, no assessment from that day on calls the row's work uncovered.
 - An incident is to be reported exactly when it's covered today, though not by a report, and its real deadline is on or before DATE. The policy and the real deadline are today's, and a report to that policy on any day from today through that deadline is proper. If such an incident isn't to be reported, its policy still takes the report on the day after DATE.

@@ -5,7 +5,7 @@ part src/proofs/cover
 
 import json { Json }
 import time { Date }
-import ./src/ahead { ahead_of }
+import ./src/ahead { ahead_of, is_listed, list_each_risk_once }
 import ./src/answers { is_refused, takes_claim }
 import ./src/free_tail
 import ./src/growth { adds_tail, agree_through, is_same_incident, keeps_to_and_renews }
@@ -15,7 +15,7 @@ import ./src/membership
 import ./src/periods { are_answered_right, list_each_day_once, periods_of }
 import ./src/problems { job_ids_are_distinct }
 import ./src/remedies
-import ./src/risks { tail_is_in_time }
+import ./src/risks { are_right, is_at_risk_sooner, rows_agree, tail_is_in_time }
 import ./src/spans
 import ./src/terms
 import ./src/windows
@@ -349,6 +349,16 @@ pub proof fn no_offer_closes_in_silence(
     shorter.ahead is some(found) and any row in found.risks {
       row.job == risk.job and row.days.has(worked) and row.lost == risk.lost and row.tail == offer
     }
+  }
+
+  if look_ahead(history, terms, today, far) returns longer
+      and longer.ahead is some(all)
+      and all.risks.has(risk)
+      and look_ahead(history, terms, today, until) returns shorter
+      and shorter.ahead is some(found) {
+    long = Span { from: today, through: far }
+    short = Span { from: today, through: until }
+    is_listed_sooner(history, terms, all.risks, found.risks, long, short, risk, offer, worked)
   }
 }
 

@@ -206,7 +206,9 @@ test "taking a remedy as it's shown saves the whole row" {
         expect risk.days.from < policy.earliest_covered
         policy.earliest_covered = risk.days.from
         last_day = copy policy.through
-        expect left_of(risk, after, last_day) == []
+
+        // All that may be left is the last chance to buy a tail, for a loss after the policy ends.
+        expect left_of(risk, after, last_day).all(row => row.lost is :on(day) and last_day < day)
         asked += 1
       }
     }

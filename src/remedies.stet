@@ -88,17 +88,54 @@ pub fn tail_to_buy(
 ) -> TailOffer? {
   claim is_best_tail(result, policies, terms, worked, lost_on, today)
 
-  best = try policies
+  best = try best_seller(policies, terms, worked, lost_on, today)
+  close = last_day_to_buy(best, terms)
+  if lost_on <= today { return TailOffer { policy: best.id, buy_by: close } }
+  eve = lost_on.plus_days(-1) else panic("today is earlier")
+  TailOffer { policy: best.id, buy_by: min(close, eve) }
+}
+
+// Whether the offer of the tail to buy closes within the horizon, which begins today.
+pub fn offer_closes_in(
+  policies: [Policy],
+  terms: Terms,
+  worked: Date,
+  lost_on: Date,
+  horizon: Span,
+) -> Bool {
+  claim result == is_last_chance(policies, terms, worked, lost_on, horizon)
+
+  best_seller(policies, terms, worked, lost_on, horizon.from) is some(best)
+    and offer_close(best, terms) <= horizon.through.day_number()
+}
+
+fn best_seller(
+  policies: [Policy],
+  terms: Terms,
+  worked: Date,
+  lost_on: Date,
+  today: Date,
+) -> Policy? {
+  claim match result {
+    some(best) => policies.has(best)
+      and sells_tail(best, terms, worked, lost_on, today)
+      and every rival in policies {
+        if sells_tail(rival, terms, worked, lost_on, today) { is_no_worse(best, rival, terms) }
+      }
+    none => not policies.any(policy => sells_tail(policy, terms, worked, lost_on, today))
+  }
+
+  prove every policy in policies {
+    (today <= last_day_to_buy(policy, terms)) == (time.epoch_day(today) <= closes_on(policy, terms))
+  }
+
+  policies
     .filter(
       policy => policy.earliest_covered <= worked <= policy.through
         and policy.from <= lost_on
         and today <= last_day_to_buy(policy, terms)
     )
     .min_by(policy => (-offer_close(policy, terms), policy.earliest_covered, policy.id[..]))
-  close = last_day_to_buy(best, terms)
-  if lost_on <= today { return TailOffer { policy: best.id, buy_by: close } }
-  eve = lost_on.plus_days(-1) else panic("today is earlier")
-  TailOffer { policy: best.id, buy_by: min(close, eve) }
 }
 
 // The id of the policy to ask for an earlier covered date.
@@ -117,6 +154,8 @@ fn offer_days(policy: Policy, terms: Terms) -> Int {
 }
 
 fn last_day_to_buy(policy: Policy, terms: Terms) -> Date {
+  claim time.epoch_day(result) == min(closes_on(policy, terms), time.epoch_day(end_of_time))
+
   policy.through.plus_days(offer_days(policy, terms)) else end_of_time
 }
 

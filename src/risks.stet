@@ -1,14 +1,16 @@
-// The work in one job that's uncovered on some day between today and a later one, if only what's on
-// record happens. `horizon` is always those days.
+// The work in one job that's uncovered on some day between today and a later one, or that needs a
+// tail whose offer closes by then, if only what's on record happens. `horizon` is always those
+// days.
 part proofs/risks
 
 import time { Date }
 import ./answers { is_refused }
 import ./history { History, Job, Policy }
 import ./remedies {
-  TailOffer, is_best_tail, is_best_to_ask, is_last_chance, policy_to_ask, tail_to_buy,
+  TailOffer, is_best_tail, is_best_to_ask, is_last_chance, offer_closes_in, policy_to_ask,
+  tail_to_buy,
 }
-import ./spans { Span }
+import ./spans { Span, end_of_time }
 import ./terms { Terms }
 import ./windows { Benefits, Window, is_in_time, windows_of }
 
@@ -21,7 +23,7 @@ pub data Risk {
   backdate: Text? = none,  // The policy to ask to cover work from the first of these days.
 }
 
-// The first day that's watched on which a claim would be uncovered.
+// The first day, from today or from the work's own, on which a claim would be uncovered.
 pub type Loss =
   | now
   | as_done   // The day of the work, which is still to come.
@@ -253,24 +255,20 @@ fn risk_in(
 
   worked = days.from
   today = horizon.from
-  watched = Span { from: max(today, worked), through: horizon.through }
-  gaps = watched.without(reporting_days(windows, worked))
+  onward = Span { from: max(today, worked), through: end_of_time }
+  gaps = onward.without(reporting_days(windows, worked))
   lost_on = (try gaps.first()).from
-  last_uncovered = (try gaps.last()).through
-  prove every gap in gaps { lost_on <= gap.from and gap.through <= last_uncovered }
-  prove watched.has(last_uncovered) and not is_open(windows, worked, last_uncovered)
+  prove every gap in gaps { lost_on <= gap.from }
+  prove onward.has(lost_on) and not is_open(windows, worked, lost_on)
   prove every day: Date {
-    if watched.has(day) and not is_open(windows, worked, day) { lost_on <= day <= last_uncovered }
+    if onward.has(day) and not is_open(windows, worked, day) { lost_on <= day }
   }
 
-  restored = if last_uncovered < horizon.through { last_uncovered.plus_days(1) } else { none }
-  prove (restored is none) == (last_uncovered == horizon.through)
-  prove if restored is some(first) {
-    lost_on < first <= horizon.through and last_uncovered < first and every eve: Date {
-      if time.days_between(eve, first) == 1 { eve == last_uncovered }
-    }
+  if horizon.through < lost_on and not offer_closes_in(policies, terms, worked, lost_on, horizon) {
+    return none
   }
 
+  restored = restored_by(horizon.through, gaps)
   Risk {
     job,
     days,
@@ -279,6 +277,22 @@ fn risk_in(
     tail: tail_to_buy(policies, terms, worked, lost_on, today),
     backdate: policy_to_ask(policies, lost_on),
   }
+}
+
+// The day after the last uncovered one through `until`. It's none if that's `until`, or there's
+// none.
+fn restored_by(until: Date, gaps: [Span]) -> Date? {
+  proved require spans.are_in_order(gaps)
+  claim if result is some(first) {
+    first <= until
+      and gaps.any(gap => time.days_between(gap.through, first) == 1)
+      and every gap in gaps { gap.through < first or until < gap.from }
+  } else {
+    gaps.any(gap => gap.has(until)) or every gap in gaps { until < gap.from }
+  }
+
+  last = try gaps.last_where(gap => gap.from <= until)
+  if last.through < until { last.through.plus_days(1) } else { none }
 }
 
 // The days on which each window takes a report of this work.

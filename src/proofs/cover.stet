@@ -140,3 +140,35 @@ proof fn saves_one_day(
     )
   }
 }
+
+proof fn is_listed_sooner(
+  history: History,
+  terms: Terms,
+  all: [Risk],
+  found: [Risk],
+  long: Span,
+  short: Span,
+  risk: Risk,
+  offer: TailOffer,
+  worked: Date,
+) {
+  spec benefits = benefits_of(history, terms)
+
+  require list_each_risk_once(all, history, terms, benefits, long)
+  require list_each_risk_once(found, history, terms, benefits, short)
+  require are_right(all, history, terms, benefits, long)
+  require are_right(found, history, terms, benefits, short)
+  require all.has(risk), risk.tail == offer, risk.days.has(worked)
+  require long.from == short.from, offer.buy_by < short.through
+
+  claim any row in found {
+    row.job == risk.job and row.days.has(worked) and row.lost == risk.lost and row.tail == offer
+  }
+
+  job = history.jobs.first_where(job => job.id == risk.job) else never
+  prove is_listed(all, job.id, worked)
+  is_at_risk_sooner(risk, offer, worked, history, terms, benefits, long, short)
+  prove is_listed(found, job.id, worked)
+  row = found.first_where(row => row.job == risk.job and row.days.has(worked)) else never
+  rows_agree(risk, row, worked, history, terms, benefits, long, short)
+}

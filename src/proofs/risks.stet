@@ -27,6 +27,13 @@ spec fn are_windows_of(windows: [Window], policies: [Policy], benefits: Benefits
     }
 }
 
+// Whether this is the first day, from today or from the work's own, that no window takes.
+spec fn first_closed(lost_on: Date, windows: [Window], worked: Date, today: Date) -> Bool {
+  max(today, worked) <= lost_on and not is_open(windows, worked, lost_on) and every day: Date {
+    if max(today, worked) <= day < lost_on { is_open(windows, worked, day) }
+  }
+}
+
 // Whether this is the row for the first of `days`, going by the windows.
 spec fn is_found_right(
   found: Risk?,
@@ -39,22 +46,25 @@ spec fn is_found_right(
 ) -> Bool {
   worked = days.from
   today = horizon.from
-  risk = found else return every day: Date {
-    if is_watched(day, worked, horizon) { is_open(windows, worked, day) }
-  }
+  risk = found
+    else return (every lost_on: Date {
+      if first_closed(lost_on, windows, worked, today) {
+        horizon.through < lost_on and not is_last_chance(policies, terms, worked, lost_on, horizon)
+      }
+    })
+      and every day: Date {
+        if is_watched(day, worked, horizon) { is_open(windows, worked, day) }
+      }
 
   lost_on = risk.lost.day(worked, today)
   risk.job == job
     and risk.days == days
-    and is_watched(lost_on, worked, horizon)
-    and not is_open(windows, worked, lost_on)
-    and (every day: Date {
-      if is_watched(day, worked, horizon) and day < lost_on { is_open(windows, worked, day) }
-    })
+    and first_closed(lost_on, windows, worked, today)
+    and (lost_on <= horizon.through or is_last_chance(policies, terms, worked, lost_on, horizon))
     and (risk.lost is :now) == (lost_on == today)
     and (risk.lost is :as_done) == (today < lost_on and lost_on == worked)
     and (match risk.restored {
-      none => not is_open(windows, worked, horizon.through)
+      none => horizon.through < lost_on or not is_open(windows, worked, horizon.through)
       some(first) => lost_on < first <= horizon.through
         and (every eve: Date {
           if time.days_between(eve, first) == 1 { not is_open(windows, worked, eve) }
@@ -159,6 +169,17 @@ proof fn holds_on(
     }
 
     prove is_best_tail(risk.tail, policies, terms, worked, lost_on, horizon.from)
+    prove if horizon.through < lost_on { is_last_chance(policies, terms, worked, lost_on, horizon) }
+  } else {
+    prove every lost_on: Date {
+      if is_lost_on(lost_on, history, benefits, job, worked, horizon.from) {
+        not is_last_chance(policies, terms, worked, lost_on, horizon)
+      }
+    } by {
+      prove horizon.through < lost_on
+      prove first_closed(lost_on, windows, piece.from, horizon.from)
+      prove not is_last_chance(policies, terms, piece.from, lost_on, horizon)
+    }
   }
 }
 
@@ -185,4 +206,57 @@ pub proof fn tail_is_in_time(
       and policy.from <= lost_on
       and policy.earliest_covered <= worked <= policy.through
   }
+}
+
+// Work whose tail has to be bought before `short` ends is at risk in that horizon too.
+pub proof fn is_at_risk_sooner(
+  risk: Risk,
+  offer: TailOffer,
+  worked: Date,
+  history: History,
+  terms: Terms,
+  benefits: Benefits,
+  long: Span,
+  short: Span,
+) {
+  require risk.tail == offer, risk.is_right_for(worked, history, terms, benefits, long)
+  require long.from == short.from, offer.buy_by < short.through
+
+  claim is_at_risk(history, terms, benefits, risk.job, worked, short)
+
+  policies = history.policies.filter(policy => policy.insures(risk.job))
+  lost_on = risk.lost.day(worked, long.from)
+  prove is_lost_on(lost_on, history, benefits, risk.job, worked, short.from)
+  prove is_best_tail(offer, policies, terms, worked, lost_on, short.from)
+  if short.through < lost_on {
+    prove is_last_chance(policies, terms, worked, lost_on, short)
+  } else {
+    prove is_watched(lost_on, worked, short)
+  }
+}
+
+// Neither the loss nor the tail depends on where the horizon ends.
+pub proof fn rows_agree(
+  a: Risk,
+  b: Risk,
+  worked: Date,
+  history: History,
+  terms: Terms,
+  benefits: Benefits,
+  long: Span,
+  short: Span,
+) {
+  require a.job == b.job, long.from == short.from
+  require a.is_right_for(worked, history, terms, benefits, long)
+  require b.is_right_for(worked, history, terms, benefits, short)
+
+  claim a.lost == b.lost and a.tail == b.tail
+
+  policies = history.policies.filter(policy => policy.insures(a.job))
+  lost_on = a.lost.day(worked, long.from)
+  prove a.lost.is_right(history, benefits, a.job, worked, long)
+  prove b.lost.is_right(history, benefits, a.job, worked, short)
+  prove b.lost.day(worked, long.from) == lost_on
+  prove is_best_tail(a.tail, policies, terms, worked, lost_on, long.from)
+  prove is_best_tail(b.tail, policies, terms, worked, lost_on, long.from)
 }
