@@ -929,3 +929,47 @@ test "an offer that closes with the policy is warned of, if the tail is needed" 
     expect Case { ..case, history: safe }.section() == "Nothing is at risk through 2027-01-15\n"
   })
 }
+
+// The cases for a slip in a year. The clinic begins on 2020-01-01.
+fn born_on(day: Str) -> Text { one_policy().replace("1965-01-01", day) }
+
+test "a member who'd be under 18 or over 100 at her first job is refused" with scenarios {
+  born = each("1080-01-01", "1919-01-01", "2002-01-02", "2065-01-01")
+  with_tool(() => {
+    expect Case { history: born_on(born) }.run(each("", "--json", "--until 2027-06-30"))
+      == CommandResult {
+        exit_code: 1,
+        stderr: "cover: history: a member born on {born} is under 18 or over 100 "
+          + "on the first day of job 'clinic'\n",
+      }
+  })
+}
+
+test "a retirement before every job is refused" with scenarios {
+  day = each("2016-12-31", "2019-12-31")
+  with_tool(() => {
+    expect Case { history: retired_after(day) }.run("") == CommandResult {
+      exit_code: 1,
+      stderr: "cover: history: the retirement after {day} comes before every job\n",
+    }
+  })
+}
+
+test "the dates just inside those limits are accepted" with scenarios {
+  history = each(born_on("1919-01-02"), born_on("2002-01-01"), retired_after("2020-01-01"))
+  with_tool(() => { expect Case { history }.run("").exit_code == 0 })
+}
+
+test "with no jobs, any birth or retirement is accepted" with scenarios {
+  born = each("1080-01-01", "1919-01-01", "2002-01-02", "2065-01-01")
+  history = each(born_on(born), retired_after("2016-12-31"))
+    .replace(`{"id": "clinic", "from": "2020-01-01"}`, "")
+  with_tool(() => { expect Case { history }.run("").exit_code == 0 })
+}
+
+test "a tail that was bought before its policy began is still honored" with scenarios {
+  history = with_tail(one_policy(), "2017-01-01", `"unlimited"`)
+  with_tool(() => {
+    expect Case { history }.rows() == in_force_row("2026-12-08", "; report at any time")
+  })
+}
