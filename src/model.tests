@@ -44,7 +44,18 @@ fn contradictions(career: Career) -> List<Problem> {
     }
   }
 
+  for retired in last_days {
+    if not history.jobs.any(job => job.from <= retired) {
+      found.push(:retirement_before_any_job(retired))
+    }
+  }
+
   for job in history.jobs {
+    age = whole_years(history.born, job.from)
+    if (age < 18 or age > 100) and not history.jobs.any(other => other.from < job.from) {
+      found.push(:impossible_age(job.id, history.born))
+    }
+
     if last_days.any(retired => job.from <= retired < (job.through else retired)) {
       found.push(:job_outlasts_retirement(job.id))
     }
@@ -365,6 +376,29 @@ test "the library agrees with the model, on careers that reach every kind of ans
     "advance_report", "earned_twice", "earning", "forecast", "forfeited", "free_tail",
     "grace_period", "granted", "in_force", "incident_outside_practice", "job_begins_in_leave",
     "job_outlasts_retirement", "later_deadline", "missed", "never_earned", "purchased_tail",
-    "ready", "retirement_without_return", "tail_after_a_break", "too_late", "uninsured",
+    "ready", "retirement_before_any_job", "retirement_without_return", "tail_after_a_break",
+    "too_late", "uninsured",
   ]
+}
+
+test "the two refuse the same careers, for births near either limit of age" {
+  var refused = 0, assessed = 0
+  for seed in 0..500 {
+    var career = random_career(u64(seed), step: 1)
+    for year in [1080, 1918, 1919, 2000, 2001, 2065] {
+      for days in 0..16 {
+        career.history.born = shifted(Date { year, month: 2, day: 28 }, days)
+        _ = assess(career.history, career.terms, career.today) catch problem {
+          expect contradictions(career).has(problem)
+          if problem is :impossible_age(_, _) { refused += 1 }
+          continue
+        }
+
+        expect contradictions(career).is_empty()
+        assessed += 1
+      }
+    }
+  }
+
+  expect refused > 5000 and assessed > 5000
 }

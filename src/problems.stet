@@ -1,6 +1,7 @@
 // Finds the places where a history contradicts itself. Guessing past one could hide a gap.
 import time { Date }
 import ./history { History, Id }
+import ./membership { whole_years }
 
 pub type Problem =
   | repeated_id(Text)
@@ -10,6 +11,8 @@ pub type Problem =
   | job_begins_in_leave(Text)
   | job_outlasts_retirement(Text)
   | retirement_without_return(Date)
+  | retirement_before_any_job(Date)
+  | impossible_age(job: Text, born: Date)
 
 pub Problem is Shown {
   fn text(self) -> Text {
@@ -25,6 +28,9 @@ pub Problem is Shown {
         "job '{id}' runs past retirement; record a return to practice as a new job"
       :retirement_without_return(day) =>
         "the retirement after {day} follows another, with no new job between them"
+      :retirement_before_any_job(day) => "the retirement after {day} comes before every job"
+      :impossible_age(id, born) =>
+        "a member born on {born} is under 18 or over 100 on the first day of job '{id}'"
     }
   }
 }
@@ -62,6 +68,13 @@ pub spec fn Problem.is_in(self, history: History) -> Bool {
       history.retires_on(earlier)
         and earlier < day
         and not history.jobs.any(job => earlier < job.from <= day)
+    }
+    :retirement_before_any_job(day) =>
+      history.retires_on(day) and history.jobs.size > 0 and history.jobs.all(job => day < job.from)
+    :impossible_age(id, born) => born == history.born and any job in history.jobs {
+      job.id == id
+        and history.jobs.all(other => job.from <= other.from)
+        and not (18 <= whole_years(born, job.from) <= 100)
     }
   }
 }
