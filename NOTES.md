@@ -49,7 +49,7 @@
 - The years needed are counted in days, from the start of membership to its anniversary. In a common year, an anniversary or birthday of February 29 falls on March 1.
 - The forecast is the first day after today on which retiring would earn the free tail, counting the leave, jobs and lapses on record for later days. It supposes that the mutual's policy that ends last is renewed without a break, and sets aside any planned retirement, so a job with no end goes on. There's none if there's no such day, or if none of the mutual's policies is in force today.
 - A day after the forecast needn't earn the free tail, since a lapse may follow. Only the look ahead warns of a planned retirement that won't. A job that's planned for after the forecast day is a return to practice, and the forecast doesn't say that it would forfeit the tail.
-- The date of birth isn't checked against the other dates.
+- A history that has jobs is refused if the member is under 18 or over 100 on the first day of the earliest, with age counted as for the free tail, or if a retirement comes before the first day of every job. If several jobs begin on the earliest day, the message names the first in the history.
 - A history is refused if it repeats an id within its jobs, policies or incidents, names an unknown job or policy, or has dates that run backward. So is one with a job that runs past a retirement, two retirements with no new job between them, an incident on a day that wasn't practiced, or a job that begins during leave from all jobs, even on the leave's first or last day.
 - Leave that names a job is taken at its word, even on that job's first day. So leave that names a locum by mistake hides the locum's days.
 - Work that's covered on every day watched is at risk too, if a look through 9999-12-31 would list it with a tail to buy, and that tail's offer closes on or before the last day watched. It has that look's loss and remedies, and is never shown as restored. It's the offer's close that counts, and not the date to buy by.

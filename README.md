@@ -95,6 +95,8 @@ Dates are written YYYY-MM-DD, and a range includes both ends. Lists may be in an
 
 A history is refused if any job begins during leave from all jobs, since that leave may have been meant for just one. To enter a contract that really began during leave, name the job in the leave, with one entry for each job that it's from. Leave that names a job is taken at its word, even on that job's first day.
 
+A history that has jobs is also refused if the member is under 18 or over 100 on the first day of the earliest one, or if a retirement comes before the first day of every job. Smaller slips in a date aren't caught, so a birth in 1970 for 1980 is taken at its word. A tail that was bought before its policy began is still honored.
+
 Enter a tail only once its sale is agreed. A tail on record is counted on, and there's no warning if it's planned for after its offer closes.
 
 Terms have no dates. Unmarked reports and free tails are judged under the terms supplied, so new terms can take either back. Mark each report that was accepted, and assess retired members under the terms that they retired under.
@@ -105,7 +107,7 @@ Terms have no dates. Unmarked reports and free tails are judged under the terms 
 
 The proofs begin at the history and terms given to `assess` or `look_ahead`, and end at the assessment. Reading the files and printing the result are only tested. The proofs take the record at its word, so a wrong date gives a wrong answer, and what they say of later days holds for the same record and terms, unless a rule says otherwise. They follow the rules in [NOTES.md](NOTES.md), where cover depends only on the dates and the job, and not on a policy's exclusions or limits. They don't cover running out of time or memory. The main claims are in cover.stet.
 
-`assess` never panics, and never loops forever. It refuses a history exactly when it has a repeated id, an unknown job or policy, an incident on a day that wasn't practiced, a job that runs past a retirement, two retirements with no new job between them, or a job that begins during leave from all jobs. The problem that it names is really there.
+`assess` never panics, and never loops forever. It refuses a history exactly when it has a repeated id, an unknown job or policy, an incident on a day that wasn't practiced, a job that runs past a retirement, two retirements with no new job between them, a job that begins during leave from all jobs, an age under 18 or over 100 on the first day of the earliest job, or jobs that all begin after a retirement. The problem that it names is really there.
 
 These hold for every assessment that it returns.
 
@@ -152,9 +154,9 @@ These hold for every assessment that it returns.
 
 ## What's only tested
 
-A slow model that goes one day at a time is compared with the library on 10,000 random careers, including those that are refused. Besides much of what's proved, it covers which policy or basis is shown when their last days tie, the joining of days into the longest periods, and each job's totals. Random careers also test that marking the proper reports as accepted keeps an incident with the same policy once grace and the free tail are withdrawn.
+A slow model that goes one day at a time is compared with the library on 12,000 random careers, including those that are refused, and on births near both limits of age. Besides much of what's proved, it covers which policy or basis is shown when their last days tie, the joining of days into the longest periods, and each job's totals. Random careers also test that marking the proper reports as accepted keeps an incident with the same policy once grace and the free tail are withdrawn.
 
-A second model asks about each day's work on each day that's watched, and is compared with the look ahead on 10,000 random careers of a few weeks, of which over half aren't refused. It covers the joining of days into the longest rows, and the order of jobs and incidents. Random careers also test that an earlier covered date, given as asked, covers the row from today through that policy's last day.
+A second model asks about each day's work on each day that's watched, and is compared with the look ahead on 12,000 random careers of a few weeks, of which over 5,000 aren't refused. It covers the joining of days into the longest rows, and the order of jobs and incidents. Random careers also test that an earlier covered date, given as asked, covers the row from today through that policy's last day.
 
 Examples cover reading the JSON, with its defaults and unknown fields, the words of the text report and of each problem, when a row adds its real deadline, every field, status, basis, reason, loss and condition in the JSON output, and the exit codes.
 

@@ -135,7 +135,7 @@ fn model_ahead(take career: Career, until: Date) -> Ahead {
 test "the look ahead agrees with the model, on careers that reach every kind of warning" {
   set_time_limit(120s)
   var seen = Set<Text>(), assessed = 0
-  for seed in 0..10_000 {
+  for seed in 0..12_000 {
     (career, until) = short_career(seed)
     today = assess(career.history, career.terms, career.today) catch problem {
       _ = look_ahead(career.history, career.terms, career.today, until) catch Problem(refused) {

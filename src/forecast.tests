@@ -4,7 +4,7 @@ import ./careers { random_career }
 import ../cover { assess }
 import ./free_tail { Stage }
 import ./history { History }
-import ./samples { date, doctor, policy }
+import ./samples { date, doctor, job, policy }
 import ./terms { FreeTailTerms, Terms }
 
 fn shifted(day: Date, days: Int) -> Date { day.plus_days(days) else panic("it's within range") }
@@ -69,6 +69,7 @@ test "the same holds around leap days, and across a century that has none" {
   history = History {
     ..doctor([policy("M1", joined, joined, earliest: "2015-01-01")]),
     born: date(born),
+    jobs: [job("clinic", "{date(born).year + 30}-01-01")],
   }
 
   offer = FreeTailTerms { years: u16(each(1, 4, 5)), min_age: 56 }

@@ -358,7 +358,7 @@ fn kind(answer: Answer) -> Text {
 test "the library agrees with the model, on careers that reach every kind of answer" {
   set_time_limit(120s)
   var seen = Set<Text>(), assessed = 0
-  for seed in 0..10_000 {
+  for seed in 0..12_000 {
     career = random_career(u64(seed))
     assessment = assess(career.history, career.terms, career.today) catch problem {
       expect contradictions(career).has(problem)

@@ -181,6 +181,7 @@ pub fn check(history: History) {
   prove every id: Text { not Problem.incident_outside_practice(id).is_in(history) }
 
   check_retirements(history)
+  check_first_job(history)
 }
 
 fn check_retirements(history: History) {
@@ -204,6 +205,22 @@ fn check_retirements(history: History) {
     ) {
       fail Problem.retirement_without_return(retired)
     }
+  }
+}
+
+// A slip in the year of a birth or a retirement could promise a free tail, or deny one.
+fn check_first_job(history: History) {
+  claim if fails problem { problem.is_in(history) }
+  claim if succeeds {
+    (every day: Date { not Problem.retirement_before_any_job(day).is_in(history) })
+      and every id: Text { not Problem.impossible_age(id, history.born).is_in(history) }
+  }
+
+  first = history.jobs.min_by(job => job.from) else return
+  age = history.age_on(first.from)
+  if age < 18 or age > 100 { fail Problem.impossible_age(first.id, history.born) }
+  if history.retirements().first_where(retired => retired < first.from) is some(retired) {
+    fail Problem.retirement_before_any_job(retired)
   }
 }
 
