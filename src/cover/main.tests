@@ -973,3 +973,34 @@ test "a tail that was bought before its policy began is still honored" with scen
     expect Case { history }.rows() == in_force_row("2026-12-08", "; report at any time")
   })
 }
+
+// The cases for a tie. M1's grace ends on 2027-01-30, and its free tail on the eve of the locum.
+fn returning_on(day: Str) -> Text {
+  retired_after("2026-06-30").replace(
+    `"from": "2020-01-01"}`,
+    `"from": "2020-01-01"}, {"id": "locum", "from": ` + json.quote(day) + "}",
+  )
+}
+
+test "the free tail is shown before grace that ends on the same day" with scenarios {
+  rival = each(
+    "",
+    `{"id": "A1", "issuer": "other", "from": "2020-01-01", "through": "2026-09-30", `
+      + `"earliest_covered": "2020-01-01", `
+      + `"tails": [{"bought": "2026-09-30", "reporting": {"through": "2027-01-30"}}]},`,
+  )
+
+  history = returning_on("2027-01-31").replace(`"policies": [`, `"policies": [` + rival)
+  case = Case { history, today: "2027-01-10" }
+  with_tool(() => {
+    expect case.rows() == ["2020-01-01 to 2026-06-30  covered  M1, free tail through 2027-01-30"]
+    expect case.answer_json().contains(`"policy":"M1","basis":"free_tail"`)
+  })
+}
+
+test "grace is shown if it outlasts the free tail by a day" with scenarios {
+  with_tool(() => {
+    expect Case { history: returning_on("2027-01-30"), today: "2027-01-10" }.rows()
+      == ["2020-01-01 to 2026-06-30  covered  M1, grace period through 2027-01-30"]
+  })
+}
