@@ -47,6 +47,7 @@ pub spec fn Answer.is_right(
   match self {
     :covered(cover) => cover.is_offered(history, benefits, job, worked, today)
       and cover.is_the_best(history, benefits, job, worked, today)
+      and cover.has_first_basis(history, benefits, job, worked, today)
       and cover.has_real_deadline(history, benefits, job, worked, today)
     :too_late(lapse) => lapse.last_report_day < today
       and history.policies.any(
@@ -104,6 +105,28 @@ spec fn Cover.is_the_best(
         if policy.insures(job) and is_in_time_by(basis, last_day, policy, benefits, worked, today) {
           (basis is :in_force, last_day) <= (@basis is :in_force, @reporting.last_day())
         }
+      }
+    }
+  }
+}
+
+// Of this policy's bases that end on the same day, a purchased tail is shown before the free tail,
+// and either before grace.
+spec fn Cover.has_first_basis(
+  self,
+  history: History,
+  benefits: Benefits,
+  job: Str,
+  worked: Date,
+  today: Date,
+) -> Bool {
+  every policy in history.policies {
+    every basis: Basis {
+      if policy.id == @policy
+          and policy.insures(job)
+          and is_in_time_by(basis, @reporting.last_day(), policy, benefits, worked, today) {
+        (basis, @basis) is not (:purchased_tail, :free_tail | :grace_period)
+          and (basis, @basis) is not (:free_tail, :grace_period)
       }
     }
   }

@@ -5,10 +5,10 @@ import ./answers { Answer, Cover, Lapse }
 import ./careers { Career, random_career }
 import ../cover { Assessment, assess }
 import ./free_tail { Condition }
-import ./history { Deadline, Incident, Job, Notice, Policy }
+import ./history { Deadline, History, Incident, Job, Notice, Policy, Tail }
 import ./problems { Problem }
-import ./samples { date }
-import ./terms { FreeTailTerms }
+import ./samples { date, doctor, job, policy }
+import ./terms { FreeTailTerms, Terms }
 import ./windows { Basis }
 
 pub fn shifted(day: Date, days: Int) -> Date { day.plus_days(days) else panic("it's within range") }
@@ -226,9 +226,15 @@ pub fn day_answer(career: Career, earned_on: [Date], job: Str, worked: Date) -> 
     return :too_late(Lapse { policy: best.policy, last_report_day: best.last_report })
   }
 
+  tied = candidates.filter(
+    route => route.policy == best.policy and route.last_report == best.last_report
+  )
+  basis = [Basis.in_force, :purchased_tail, :free_tail, :grace_period].first_where(
+    basis => tied.any(route => route.basis == basis)
+  ) else panic("the best is one")
   :covered(Cover {
     policy: best.policy,
-    basis: best.basis,
+    basis,
     reporting: if best.last_report.year == 9999 { :unlimited } else { :through(best.last_report) },
     deadline: real_deadline(career, earned_on, best.policy, job, worked),
   })
@@ -401,4 +407,44 @@ test "the two refuse the same careers, for births near either limit of age" {
   }
 
   expect refused > 5000 and assessed > 5000
+}
+
+// A tail that's bought as its policy ends, or none.
+fn with_tail(insured: Policy, last_day: Str?) -> Policy {
+  through = last_day else return insured
+  Policy {
+    ..insured,
+    tails: [Tail { bought: insured.through, reporting: :through(date(through)) }],
+  }
+}
+
+// Random careers seldom have these. Grace ends on 2019-03-15, and each tail within a day of it.
+test "the two agree on every way in which the last days of two policies' bases can tie" {
+  ours = with_tail(
+    policy("M1", "2019-03-01", "2019-03-10", earliest: "2019-03-01"),
+    each(none, some("2019-03-10"), some("2019-03-14"), some("2019-03-15"), some("2019-03-16")),
+  )
+  rival = with_tail(
+    policy(
+      each("A1", "Z1"),
+      "2019-03-01",
+      each("2019-03-07", "2019-03-10"),
+      earliest: "2019-03-01",
+    ),
+    each(none, some("2019-03-15")),
+  )
+  history = History {
+    ..doctor([ours, Policy { ..rival, issuer: each(:mutual, :other) }]),
+    jobs: [
+      job("clinic", "2019-03-01"),
+      job("locum", each("2019-03-15", "2019-03-16", "2019-03-17")),
+    ],
+    retired_after: date(each("2019-03-05", "2019-03-10")),
+  }
+
+  terms = Terms { grace_days: 5, free_tail: FreeTailTerms { years: 0, min_age: 0 } }
+  var seen = Set<Text>()
+  for today in date("2019-03-09").through(date("2019-03-17")) {
+    compare(Career { history, terms, today }, assess(history, terms, today), edit seen)
+  }
 }
