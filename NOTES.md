@@ -30,7 +30,7 @@
 - The real deadline is the last day through which the policy that answers takes the claim on every day from today. Its term, its grace, its purchased tails and the free tail all count, with the tails and retirements on record for a later day. No other policy counts, not even a renewal.
 - A tail that's bought by the day after the policy would stop taking reports extends the real deadline. One that's bought later doesn't, even if another policy covers the days between.
 - An incident that a report holds has no deadline.
-- If two of one policy's bases tie, a purchased tail is shown before the free tail, and either before grace.
+- If two of one policy's bases tie, a purchased tail is shown before the free tail, and either before grace. That's settled after the policy is chosen, so it never changes which one answers.
 - A report is proper if the policy that received it would have answered a claim on the day that it arrived. Its contents aren't judged. One that's marked as accepted is never too late, but the policy still has to have begun by then, insure the job and reach the day of the work.
 - The first proper report holds the incident, marked or not. So the incident can move to another policy if an earlier, late report is marked, or if new terms make an earlier, unmarked one proper or improper.
 - A report that isn't marked can become improper if a return to practice is entered late, with a date on or before it.

@@ -117,7 +117,7 @@ These hold for every assessment that it returns.
 - Every day practiced up to today is in exactly one of its job's periods, and no other day is in any. A day on leave from that job isn't practiced.
 - Once a job has begun, its first day is listed, unless that day is in leave that names the job.
 - A day is called covered only by a policy that insures the job and takes a report of that work today: in force, under a tail, or in grace. It's called uncovered only if no policy does.
-- The basis that's shown is one on which that policy takes the report today, and `reporting` is that basis's last day.
+- The basis that's shown is one on which that policy takes the report today, and `reporting` is that basis's last day. Of that policy's bases that end on the same day, a purchased tail is shown before the free tail, and either before grace.
 - That policy takes the report on every day from today through the real deadline, and not on the next day. The real deadline is never earlier than the basis's last day.
 - A policy in force answers first, and then the one whose basis today leaves the longest to report.
 - Uncovered work shows the last day so far on which it could have been reported, and a policy that would have taken it then. It shows none only if there has been no such day.
@@ -154,7 +154,7 @@ These hold for every assessment that it returns.
 
 ## What's only tested
 
-A slow model that goes one day at a time is compared with the library on 12,000 random careers, including those that are refused, and on births near both limits of age. Besides much of what's proved, it covers which policy or basis is shown when their last days tie, the joining of days into the longest periods, and each job's totals. Random careers also test that marking the proper reports as accepted keeps an incident with the same policy once grace and the free tail are withdrawn.
+A slow model that goes one day at a time is compared with the library on 12,000 random careers, including those that are refused, and on births near both limits of age. Besides much of what's proved, it covers which policy answers when the last days of two tie, the joining of days into the longest periods, and each job's totals. Random careers also test that marking the proper reports as accepted keeps an incident with the same policy once grace and the free tail are withdrawn.
 
 A second model asks about each day's work on each day that's watched, and is compared with the look ahead on 12,000 random careers of a few weeks, of which over 5,000 aren't refused. It covers the joining of days into the longest rows, and the order of jobs and incidents. Random careers also test that an earlier covered date, given as asked, covers the row from today through that policy's last day.
 

@@ -215,7 +215,7 @@ pub fn answer(ranked: [Window], worked: Date, today: Date) -> Answer {
   if ranked.first_where(window => window.admits(worked, today)) is some(open) {
     return :covered(Cover {
       policy: open.policy,
-      basis: open.basis,
+      basis: basis_to_show(ranked, open, worked, today),
       reporting: Deadline.on(open.reporting.through),
       deadline: Deadline.on(last_day_to_report(ranked, open, worked)),
     })
@@ -225,6 +225,27 @@ pub fn answer(ranked: [Window], worked: Date, today: Date) -> Answer {
     window => window.work.has(worked) and window.reporting.through < today
   ) else return :uninsured
   :too_late(Lapse { policy: closed.policy, last_report_day: closed.reporting.through })
+}
+
+// The ranking chooses the policy, and may put any of its tied bases first. This is the first of
+// them in the order of Basis.
+fn basis_to_show(ranked: [Window], open: Window, worked: Date, today: Date) -> Basis {
+  claim result == open.basis
+    or ranked.any(window => window.ties_with(open, worked, today) and window.basis == result)
+  claim Int(result) <= Int(open.basis)
+  claim every window in ranked {
+    if window.ties_with(open, worked, today) { Int(result) <= Int(window.basis) }
+  }
+
+  if open.basis is :in_force { return :in_force }
+  var first = open.basis
+  for window in ranked {
+    if window.ties_with(open, worked, today) and Int(window.basis) < Int(first) {
+      first = window.basis
+    }
+  }
+
+  first
 }
 
 // Follows `open` through its policy's later windows, until a day that none of them takes. A tail

@@ -5,6 +5,7 @@ import ./spans { Span, end_of_time }
 import ./terms { Days }
 
 // Why a policy takes a claim. An advance report is about one incident, so no window has that basis.
+// If two of one policy's bases end on the same day, the one that's listed first here is shown.
 pub type Basis = in_force | purchased_tail | free_tail | grace_period | advance_report
 
 // What the mutual's terms add to its own policies, for one member.
@@ -18,6 +19,13 @@ pub data Window { policy: Text, basis: Basis, work: Span, reporting: Span }
 
 pub fn Window.admits(self, worked: Date, reported: Date) -> Bool {
   @work.has(worked) and @reporting.has(reported)
+}
+
+// Whether this window of the same policy admits the report too, and ends on the same day.
+pub fn Window.ties_with(self, other: Window, worked: Date, reported: Date) -> Bool {
+  @reporting.through == other.reporting.through
+    and @admits(worked, reported)
+    and @policy == other.policy
 }
 
 spec fn extends_to(tail: Tail, day: Date) -> Bool {
@@ -91,7 +99,8 @@ pub spec fn leave_nothing_out(windows: [Window], policy: Policy, benefits: Benef
           every last_day: Date {
             if is_in_time_by(basis, last_day, policy, benefits, worked, reported) {
               windows.any(
-                window => window.admits(worked, reported)
+                window => window.policy == policy.id
+                  and window.admits(worked, reported)
                   and window.basis == basis
                   and window.reporting.through == last_day
               )

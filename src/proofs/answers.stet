@@ -62,10 +62,14 @@ proof fn answer_is_right(
 
     prove answer(ranked, worked, today) is :covered(cover)
       and cover.policy == open.policy
-      and cover.basis == open.basis
+      and cover.basis == basis_to_show(ranked, open, worked, today)
       and cover.reporting.last_day() == open.reporting.through
     prove answer(ranked, worked, today) is :covered(cover)
       and cover.is_the_best(history, benefits, job, worked, today)
+    prove answer(ranked, worked, today) is :covered(cover)
+      and cover.is_offered(history, benefits, job, worked, today)
+    prove answer(ranked, worked, today) is :covered(cover)
+      and cover.has_first_basis(history, benefits, job, worked, today)
     prove longer_ones_descend(ranked, open, worked)
     prove every day: Date {
       is_open(ranked, open.policy, worked, day) == history.policies.any(
@@ -108,6 +112,11 @@ pub proof fn answers_agree(ranked: [Window], a: Date, b: Date, today: Date) {
       is_open(ranked, open.policy, a, day) == is_open(ranked, open.policy, b, day)
     }
 
+    prove every window in ranked {
+      window.ties_with(open, a, today) == window.ties_with(open, b, today)
+    }
+
+    prove basis_to_show(ranked, open, a, today) == basis_to_show(ranked, open, b, today)
     for_a = last_day_to_report(ranked, open, a)
     for_b = last_day_to_report(ranked, open, b)
     if for_a != for_b {
