@@ -240,7 +240,7 @@ fn basis_to_show(ranked: [Window], open: Window, worked: Date, today: Date) -> B
   if open.basis is :in_force { return :in_force }
   var first = open.basis
   for window in ranked {
-    if window.ties_with(open, worked, today) and Int(window.basis) < Int(first) {
+    if Int(window.basis) < Int(first) and window.ties_with(open, worked, today) {
       first = window.basis
     }
   }

@@ -88,7 +88,9 @@ pub fn tail_to_buy(
 ) -> TailOffer? {
   claim is_best_tail(result, policies, terms, worked, lost_on, today)
 
-  best = try best_seller(policies, terms, worked, lost_on, today)
+  best = try policies
+    .filter(policy => is_on_offer(policy, terms, worked, lost_on, today))
+    .min_by(policy => (-offer_close(policy, terms), policy.earliest_covered, policy.id[..]))
   close = last_day_to_buy(best, terms)
   if lost_on <= today { return TailOffer { policy: best.id, buy_by: close } }
   eve = lost_on.plus_days(-1) else panic("today is earlier")
@@ -105,37 +107,21 @@ pub fn offer_closes_in(
 ) -> Bool {
   claim result == is_last_chance(policies, terms, worked, lost_on, horizon)
 
-  best_seller(policies, terms, worked, lost_on, horizon.from) is some(best)
-    and offer_close(best, terms) <= horizon.through.day_number()
+  // The tail to buy is the one whose offer closes last, so there's no need to find it.
+  today = horizon.from
+  until = horizon.through.day_number()
+  not policies.any(
+    policy => until < offer_close(policy, terms)
+      and is_on_offer(policy, terms, worked, lost_on, today)
+  ) and policies.any(policy => is_on_offer(policy, terms, worked, lost_on, today))
 }
 
-fn best_seller(
-  policies: [Policy],
-  terms: Terms,
-  worked: Date,
-  lost_on: Date,
-  today: Date,
-) -> Policy? {
-  claim match result {
-    some(best) => policies.has(best)
-      and sells_tail(best, terms, worked, lost_on, today)
-      and every rival in policies {
-        if sells_tail(rival, terms, worked, lost_on, today) { is_no_worse(best, rival, terms) }
-      }
-    none => not policies.any(policy => sells_tail(policy, terms, worked, lost_on, today))
-  }
+fn is_on_offer(policy: Policy, terms: Terms, worked: Date, lost_on: Date, today: Date) -> Bool {
+  claim result == sells_tail(policy, terms, worked, lost_on, today)
 
-  prove every policy in policies {
-    (today <= last_day_to_buy(policy, terms)) == (time.epoch_day(today) <= closes_on(policy, terms))
-  }
-
-  policies
-    .filter(
-      policy => policy.earliest_covered <= worked <= policy.through
-        and policy.from <= lost_on
-        and today <= last_day_to_buy(policy, terms)
-    )
-    .min_by(policy => (-offer_close(policy, terms), policy.earliest_covered, policy.id[..]))
+  policy.earliest_covered <= worked <= policy.through
+    and policy.from <= lost_on
+    and today <= last_day_to_buy(policy, terms)
 }
 
 // The id of the policy to ask for an earlier covered date.
