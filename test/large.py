@@ -2,7 +2,8 @@
 # Builds the command, and runs it on a history far larger than any real one: 80 years with a
 # policy for each week, 10 jobs at once, 1,000 spells of leave and 1,000 incidents. It assesses
 # the last day, and looks ahead from the first to the end of the calendar. Then it follows one
-# policy's deadline through a tail for each of those weeks.
+# policy's deadline through a tail for each of those weeks. Last, it forecasts a free tail that
+# takes longer than all those years, and looks ahead to the day on which the last offer closes.
 import json
 import subprocess
 import tempfile
@@ -38,6 +39,7 @@ history = {
                   for n in range(SPELLS)],
 }
 terms = {"free_tail": {"years": 5, "min_age": 55}}
+century = {"free_tail": {"years": 100, "min_age": 55}}
 
 # One policy for all those years, and then a planned tail for each week, except the next to last.
 tails = [{"bought": day(7 * week), "reporting": {"through": day(7 * week + 6)}}
@@ -46,7 +48,8 @@ chained = {**history, "incidents": [],
            "policies": [{**policy(0), "through": day(7 * WEEKS - 1), "tails": tails}]}
 with tempfile.TemporaryDirectory() as scratch:
     subprocess.run(["stet", "build", "src/cover/main.stet", "-o", f"{scratch}/cover"], check=True)
-    for name, value in [("terms", terms), ("history", history), ("chained", chained)]:
+    for name, value in [("terms", terms), ("century", century), ("history", history),
+                        ("chained", chained)]:
         with open(f"{scratch}/{name}", "w") as file:
             json.dump(value, file)
 
@@ -56,6 +59,9 @@ with tempfile.TemporaryDirectory() as scratch:
     ahead = json.loads(subprocess.check_output(command, cwd=scratch))["ahead"]
     command = ["./cover", "terms", "chained", "--today", day(7 * WEEKS - 1), "--json"]
     followed = json.loads(subprocess.check_output(command, cwd=scratch))
+    command = ["./cover", "century", "history", "--today", day(0), "--until", day(7 * WEEKS - 8),
+               "--json"]
+    planned = json.loads(subprocess.check_output(command, cwd=scratch))
 
 assert len(result["jobs"]) == JOBS
 for job in result["jobs"]:
@@ -82,3 +88,8 @@ assert ahead["reports"] == [{"incident": "I0", "policy": "P0", "report_by": day(
 
 deadlines = [period["answer"]["deadline"] for job in followed["jobs"] for period in job["periods"]]
 assert deadlines == [{"through": day(7 * (2 * WEEKS - 2) - 1)}] * (JOBS * (SPELLS + 1))
+
+# Each spell of leave puts the forecast off by a day. The last even week is lost after the look.
+forecast = planned["free_tail"]["stage"]["earliest_retirement"]
+assert forecast == str(date(2049, 12, 31) + timedelta(SPELLS))
+assert planned["ahead"]["risks"] == [risk for risk in ahead["risks"] if risk["lost"] != "as_done"]
