@@ -396,16 +396,6 @@ pub proof fn a_report_that_is_due_is_proper(
       outcome.occurred,
       today,
     )
-    prove history.policies.any(
-      policy => policy.id == due.policy
-        and takes_claim(
-          policy,
-          benefits_of(history, terms),
-          outcome.job,
-          outcome.occurred,
-          notice.received,
-        )
-    )
     prove is_proper(notice, known[at], history, benefits_of(history, terms))
     prove history.incidents.has(known[at])
   }

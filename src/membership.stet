@@ -98,11 +98,15 @@ fn pieces_through(history: History, last_day: Date) -> List<Span> {
 
   pieces = so_far.cut_by(edges)
   prove every piece in pieces { is_uniform(history, piece) } by {
+    // All the days of a piece are alike, since no policy begins or ends within it.
     prove every policy in history.policies {
       policy.issuer is :other or piece.is_uncut_by(policy.term())
     }
 
+    // Nor does any leave.
     prove every leave in history.leave { piece.is_uncut_by(leave.span()) }
+
+    // Nor does any job.
     prove every job in history.jobs { piece.is_uncut_by(history.employment(job)) }
     is_alike_throughout(history, piece)
   }

@@ -36,8 +36,6 @@ proof fn qualifies_as_supposed(
   } by {
     days_agree(retired, planned, kept, day)
     days_agree(retired, kept, planned, day)
-    prove supposed.is_away(day) == planned.is_away(day)
-    prove future.is_away(day) == kept.is_away(day)
   }
 
   tallies_follow_days(retired, supposed, future, terms, time.epoch_day(retired))

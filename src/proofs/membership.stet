@@ -127,7 +127,7 @@ pub proof fn tallies_agree(day: Date, a: History, b: History, terms: FreeTailTer
     days_agree(day, b, a, earlier)
   }
 
-  tallies_follow_days(day, a, b, terms, number)
+  tallies_follow_days(day, a, b, terms, number)  // The days are alike, so their tallies are too.
 }
 
 // The tally asks only who's a member, and who's away.
@@ -149,10 +149,7 @@ pub proof fn tallies_follow_days(
 
   claim tally_on(a, terms, number) == tally_on(b, terms, number)
 
-  if number >= first_day {
-    prove date_of_epoch_day(number) <= day
-    tallies_follow_days(day, a, b, terms, number - 1)
-  }
+  if number >= first_day { tallies_follow_days(day, a, b, terms, number - 1) }
 }
 
 pub proof fn days_agree(day: Date, a: History, b: History, earlier: Date) {

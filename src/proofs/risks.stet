@@ -161,7 +161,6 @@ proof fn holds_on(
       (policy.from <= lost_on) == (policy.from <= first) or policy.through < piece.from
     }
 
-    prove is_best_to_ask(risk.backdate, policies, lost_on)
     prove if risk.lost is :as_done {
       not policies.any(
         policy => policy.earliest_covered <= worked <= policy.through and policy.from <= worked
@@ -176,9 +175,7 @@ proof fn holds_on(
         not is_last_chance(policies, terms, worked, lost_on, horizon)
       }
     } by {
-      prove horizon.through < lost_on
       prove first_closed(lost_on, windows, piece.from, horizon.from)
-      prove not is_last_chance(policies, terms, piece.from, lost_on, horizon)
     }
   }
 }
@@ -230,8 +227,6 @@ pub proof fn is_at_risk_sooner(
   prove is_best_tail(offer, policies, terms, worked, lost_on, short.from)
   if short.through < lost_on {
     prove is_last_chance(policies, terms, worked, lost_on, short)
-  } else {
-    prove is_watched(lost_on, worked, short)
   }
 }
 
