@@ -1,7 +1,8 @@
 # Notes
 
 ## Open questions
-- Should a tail count toward the real deadline if it's to be bought only after the policy has stopped taking reports? The member is to get the longest, but a tail takes no report before it's bought, so that would break rule 6. Say that grace ends on 2027-01-30, and an unlimited tail is on record for 2027-02-15. A claim on 2027-02-01 would be refused, so the row says "report by 2027-01-30", and not "report at any time". If a tail whose sale is agreed should take reports before it's bought, that changes what's covered.
+- Should work that's lost, restored and lost again name the tail for its second loss? Rule 16 suggests so, but a row has one loss and one tail, and a tail on a policy that begins after the first loss would break rule 12. Say that today is 2026-12-08, work through 2025 is uncovered now, and M2 will reach it from 2027-01-01, with reports through 2028. A look through 2028-06-30 lists it as "uncovered now, restored on 2027-01-01", and doesn't say that M2's offer closes on 2028-02-29. A look that's taken once it's restored does.
+- Should the forecast wait for a member's first job? If she has been insured for years and every job is still to come, it can name a day before any of them. Entering that retirement is refused unless she gives up those jobs, which the forecast supposes that she does.
 
 ## Rules that must always hold
 1. A policy never answers for work before its earliest covered date, for work after it ended, or for a job that it doesn't insure. A tail, or marking a report as accepted, only adds time to report.
@@ -19,7 +20,7 @@
 13. Looking ahead changes none of today's answers.
 14. My real deadline is never earlier than the last day of the basis that I'm shown.
 15. The real deadline plays no part in what's covered, by which policy or on what basis.
-16. A look ahead never passes in silence over my last chance to buy a tail that I'll need, or over an incident's real deadline.
+16. A look ahead never passes in silence over my last chance to buy a tail that I'll need, or over an incident's real deadline. For work that's already listed, that's the tail for its first loss.
 
 ## Other rules
 - Of several policies, the one that answers is one in force, then the one whose basis today leaves the longest time to report, then the one that covers the latest work, then the lowest id. "Other insurance" clauses and limits of liability aren't modelled.

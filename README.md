@@ -166,4 +166,4 @@ Dates that run backward, a blank id and a negative number of days are refused as
 
 ## Speed
 
-Time grows with the square of the number of policies and spells of leave, for each job. The example takes about a millisecond, and 4,160 policies with 10 jobs, 1,000 spells of leave and 1,000 incidents take about 5 seconds. 1,000 jobs held at once, with 1,000 spells of leave, take about 7. Looking ahead adds up to about 8 seconds to histories of those sizes, even through 9999-12-31, since it never goes day by day.
+Time grows with the square of the number of policies and spells of leave, for each job. The example takes about a millisecond, and 4,160 policies with 10 jobs, 1,000 spells of leave and 1,000 incidents take about 5 seconds. 1,000 jobs held at once, with 1,000 spells of leave, take about 7. The forecast adds up to about a second. Looking ahead adds up to about 8 seconds to histories of those sizes, even through 9999-12-31, since it never goes day by day.
