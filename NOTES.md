@@ -1,9 +1,5 @@
 # Notes
 
-## Open questions
-- Should work that's lost, restored and lost again name the tail for its second loss? Rule 16 suggests so, but a row has one loss and one tail, and a tail on a policy that begins after the first loss would break rule 12. Say that today is 2026-12-08, work through 2025 is uncovered now, and M2 will reach it from 2027-01-01, with reports through 2028. A look through 2028-06-30 lists it as "uncovered now, restored on 2027-01-01", and doesn't say that M2's offer closes on 2028-02-29. A look that's taken once it's restored does.
-- Should the forecast wait for a member's first job? If she has been insured for years and every job is still to come, it can name a day before any of them. Entering that retirement is refused unless she gives up those jobs, which the forecast supposes that she does.
-
 ## Rules that must always hold
 1. A policy never answers for work before its earliest covered date, for work after it ended, or for a job that it doesn't insure. A tail, or marking a report as accepted, only adds time to report.
 2. I'm never told that I'm covered when it's too late to report, and never told that I'm uncovered while some policy would answer.

@@ -21,7 +21,7 @@ Here's part of [what it prints](examples/rao.txt):
 
 ## The forecast
 
-The day that's forecast for the free tail is the first after today on which retiring would earn it. It counts the leave, jobs and lapses on record for later days, so "no more leave or lapses" means none beyond those. It supposes that the mutual's policy that ends last is renewed without a break, and sets aside any planned retirement. A later day needn't earn it too, since a lapse may follow.
+The day that's forecast for the free tail is the first after today on which retiring would earn it. It counts the leave, jobs and lapses on record for later days, so "no more leave or lapses" means none beyond those. It supposes that the mutual's policy that ends last is renewed without a break, and sets aside any planned retirement. A later day needn't earn it too, since a lapse may follow. The forecast doesn't wait for a first job, so if every job is still to come, it can name a day on which a retirement would be refused.
 
 ## The real deadline
 
