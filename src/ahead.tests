@@ -1,10 +1,8 @@
 import ../cover { UntilBeforeToday, look_ahead }
 import ./history { Incident, Notice, Policy }
-import ./samples { date, doctor, job, policy }
+import ./samples { date, doctor, grace_and_free_tail, job, policy }
 
-const offered = Terms { grace_days: 30, free_tail: FreeTailTerms { years: 5, min_age: 55 } }
-
-fn ahead(history: History, today: Str, until: Str, terms: Terms = offered) -> Ahead {
+fn ahead(history: History, today: Str, until: Str, terms: Terms = grace_and_free_tail) -> Ahead {
   look_ahead(history, terms, date(today), date(until)).ahead else panic("it looked ahead")
 }
 
@@ -15,10 +13,12 @@ fn incident(id: Str, job: Str, occurred: Str, take notices: List<Notice> = []) -
 test "the last day may be today, and no earlier" {
   today = date("2026-12-08")
   expect ahead(doctor(), "2026-12-08", "2026-12-08").risks.map(risk => risk.lost) == [:now]
-  expect look_ahead(doctor(), offered, today, date("2026-12-07")) fails UntilBeforeToday {
-    until: date("2026-12-07"),
+  expect look_ahead(
+    doctor(),
+    grace_and_free_tail,
     today,
-  }
+    date("2026-12-07"),
+  ) fails UntilBeforeToday { until: date("2026-12-07"), today }
 }
 
 test "incidents are due in the history's order, if their real deadline comes by the last day" {

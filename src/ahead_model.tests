@@ -7,12 +7,10 @@ import ./ahead { Ahead, ReportDue, Shortfall }
 import ./careers { Career, random_career }
 import ../cover { Assessment, Problem, assess, look_ahead }
 import ./history { Job, Policy, Tail }
-import ./model {
-  day_answer, days_up_to, practiced, retirements, shifted, unmet, was_proper, would_earn,
-}
+import ./model { day_answer, days_up_to, practiced, retirements, unmet, was_proper, would_earn }
 import ./remedies { TailOffer }
 import ./risks { Loss, Risk }
-import ./samples { date }
+import ./samples { date, shifted }
 import ./spans { Span }
 
 // A short career, and the day to look ahead to. Today is drawn again, to leave more to come.

@@ -1,14 +1,10 @@
 import ./history { Policy, Tail }
-import ./samples { date, doctor, policy, span }
+import ./samples { date, doctor, policy, span, with_tail }
 
 // The answer on 2025-06-01, for work at the clinic.
 fn answer_for(policies: List<Policy>, worked: Str) -> Answer {
   today = date("2025-06-01")
   answer(ranked_windows(doctor(policies), Benefits {}, "clinic", today), date(worked), today)
-}
-
-fn with_tail(insured: Policy, reporting: Deadline) -> Policy {
-  Policy { ..insured, tails: [Tail { bought: insured.through, reporting }] }
 }
 
 fn earlier() -> Policy {

@@ -4,7 +4,7 @@
 import random { Rng }
 import time { Date }
 import ./history { Deadline, History, Incident, Job, Leave, Notice, Policy, Tail }
-import ./samples { date }
+import ./samples { date, shifted }
 import ./spans { Span }
 import ./terms { FreeTailTerms, Terms }
 
@@ -110,7 +110,7 @@ fn some_incident(edit rng: Rng, step: u8, history: History) -> Incident {
 fn flip(edit rng: Rng) -> Bool { rng.below(2) == 0 }
 
 fn some_day(edit rng: Rng, step: u8) -> Date {
-  date("2019-03-01").plus_days(rng.below(12) * step + rng.below(3)) else panic("it's within range")
+  shifted(date("2019-03-01"), rng.below(12) * step + rng.below(3))
 }
 
 fn some_days(edit rng: Rng, step: u8) -> Span {

@@ -4,10 +4,8 @@ import ./careers { random_career }
 import ../cover { assess }
 import ./free_tail { Stage }
 import ./history { History }
-import ./samples { date, doctor, job, policy }
+import ./samples { date, doctor, job, policy, shifted }
 import ./terms { FreeTailTerms, Terms }
-
-fn shifted(day: Date, days: Int) -> Date { day.plus_days(days) else panic("it's within range") }
 
 fn stage_on(today: Date, history: History, offer: FreeTailTerms) -> Stage {
   progress = assess(history, Terms { free_tail: offer }, today).free_tail else panic("it's offered")

@@ -1,6 +1,4 @@
-import ./samples { date, doctor, job, policy, span }
-
-const five_years = FreeTailTerms { years: 5, min_age: 55 }
+import ./samples { date, doctor, five_years, job, policy, span }
 
 // The doctor turns 55 on 2020-06-15.
 fn member_since(joined: Str) -> History {

@@ -4,22 +4,12 @@ import ./answers { Answer, Cover }
 import ./careers { random_career }
 import ../cover { assess }
 import ./history { Notice }
-import ./samples { date, doctor, job, policy }
-import ./terms { FreeTailTerms, Terms }
-
-const offered = Terms { free_tail: FreeTailTerms { years: 5, min_age: 55 } }
-
-fn held_by(id: Str) -> Answer {
-  :covered(Cover {
-    policy: id,
-    basis: :advance_report,
-    reporting: :unlimited,
-    deadline: :unlimited,
-  })
-}
+import ./samples { date, doctor, five_years, held_by, job, policy }
+import ./terms { Terms }
 
 fn answers_on(today: Str, history: History) -> List<Answer> {
-  assess(history, offered, date(today)).incidents.map(outcome => outcome.answer)
+  assess(history, Terms { free_tail: five_years }, date(today)).incidents
+    .map(outcome => outcome.answer)
 }
 
 fn reported(id: Str, to: Str, received: Str) -> Incident {

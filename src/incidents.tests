@@ -1,5 +1,5 @@
 import ./history { Policy }
-import ./samples { date, doctor, policy }
+import ./samples { date, doctor, held_by, policy }
 
 fn insured() -> History {
   doctor([
@@ -22,15 +22,6 @@ fn outcome(occurred: Str, notices: [(Str, Str)], today: Str, accepted_by: [Str] 
   }
 
   outcome_of(incident, insured(), Benefits { grace_days: 30 }, date(today))
-}
-
-fn held_by(id: Str) -> Answer {
-  :covered(Cover {
-    policy: id,
-    basis: :advance_report,
-    reporting: :unlimited,
-    deadline: :unlimited,
-  })
 }
 
 test "a reported incident stays with its policy, under a new one and after all have ended" {

@@ -1,20 +1,20 @@
 import ./history { Leave, Policy }
-import ./samples { date, doctor, job, policy }
+import ./samples { date, doctor, five_years, job, policy }
 
-const five_years = FreeTailTerms { years: 5, min_age: 55, max_lapse_days: 30 }
+const allows_a_lapse = FreeTailTerms { ..five_years, max_lapse_days: 30 }
 
 fn insured(from: Str, through: Str) -> Policy {
   policy(from, from, through, earliest: "2015-01-01")
 }
 
-fn count(history: History, day: Str, terms: FreeTailTerms = five_years) -> (Text, Int)? {
+fn count(history: History, day: Str, terms: FreeTailTerms = allows_a_lapse) -> (Text, Int)? {
   membership_on(history, terms, date(day)).map(found => ("{found.since}", found.days_counted))
 }
 
 test "five years are complete on the eve of the fifth anniversary" {
   expect membership_on(
     doctor([insured("2020-01-01", "2030-12-31")]),
-    five_years,
+    allows_a_lapse,
     date("2024-12-31"),
   ) == Membership { since: date("2020-01-01"), days_counted: 1827, days_needed: 1827 }
 }
@@ -41,7 +41,7 @@ test "leave pauses the count, unless the terms count it or another job goes on" 
   leave = Leave { from: date("2021-01-11"), through: date("2021-06-30"), job: "clinic" }
   history = History { ..doctor([insured("2021-01-01", "2021-12-31")]), leave: [leave] }
   expect count(history, "2021-07-01") == ("2021-01-01", 11)
-  expect count(history, "2021-07-01", FreeTailTerms { ..five_years, leave_counts: true })
+  expect count(history, "2021-07-01", FreeTailTerms { ..allows_a_lapse, leave_counts: true })
     == ("2021-01-01", 182)
   moonlighting = History {
     ..history,

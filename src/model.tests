@@ -5,13 +5,11 @@ import ./answers { Answer, Cover, Lapse }
 import ./careers { Career, random_career }
 import ../cover { Assessment, assess }
 import ./free_tail { Condition }
-import ./history { Deadline, History, Incident, Job, Notice, Policy, Tail }
+import ./history { Deadline, History, Incident, Job, Notice, Policy }
 import ./problems { Problem }
-import ./samples { date, doctor, job, policy }
+import ./samples { date, doctor, held_by, job, policy, shifted, with_tail }
 import ./terms { FreeTailTerms, Terms }
 import ./windows { Basis }
-
-pub fn shifted(day: Date, days: Int) -> Date { day.plus_days(days) else panic("it's within range") }
 
 pub fn days_up_to(last: Date) -> List<Date> { date("2019-02-01").through(last) }
 
@@ -307,12 +305,7 @@ fn compare(career: Career, assessment: Assessment, edit seen: Set<Text>) {
     received = incident.notices.filter(notice => notice.received <= today)
     proper = received.filter(notice => was_proper(career, earned_on, incident, notice))
     expected: Answer = match proper.min_by(notice => (notice.received, notice.policy[..])) {
-      some(first) => :covered(Cover {
-        policy: first.policy,
-        basis: :advance_report,
-        reporting: :unlimited,
-        deadline: :unlimited,
-      })
+      some(first) => held_by(first.policy)
       none => day_answer(career, earned_on, incident.job, incident.occurred)
     }
 
@@ -409,30 +402,17 @@ test "the two refuse the same careers, for births near either limit of age" {
   expect refused > 5000 and assessed > 5000
 }
 
-// A tail that's bought as its policy ends, or none.
-fn with_tail(insured: Policy, last_day: Str?) -> Policy {
-  through = last_day else return insured
-  Policy {
-    ..insured,
-    tails: [Tail { bought: insured.through, reporting: :through(date(through)) }],
-  }
-}
-
 // Random careers seldom have these. Grace ends on 2019-03-15, and each tail within a day of it.
 test "the two agree on every way in which the last days of two policies' bases can tie" {
-  ours = with_tail(
-    policy("M1", "2019-03-01", "2019-03-10", earliest: "2019-03-01"),
-    each(none, some("2019-03-10"), some("2019-03-14"), some("2019-03-15"), some("2019-03-16")),
-  )
-  rival = with_tail(
-    policy(
-      each("A1", "Z1"),
-      "2019-03-01",
-      each("2019-03-07", "2019-03-10"),
-      earliest: "2019-03-01",
-    ),
-    each(none, some("2019-03-15")),
-  )
+  var ours = policy("M1", "2019-03-01", "2019-03-10", earliest: "2019-03-01")
+  if each(false, true) {
+    last_day = each("2019-03-10", "2019-03-14", "2019-03-15", "2019-03-16")
+    ours = with_tail(ours, :through(date(last_day)))
+  }
+
+  ends = each("2019-03-07", "2019-03-10")
+  var rival = policy(each("A1", "Z1"), "2019-03-01", ends, earliest: "2019-03-01")
+  if each(false, true) { rival = with_tail(rival, :through(date("2019-03-15"))) }
   history = History {
     ..doctor([ours, Policy { ..rival, issuer: each(:mutual, :other) }]),
     jobs: [

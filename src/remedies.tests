@@ -1,13 +1,13 @@
 import ./samples { date, policy }
 
-const offered = Terms { tail_offer_days: 60 }
+const sixty_day_offer = Terms { tail_offer_days: 60 }
 
 fn ending(id: Str, through: Str, earliest: Str = "2020-01-01") -> Policy {
   policy(id, "2024-01-01", through, earliest)
 }
 
 // The tail for work of 2025-03-10, as its policy and date.
-fn tail(policies: [Policy], lost_on: Str, today: Str, terms: Terms = offered) -> Text? {
+fn tail(policies: [Policy], lost_on: Str, today: Str, terms: Terms = sixty_day_offer) -> Text? {
   tail_to_buy(policies, terms, date("2025-03-10"), date(lost_on), date(today))
     .map(offer => "{offer.policy} {offer.buy_by}")
 }

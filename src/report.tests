@@ -1,13 +1,10 @@
 // Reads the words that a doctor would see, for the cases that the example's report leaves out.
 import ../cover { assess }
 import ./history { History, Incident, Notice, Policy }
-import ./samples { date, doctor, job, policy }
-import ./terms { FreeTailTerms, Terms }
-
-const offered = Terms { grace_days: 30, free_tail: FreeTailTerms { years: 5, min_age: 55 } }
+import ./samples { date, doctor, grace_and_free_tail, job, policy }
 
 fn report_on(today: Str, history: History) -> Text {
-  text_of(assess(history, offered, date(today)))
+  text_of(assess(history, grace_and_free_tail, date(today)))
 }
 
 fn retired_member() -> History {
