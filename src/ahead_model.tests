@@ -7,7 +7,9 @@ import ./ahead { Ahead, ReportDue, Shortfall }
 import ./careers { Career, random_career }
 import ../cover { Assessment, Problem, assess, look_ahead }
 import ./history { Job, Policy, Tail }
-import ./model { day_answer, days_up_to, practiced, retirements, unmet, was_proper, would_earn }
+import ./model {
+  day_answer, days_up_to, earning_retirements, practiced, retirements, unmet, was_proper,
+}
 import ./remedies { TailOffer }
 import ./risks { Loss, Risk }
 import ./samples { date, shifted }
@@ -19,11 +21,6 @@ fn short_career(seed: Int) -> (Career, Date) {
   career.today = shifted(date("2019-02-28"), rng.below(30))
   until = shifted(career.today, rng.below(30))
   (career, until)
-}
-
-fn earning_retirements(career: Career) -> List<Date> {
-  retirements(career)
-    .filter(day => career.terms.free_tail is some(offer) and would_earn(career, offer, day))
 }
 
 fn close_of(career: Career, policy: Policy) -> Date {

@@ -3,9 +3,10 @@
 import time { Date }
 import ./answers { Answer, Cover, Lapse }
 import ./careers { Career, random_career }
-import ../cover { Assessment, assess }
-import ./free_tail { Condition }
+import ../cover { Assessment, JobPeriods, assess }
+import ./free_tail { Condition, Progress }
 import ./history { Deadline, History, Incident, Job, Notice, Policy }
+import ./incidents { Outcome }
 import ./problems { Problem }
 import ./samples { date, doctor, held_by, job, policy, shifted, with_tail }
 import ./terms { FreeTailTerms, Terms }
@@ -151,8 +152,13 @@ pub fn unmet(career: Career, offer: FreeTailTerms, last: Date) -> List<Condition
   })
 }
 
-pub fn would_earn(career: Career, offer: FreeTailTerms, last: Date) -> Bool {
+fn would_earn(career: Career, offer: FreeTailTerms, last: Date) -> Bool {
   unmet(career, offer, last).is_empty()
+}
+
+pub fn earning_retirements(career: Career) -> List<Date> {
+  retirements(career)
+    .filter(day => career.terms.free_tail is some(offer) and would_earn(career, offer, day))
 }
 
 fn whole_years(from: Date, to: Date) -> Int { from.months_until(to).floor_div(12) }
@@ -267,23 +273,27 @@ pub fn was_proper(career: Career, earned_on: [Date], incident: Incident, notice:
 
 // Checks one career, and adds the kinds of answer that came up to `seen`.
 fn compare(career: Career, assessment: Assessment, edit seen: Set<Text>) {
-  history = career.history
-  today = career.today
-  earned_on = retirements(career)
-    .filter(retired => career.terms.free_tail is some(offer) and would_earn(career, offer, retired))
+  earned_on = earning_retirements(career)
   if earned_on.size > 1 { seen.add("earned_twice") }
+  compare_periods(career, earned_on, assessment.jobs, edit seen)
+  compare_incidents(career, earned_on, assessment.incidents, edit seen)
+  expect (assessment.free_tail is none) == (career.terms.free_tail is none)
+  if assessment.free_tail is some(progress) and career.terms.free_tail is some(offer) {
+    compare_free_tail(career, offer, progress, edit seen)
+  }
+}
 
-  for at, job in history.jobs {
-    periods = assessment.jobs[at].periods
+fn compare_periods(career: Career, earned_on: [Date], jobs: [JobPeriods], edit seen: Set<Text>) {
+  for at, job in career.history.jobs {
+    periods = jobs[at].periods
     listed = periods.flat_map(
       period => period.days.from.through(period.days.through).map(day => (day, period.answer))
     )
-    expect listed == days_up_to(today)
+    expect listed == days_up_to(career.today)
       .filter(day => practiced(career, job, day))
       .map(day => (day, day_answer(career, earned_on, job.id, day)))
-    expect assessment.jobs[at].practiced_days() == listed.size
-    expect assessment.jobs[at].uncovered_days()
-      == listed.count(((_, found)) => found is not :covered(_))
+    expect jobs[at].practiced_days() == listed.size
+    expect jobs[at].uncovered_days() == listed.count(((_, found)) => found is not :covered(_))
     for i in 1..periods.size {
       expect periods[i - 1].answer != periods[i].answer
         or shifted(periods[i - 1].days.through, 1) < periods[i].days.from
@@ -298,43 +308,50 @@ fn compare(career: Career, assessment: Assessment, edit seen: Set<Text>) {
       if cover.deadline is :through(day) and day < at_last { seen.add("tail_after_a_break") }
     }
   }
+}
 
-  known = history.incidents.filter(incident => incident.occurred <= today)
-  expect assessment.incidents.size == known.size
+fn compare_incidents(career: Career, earned_on: [Date], outcomes: [Outcome], edit seen: Set<Text>) {
+  known = career.history.incidents.filter(incident => incident.occurred <= career.today)
+  expect outcomes.size == known.size
   for at, incident in known {
-    received = incident.notices.filter(notice => notice.received <= today)
+    received = incident.notices.filter(notice => notice.received <= career.today)
     proper = received.filter(notice => was_proper(career, earned_on, incident, notice))
     expected: Answer = match proper.min_by(notice => (notice.received, notice.policy[..])) {
       some(first) => held_by(first.policy)
       none => day_answer(career, earned_on, incident.job, incident.occurred)
     }
 
-    outcome = assessment.incidents[at]
+    outcome = outcomes[at]
     expect outcome.answer == expected
     expect outcome.refused.map(refusal => refusal.notice)
       == received.filter(notice => not proper.has(notice))
     seen.add(kind(outcome.answer))
   }
+}
 
-  expect (assessment.free_tail is none) == (career.terms.free_tail is none)
-  if assessment.free_tail is some(progress) and career.terms.free_tail is some(offer) {
-    last = retirements(career).filter(retired => retired <= today).max() else today
-    expect progress.membership.map(found => (found.since, found.days_counted))
-      == membership(career, offer, last)
-    if progress.membership is some(found) {
-      expect found.days_needed == days_needed(found.since, offer)
-    }
+fn compare_free_tail(
+  career: Career,
+  offer: FreeTailTerms,
+  progress: Progress,
+  edit seen: Set<Text>,
+) {
+  today = career.today
+  last = retirements(career).filter(retired => retired <= today).max() else today
+  expect progress.membership.map(found => (found.since, found.days_counted))
+    == membership(career, offer, last)
+  if progress.membership is some(found) {
+    expect found.days_needed == days_needed(found.since, offer)
+  }
 
-    expect progress.as_of == last and progress.unmet == unmet(career, offer, last)
-    expect progress.stage.name == stage_name(career, offer, last)
-    seen.add(progress.stage.name)
-    if progress.stage is :earning(outlook) {
-      expect outlook.earliest_retirement == forecast(career, offer)
-      if outlook.earliest_retirement is not none {
-        seen.add("forecast")
-      } else if is_member(career, today) {
-        seen.add("never_earned")
-      }
+  expect progress.as_of == last and progress.unmet == unmet(career, offer, last)
+  expect progress.stage.name == stage_name(career, offer, last)
+  seen.add(progress.stage.name)
+  if progress.stage is :earning(outlook) {
+    expect outlook.earliest_retirement == forecast(career, offer)
+    if outlook.earliest_retirement is not none {
+      seen.add("forecast")
+    } else if is_member(career, today) {
+      seen.add("never_earned")
     }
   }
 }
