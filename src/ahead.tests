@@ -1,13 +1,9 @@
 import ../cover { UntilBeforeToday, look_ahead }
-import ./history { Incident, Notice, Policy }
-import ./samples { date, doctor, grace_and_free_tail, job, policy }
+import ./history { Policy }
+import ./samples { date, doctor, grace_and_free_tail, incident, job, notice, policy }
 
 fn ahead(history: History, today: Str, until: Str, terms: Terms = grace_and_free_tail) -> Ahead {
   look_ahead(history, terms, date(today), date(until)).ahead else panic("it looked ahead")
-}
-
-fn incident(id: Str, job: Str, occurred: Str, take notices: List<Notice> = []) -> Incident {
-  Incident { id, job, occurred: date(occurred), notices }
 }
 
 test "the last day may be today, and no earlier" {
@@ -22,7 +18,6 @@ test "the last day may be today, and no earlier" {
 }
 
 test "incidents are due in the history's order, if their real deadline comes by the last day" {
-  refused = Notice { policy: "M2", received: date("2026-01-01") }
   history = History {
     ..doctor([
       policy("M1", "2016-01-01", "2026-12-31", earliest: "2016-01-01"),
@@ -34,7 +29,7 @@ test "incidents are due in the history's order, if their real deadline comes by 
     ]),
     jobs: [job("ward", "2016-01-01"), job("clinic", "2015-01-01")],
     incidents: [
-      incident("later", "clinic", "2025-12-31", [refused]),
+      incident("later", "clinic", "2025-12-31", [notice("M2", "2026-01-01")]),
       incident("renewed", "clinic", "2026-01-01"),
       incident("other job", "ward", "2025-12-31"),
       incident("uninsured", "clinic", "2015-12-31"),

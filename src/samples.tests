@@ -1,7 +1,7 @@
 // Short ways to write the values that tests need.
 import time { Date }
 import ./answers { Answer, Cover }
-import ./history { Deadline, History, Job, Policy, Tail }
+import ./history { Deadline, History, Incident, Job, Leave, Notice, Policy, Tail }
 import ./spans { Span }
 import ./terms { FreeTailTerms, Terms }
 
@@ -16,6 +16,10 @@ pub fn span(from: Str, through: Str) -> Span { Span { from: date(from), through:
 
 pub fn job(id: Str, from: Str, through: Str? = none) -> Job {
   Job { id, from: date(from), through: through.map(date) }
+}
+
+pub fn leave(from: Str, through: Str? = none) -> Leave {
+  Leave { from: date(from), through: through.map(date) }
 }
 
 // One of the mutual's policies, for every job.
@@ -33,6 +37,12 @@ pub fn policy(id: Str, from: Str, through: Str, earliest: Str) -> Policy {
 pub fn with_tail(insured: Policy, reporting: Deadline, bought: Str? = none) -> Policy {
   Policy { ..insured, tails: [Tail { bought: bought.map(date) else insured.through, reporting }] }
 }
+
+pub fn incident(id: Str, job: Str, occurred: Str, take notices: List<Notice> = []) -> Incident {
+  Incident { id, job, occurred: date(occurred), notices }
+}
+
+pub fn notice(policy: Str, received: Str) -> Notice { Notice { policy, received: date(received) } }
 
 // A member who has worked at one clinic since 2015.
 pub fn doctor(take policies: List<Policy> = []) -> History {

@@ -6,6 +6,14 @@ const example_terms: [u8] = embed "../../examples/terms.json"
 const example_history: [u8] = embed "../../examples/rao.json"
 const example_report: [u8] = embed "../../examples/rao.txt"
 
+// Runs the command on a machine that has just two files, named terms and history.
+pub fn run_main(arguments: Str, terms: [u8], history: [u8]) -> CommandResult {
+  var result = CommandResult {}
+  files = [("terms", terms), ("history", history)]
+  scenarios.run(main, autostart: false, files: files, () => { result = run_command(arguments) })
+  result
+}
+
 fn with_tool(scene: fn()) {
   files = [("terms", example_terms), ("rao", example_history)]
   scenarios.run(main, autostart: false, files: files, scene)
@@ -218,21 +226,6 @@ const locum_in_sabbatical = """
    "leave": [\{"from": "2024-03-01", "through": "2024-08-31"}]}
   """
 
-test "a job that begins during leave from all jobs is refused" with scenarios {
-  (history, id) = each(
-    (Text(locum_in_sabbatical), "locum"),
-    (leave_left_open.replace(`"job": "clinic"`, `"through": "2024-07-01"`), "ward"),
-  )
-
-  with_tool(() => {
-    expect run_on(history) == CommandResult {
-      exit_code: 1,
-      stderr: "cover: history: job '{id}' begins during leave from all jobs; "
-        + "end the leave sooner, or name the job that it's from\n",
-    }
-  })
-}
-
 test "leave that names a job is taken at its word" with scenarios {
   (id, locum, counted) = each(
     ("clinic", "91 days practiced, 91 uncovered", "2,524"),
@@ -244,66 +237,6 @@ test "leave that names a job is taken at its word" with scenarios {
     printed = run_on(history).stdout
     expect printed.contains("\nJob locum: {locum}\n")
     expect printed.contains("  {counted} days counted since 2020-01-01")
-  })
-}
-
-test "a wrong history exits with 1, and says what's wrong" with scenarios {
-  with_tool(() => {
-    expect run_changed("M-23", "M-18")
-      == CommandResult { exit_code: 1, stderr: "cover: changed: the id 'M-18' is used twice\n" }
-    expect run_changed("only_jobs", "only_job") == CommandResult {
-      exit_code: 1,
-      stderr: "cover: changed: \"policies[0]\": line 12: only_job isn't allowed here. Did you mean only_jobs?\n",
-    }
-
-    no_such_day = run_changed("2024-03-01", "2023-02-29")
-    expect no_such_day.exit_code == 1 and no_such_day.stderr.contains("leave[0].from")
-  })
-}
-
-test "an unknown field in the terms exits with 1" with scenarios {
-  (terms, field) = each(
-    (`{"grace_day": 30}`, "grace_day"),
-    (`{"free_tail": {"years": 5, "min_age": 55, "leave_count": true}}`, "leave_count"),
-  )
-
-  with_tool(() => {
-    write_file("terms", terms)
-    refused = run_command("terms rao --today 2027-03-01")
-    expect refused.exit_code == 1 and refused.stdout == ""
-    expect refused.stderr.contains("{field} isn't allowed here")
-  })
-}
-
-test "each contradiction is explained" with scenarios {
-  (part, replacement, message) = each(
-    (`["hospital"]`, `["ward"]`, "there's no job 'ward'"),
-    (`"policy": "M-18"`, `"policy": "M-81"`, "there's no policy 'M-81'"),
-    (
-      "2019-11-04",
-      "2018-06-30",
-      "incident 'late-referral' is on a day that isn't recorded as practiced in its job",
-    ),
-    (
-      `"2024-03-01", "through": "2024-08-31"`,
-      `"2018-07-01"`,
-      "job 'clinic' begins during leave from all jobs; end the leave sooner, or name the job that it's from",
-    ),
-    (
-      `"born"`,
-      `"retired_after": "2019-12-30", "born"`,
-      "job 'urgent-care' runs past retirement; record a return to practice as a new job",
-    ),
-    (
-      `"born"`,
-      `"retired_after": "2024-12-31", "retired_again_after": ["2026-12-31"], "born"`,
-      "the retirement after 2026-12-31 follows another, with no new job between them",
-    ),
-  )
-
-  with_tool(() => {
-    expect run_changed(part, replacement)
-      == CommandResult { exit_code: 1, stderr: "cover: changed: {message}\n" }
   })
 }
 
@@ -441,13 +374,6 @@ test "an --until before today exits with 2" with scenarios {
   })
 }
 
-test "a wrong history still exits with 1 when looking ahead" with scenarios {
-  with_tool(() => {
-    expect Case { history: renewal_resets.replace("M2", "M1") }.run("--until 2027-06-30")
-      == CommandResult { exit_code: 1, stderr: "cover: history: the id 'M1' is used twice\n" }
-  })
-}
-
 test "work that's uncovered now has a tail until the offer closes" with scenarios {
   (today, tail) = each(("2027-03-01", "    Buy a tail on M1 by 2027-03-01\n"), ("2027-03-02", ""))
   with_tool(() => {
@@ -466,7 +392,6 @@ test "the offer closes with the policy by default, and for another issuer" with 
     history = renewal_resets.replace(`"M1", "issuer": "mutual"`, `"M1", "issuer": "other"`)
     expect Case { history }.section()
       == sooner.replace("from 2027-01-31", "from 2027-01-01").replace("2027-01-30", "2026-12-31")
-    expect Case { terms: tail_offered.replace("60", "-1") }.run("--until 2027-06-30").exit_code == 1
   })
 }
 
@@ -928,43 +853,6 @@ test "an offer that closes with the policy is warned of, if the tail is needed" 
       """
     expect Case { ..case, history: safe }.section() == "Nothing is at risk through 2027-01-15\n"
   })
-}
-
-// The cases for a slip in a year. The clinic begins on 2020-01-01.
-fn born_on(day: Str) -> Text { one_policy().replace("1965-01-01", day) }
-
-test "a member who'd be under 18 or over 100 at her first job is refused" with scenarios {
-  born = each("1080-01-01", "1919-01-01", "2002-01-02", "2065-01-01")
-  with_tool(() => {
-    expect Case { history: born_on(born) }.run(each("", "--json", "--until 2027-06-30"))
-      == CommandResult {
-        exit_code: 1,
-        stderr: "cover: history: a member born on {born} is under 18 or over 100 "
-          + "on the first day of job 'clinic'\n",
-      }
-  })
-}
-
-test "a retirement before every job is refused" with scenarios {
-  day = each("2016-12-31", "2019-12-31")
-  with_tool(() => {
-    expect Case { history: retired_after(day) }.run("") == CommandResult {
-      exit_code: 1,
-      stderr: "cover: history: the retirement after {day} comes before every job\n",
-    }
-  })
-}
-
-test "the dates just inside those limits are accepted" with scenarios {
-  history = each(born_on("1919-01-02"), born_on("2002-01-01"), retired_after("2020-01-01"))
-  with_tool(() => { expect Case { history }.run("").exit_code == 0 })
-}
-
-test "with no jobs, any birth or retirement is accepted" with scenarios {
-  born = each("1080-01-01", "1919-01-01", "2002-01-02", "2065-01-01")
-  history = each(born_on(born), retired_after("2016-12-31"))
-    .replace(`{"id": "clinic", "from": "2020-01-01"}`, "")
-  with_tool(() => { expect Case { history }.run("").exit_code == 0 })
 }
 
 test "a tail that was bought before its policy began is still honored" with scenarios {
