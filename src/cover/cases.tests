@@ -29,3 +29,12 @@ pub fn Case.run(self, options: Str = "") -> CommandResult {
     history: json.encode(@history),
   )
 }
+
+// What a run that succeeds prints.
+pub fn Case.text(self, options: Str = "") -> Text {
+  result = @run(options)
+  expect result.exit_code == 0 and result.stderr == ""
+  result.stdout
+}
+
+pub fn Case.json(self, options: Str = "") -> json.Doc { json.parse(@text("--json {options}")) }

@@ -25,13 +25,6 @@ fn run_changed(part: Str, replacement: Str) -> CommandResult {
   run_command("terms changed --today 2027-01-08")
 }
 
-// Runs the tool on 2027-03-01, with 30 days of grace and a free tail after five years.
-fn run_on(history: Str, options: Str = "") -> CommandResult {
-  write_file("offered", `{"grace_days": 30, "free_tail": {"years": 5, "min_age": 55}}`)
-  write_file("history", history)
-  run_command("offered history --today 2027-03-01 {options}")
-}
-
 test "the example's report" with scenarios {
   with_tool(() => {
     expect run_command("terms rao --today 2027-01-08")
@@ -110,133 +103,6 @@ test "a free tail that survives a return also survives a second retirement" with
     expect printed.contains("2010-01-01 to 2015-12-31  covered  M1, free tail with no deadline\n")
     expect printed.contains("Job locum: 1,826 days practiced, 1,826 uncovered\n")
     expect printed.contains("Free tail: not earned by retirement, 2022-12-31\n")
-  })
-}
-
-// The report came 45 days after its policy ended, when grace was 60 days.
-const accepted_on_day_45 = """
-  \{"member": "Dr. Rao", "born": "1955-01-01",
-   "jobs": [\{"id": "clinic", "from": "2020-01-01", "through": "2020-12-31"}],
-   "policies": [\{"id": "M1", "issuer": "mutual", "from": "2020-01-01", "through": "2020-12-31",
-     "earliest_covered": "2020-01-01"}],
-   "incidents": [\{"id": "fall", "job": "clinic", "occurred": "2020-06-01",
-     "notices": [\{"policy": "M1", "received": "2021-02-14", "accepted": true}]}]}
-  """
-
-test "an accepted report stays when grace is cut, and covers no other work" with scenarios {
-  with_tool(() => {
-    expect run_on(accepted_on_day_45) == CommandResult {
-      stdout: """
-        Dr. Rao, if a claim arrived on 2027-03-01
-
-        Job clinic: 366 days practiced, 366 uncovered
-          2020-01-01 to 2020-12-31  UNCOVERED  M1 took reports only through 2021-01-30
-
-        Incident fall, in job clinic
-          2020-06-01  covered  M1, held by an advance report with no deadline
-
-        Free tail: not yet earned
-          Missing: a policy of the mutual's in force, the years of membership
-
-        """,
-    }
-  })
-}
-
-fn refused_in(history: Str) -> Text {
-  json.parse(run_on(history, "--json").stdout).at("incidents").item(0).at("refused").json()
-}
-
-test "a report that isn't marked as accepted is judged under the terms supplied" with scenarios {
-  history = accepted_on_day_45.replace(`, "accepted": true`, each("", `, "accepted": false`))
-  with_tool(() => {
-    expect run_on(history).stdout
-      .contains("  2020-06-01  UNCOVERED  M1 took reports only through 2021-01-30\n")
-    expect refused_in(history)
-      == `[{"notice":{"policy":"M1","received":"2021-02-14","accepted":false},`
-        + `"reason":"report_outside_dates"}]`
-  })
-}
-
-test "an accepted report can't bring in work before the earliest covered date" with scenarios {
-  history = accepted_on_day_45.replace(`covered": "2020-01-01"`, `covered": "2020-07-01"`)
-  with_tool(() => {
-    expect run_on(history).stdout.contains("  2020-06-01  UNCOVERED  no policy reaches this work\n")
-    expect refused_in(history)
-      == `[{"notice":{"policy":"M1","received":"2021-02-14","accepted":true},`
-        + `"reason":"work_outside_dates"}]`
-  })
-}
-
-// The member never came back to the clinic, and stayed insured for a year between jobs.
-const leave_left_open = """
-  \{"member": "Dr. Rao", "born": "1955-01-01", "retired_after": "2026-12-31",
-   "jobs": [\{"id": "clinic", "from": "2021-06-01", "through": "2023-06-30"},
-     \{"id": "ward", "from": "2024-07-01"}],
-   "policies": [\{"id": "M1", "issuer": "mutual", "from": "2021-06-01", "through": "2026-12-31",
-     "earliest_covered": "2021-06-01"}],
-   "leave": [\{"from": "2023-06-01", "job": "clinic"}]}
-  """
-
-test "leave from a job that has ended doesn't cost the free tail" with scenarios {
-  with_tool(() => {
-    expect run_on(leave_left_open).stdout == """
-      Dr. Rao, if a claim arrived on 2027-03-01
-
-      Job clinic: 730 days practiced, 0 uncovered
-        2021-06-01 to 2023-05-31  covered  M1, free tail with no deadline
-
-      Job ward: 914 days practiced, 0 uncovered
-        2024-07-01 to 2026-12-31  covered  M1, free tail with no deadline
-
-      Free tail: granted on retirement, 2026-12-31
-        2,010 days counted since 2021-06-01, of 1,826 needed
-
-      """
-  })
-}
-
-test "the JSON of a granted free tail" with scenarios {
-  with_tool(() => {
-    expect json.parse(run_on(leave_left_open, "--json").stdout).at("free_tail").json()
-      == `{"as_of":"2026-12-31","stage":{"status":"granted"},`
-        + `"membership":{"since":"2021-06-01","days_counted":2010,"days_needed":1826},"unmet":[]}`
-  })
-}
-
-test "leave from all jobs pauses membership even between jobs" with scenarios {
-  history = leave_left_open.replace(`"job": "clinic"`, `"through": "2024-06-30"`)
-  with_tool(() => {
-    expect run_on(history).stdout.ends_with("""
-      Free tail: not earned by retirement, 2026-12-31
-        1,644 days counted since 2021-06-01, of 1,826 needed
-        Missing: the years of membership
-
-      """)
-  })
-}
-
-// The sabbatical from the clinic was entered without its job, and nothing insures the locum.
-const locum_in_sabbatical = """
-  \{"member": "Dr. Rao", "born": "1955-01-01",
-   "jobs": [\{"id": "clinic", "from": "2020-01-01"},
-     \{"id": "locum", "from": "2024-04-01", "through": "2024-06-30"}],
-   "policies": [\{"id": "M1", "issuer": "mutual", "from": "2020-01-01", "through": "2027-12-31",
-     "earliest_covered": "2020-01-01", "only_jobs": ["clinic"]}],
-   "leave": [\{"from": "2024-03-01", "through": "2024-08-31"}]}
-  """
-
-test "leave that names a job is taken at its word" with scenarios {
-  (id, locum, counted) = each(
-    ("clinic", "91 days practiced, 91 uncovered", "2,524"),
-    ("locum", "0 days practiced, 0 uncovered", "2,617"),
-  )
-
-  history = locum_in_sabbatical.replace(`"2024-08-31"`, `"2024-08-31", "job": ` + json.quote(id))
-  with_tool(() => {
-    printed = run_on(history).stdout
-    expect printed.contains("\nJob locum: {locum}\n")
-    expect printed.contains("  {counted} days counted since 2020-01-01")
   })
 }
 
