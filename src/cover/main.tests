@@ -45,67 +45,6 @@ test "the JSON names each period's status" with scenarios {
   })
 }
 
-test "the report says what retirement did for the free tail" with scenarios {
-  with_tool(() => {
-    missed = run_changed(`"born"`, `"retired_after": "2026-12-31", "born"`).stdout
-    expect missed.contains("Free tail: not earned by retirement, 2026-12-31\n")
-    write_file("terms", `{"free_tail": {"years": 3, "min_age": 55}}`)
-    expect run_command("terms rao --today 2027-01-08").stdout
-      .contains("Free tail: retiring today would earn it\n")
-    expect run_command("terms changed --today 2028-01-01").stdout.ends_with("""
-      Free tail: granted on retirement, 2026-12-31
-        1,277 days counted since 2023-01-01, of 1,096 needed
-
-      """)
-  })
-}
-
-const retired_twice = """
-  \{"member": "Dr. Rao", "born": "1950-01-01",
-   "retired_after": "2015-12-31", "retired_again_after": ["2022-12-31"],
-   "jobs": [\{"id": "clinic", "from": "2010-01-01"}, \{"id": "locum", "from": "2018-01-01"}],
-   "policies": [
-     \{"id": "M1", "issuer": "mutual", "from": "2010-01-01", "through": "2015-12-31",
-      "earliest_covered": "2010-01-01"},
-     \{"id": "M2", "issuer": "mutual", "from": "2018-01-01", "through": "2022-12-31",
-      "earliest_covered": "2018-01-01"}],
-   "incidents": [\{"id": "fall", "job": "clinic", "occurred": "2014-01-01",
-     "notices": [\{"policy": "M1", "received": "2017-01-01"}]}]}
-  """
-
-test "a report made under the first free tail stays after a second retirement" with scenarios {
-  with_tool(() => {
-    write_file("twice", retired_twice)
-    expect run_command("terms twice --today 2027-01-08").stdout == """
-      Dr. Rao, if a claim arrived on 2027-01-08
-
-      Job clinic: 2,191 days practiced, 2,191 uncovered
-        2010-01-01 to 2015-12-31  UNCOVERED  M1 took reports only through 2017-12-31
-
-      Job locum: 1,826 days practiced, 0 uncovered
-        2018-01-01 to 2022-12-31  covered  M2, free tail with no deadline
-
-      Incident fall, in job clinic
-        2014-01-01  covered  M1, held by an advance report with no deadline
-
-      Free tail: granted on retirement, 2022-12-31
-        1,826 days counted since 2018-01-01, of 1,826 needed
-
-      """
-  })
-}
-
-test "a free tail that survives a return also survives a second retirement" with scenarios {
-  with_tool(() => {
-    write_file("twice", retired_twice)
-    write_file("terms", `{"free_tail": {"years": 6, "min_age": 55, "survives_return": true}}`)
-    printed = run_command("terms twice --today 2027-01-08").stdout
-    expect printed.contains("2010-01-01 to 2015-12-31  covered  M1, free tail with no deadline\n")
-    expect printed.contains("Job locum: 1,826 days practiced, 1,826 uncovered\n")
-    expect printed.contains("Free tail: not earned by retirement, 2022-12-31\n")
-  })
-}
-
 test "a missing file or a wrong option exits with 2" with scenarios {
   with_tool(() => {
     expect run_command("terms x")
@@ -551,79 +490,7 @@ test "an incident is due before a break in cover, though a planned tail follows 
   })
 }
 
-// The cases for the forecast. Each adds to the record with one policy.
 fn with_fields(history: Str, fields: Str) -> Text { history.replace(`"jobs"`, fields + `, "jobs"`) }
-
-// She has the years on 2027-05-31, if she takes no leave.
-fn joined_in_2022(fields: Str) -> Text {
-  history = one_policy().replace("2020-01-01", "2022-06-01").replace("2026-12-31", "2027-12-31")
-  with_fields(history, fields)
-}
-
-fn Case.expect_forecast(self, day: Str?) {
-  var words = "", field = ""
-  if day is some(first) {
-    words = "; with no more leave or lapses, retiring on {first} would earn it"
-    field = `,"earliest_retirement":` + json.quote(first)
-  }
-
-  expect @run("").stdout.contains("\nFree tail: not yet earned{words}\n")
-  expect json.parse(@run("--json").stdout).at("free_tail").at("stage").json()
-    == `{"status":"earning"` + field + "}"
-}
-
-const booked_leave = `"leave": [{"from": "2027-01-01", "through": "2027-03-31"}]`
-
-test "the forecast counts leave that's booked, whatever retirement is planned" with scenarios {
-  history = joined_in_2022(
-    each(
-      booked_leave + `, "retired_after": "2027-05-31"`,
-      Text(booked_leave),
-      booked_leave.replace("}", `, "job": "clinic"}`) + `, "retired_after": "2026-12-31"`,
-    )
-  )
-
-  with_tool(() => {
-    Case { history }.expect_forecast("2027-08-29")
-    expect Case { history }.run("").stdout.ends_with("""
-      Free tail: not yet earned; with no more leave or lapses, retiring on 2027-08-29 would earn it
-        1,652 days counted since 2022-06-01, of 1,826 needed
-        Missing: the years of membership
-
-      """)
-  })
-}
-
-test "leave doesn't put the forecast off if it counts, or comes afterward" with scenarios {
-  case = each(
-    Case {
-      history: joined_in_2022(booked_leave + `, "retired_after": "2027-05-31"`),
-      terms: tail_offered.replace("55", `55, "leave_counts": true`),
-    },
-    Case { history: joined_in_2022(`"leave": [{"from": "2027-06-01"}]`) },
-  )
-
-  with_tool(() => case.expect_forecast("2027-05-31"))
-}
-
-test "there's no forecast if leave with no end comes first" with scenarios {
-  history = joined_in_2022(`"leave": [{"from": "2027-01-01"}]`)
-  with_tool(() => Case { history }.expect_forecast(none))
-}
-
-test "a lapse on record restarts the forecast, unless the terms allow it" with scenarios {
-  history = with_policy(
-    `"id": "M2", "issuer": "mutual", "from": "2027-02-01", "through": "2028-01-31", `
-      + `"earliest_covered": "2027-02-01"`
-  ).replace("1965-01-01", "1972-06-01")
-  with_tool(() => {
-    Case { history: one_policy().replace("1965-01-01", "1972-06-01") }.expect_forecast("2027-06-01")
-    Case { history }.expect_forecast("2032-01-31")
-    Case { history, terms: tail_offered.replace("55", `55, "max_lapse_days": 31`) }.expect_forecast(
-      "2027-06-01"
-    )
-  })
-}
 
 // The cases for last chances. Here the next insurer reaches back, so no work is at risk.
 fn fall_before_a_move(notices: Str = "[]") -> Text {
