@@ -3,11 +3,12 @@
 import json
 import server/scenarios { CommandResult }
 import ./main { run_main }
-import ../history { History }
+import ../history { History, Policy }
 import ../samples { date, grace_and_free_tail, job, policy }
 import ../terms { Terms }
 
 pub const clinic = job("clinic", "2020-01-01")
+pub const closing_clinic = job("clinic", "2020-01-01", "2026-12-31")  // It ends with M1.
 pub const m1 = policy("M1", "2020-01-01", "2026-12-31", earliest: "2020-01-01")
 
 pub const member = History {
@@ -16,6 +17,9 @@ pub const member = History {
   jobs: [clinic],
   policies: [m1],
 }
+
+// The year after M1.
+pub fn renewal(earliest: Str) -> Policy { policy("M2", "2027-01-01", "2027-12-31", earliest) }
 
 // 30 days of grace, 60 days to buy a tail, and a free tail after five years, from the age of 55.
 pub const usual_terms = Terms { ..grace_and_free_tail, tail_offer_days: 60 }

@@ -313,12 +313,7 @@ test "an id can't forge a line of the look ahead" with scenarios {
   })
 }
 
-// The cases for the real deadline. Each changes a part of this record, or of the terms above.
 fn one_policy() -> Text { retiring.replace(` "retired_after": "2026-12-31",`, "") }
-
-fn retired_after(day: Str) -> Text {
-  retiring.replace(`"retired_after": "2026-12-31"`, `"retired_after": ` + json.quote(day))
-}
 
 fn with_policy(fields: Str) -> Text {
   one_policy().replace(`"policies": [`, `"policies": [{` + fields + "},")
@@ -329,156 +324,9 @@ fn with_tail(history: Str, bought: Str, reporting: Str) -> Text {
   history.replace(`"id": "M1"`, `"id": "M1", "tails": [` + tail + "]")
 }
 
-// The rows of the first job.
-fn Case.rows(self) -> List<Text> {
-  section = @run("").stdout.split_text("\n\n").get(1) else panic("a job is listed")
-  section.lines()[1..].map(row => Text(row.trim()))
-}
-
-// The JSON of the answer in the first of those rows.
-fn Case.answer_json(self) -> Text {
-  json.parse(@run("--json").stdout).at("jobs").item(0).at("periods").item(0).at("answer").json()
-}
-
-// The clinic's one row, while M1 is in force.
-fn in_force_row(worked_through: Str, ending: Str) -> List<Text> {
-  ["2020-01-01 to {worked_through}  covered  M1, in force through 2026-12-31{ending}"]
-}
-
-const in_force_json =
-  `{"status":"covered","policy":"M1","basis":"in_force","reporting":{"through":"2026-12-31"},`
-
-test "grace gives a policy in force a later deadline" with scenarios {
-  case = Case { history: one_policy() }
-  with_tool(() => {
-    expect case.rows() == in_force_row("2026-12-08", "; report by 2027-01-30")
-    expect case.answer_json() == in_force_json + `"deadline":{"through":"2027-01-30"}}`
-  })
-}
-
-test "with no grace, or another issuer's policy, the row adds nothing" with scenarios {
-  case = each(
-    Case { history: one_policy(), terms: tail_offered.replace("30", "0") },
-    Case { history: one_policy().replace("mutual", "other") },
-  )
-
-  with_tool(() => {
-    expect case.rows() == in_force_row("2026-12-08", "")
-    expect case.answer_json() == in_force_json + `"deadline":{"through":"2026-12-31"}}`
-  })
-}
-
-test "a past or planned retirement lifts the deadline, if it earns the free tail" with scenarios {
-  (retired, worked) = each(("2026-06-30", "2026-06-30"), ("2026-12-31", "2026-12-08"))
-  history = retired_after(retired)
-  with_tool(() => {
-    expect Case { history }.rows() == in_force_row(worked, "; report at any time")
-    expect Case { history }.answer_json() == in_force_json + `"deadline":"unlimited"}`
-    expect Case { history: history.replace("1965", "1980") }.rows()
-      == in_force_row(worked, "; report by 2027-01-30")
-  })
-}
-
-test "a forfeit leaves the longer of the free tail and grace" with scenarios {
-  (days, deadline) = each(
-    (`"from": "2027-04-01", "through": "2027-04-07"`, "2027-03-31"),
-    (`"from": "2027-01-10", "through": "2027-01-17"`, "2027-01-30"),
-  )
-
-  history = retired_after("2026-06-30")
-    .replace(`"from": "2020-01-01"}`, `"from": "2020-01-01"}, {"id": "locum", ` + days + "}")
-  with_tool(() => {
-    expect Case { history }.rows() == in_force_row("2026-06-30", "; report by {deadline}")
-  })
-}
-
-test "the deadline is the longer of a purchased tail and grace" with scenarios {
-  (through, deadline) = each(("2029-12-31", "2029-12-31"), ("2027-01-15", "2027-01-30"))
-  history = with_tail(one_policy(), "2026-12-01", `{"through": ` + json.quote(through) + "}")
-  with_tool(() => {
-    expect Case { history }.rows() == in_force_row("2026-12-08", "; report by {deadline}")
-  })
-}
-
 // The clinic ends with M1.
 fn clinic_closing() -> Text {
   one_policy().replace(`"from": "2020-01-01"}`, `"from": "2020-01-01", "through": "2026-12-31"}`)
-}
-
-fn tail_planned_for(bought: Str) -> Text { with_tail(clinic_closing(), bought, `"unlimited"`) }
-
-test "a tail counts toward the deadline before it's bought" with scenarios {
-  (today, row) = each(
-    ("2026-12-08", "2026-12-08  covered  M1, in force through 2026-12-31; report at any time"),
-    ("2027-01-10", "2026-12-31  covered  M1, grace period through 2027-01-30; report at any time"),
-    ("2027-01-15", "2026-12-31  covered  M1, purchased tail with no deadline"),
-  )
-
-  with_tool(() => {
-    expect Case { history: tail_planned_for("2027-01-15"), today }.rows() == ["2020-01-01 to {row}"]
-  })
-}
-
-test "a tail that's planned for after a break in cover doesn't count yet" with scenarios {
-  (today, row) = each(
-    ("2026-12-08", "2026-12-08  covered  M1, in force through 2026-12-31; report by 2027-01-30"),
-    ("2027-01-30", "2026-12-31  covered  M1, grace period through 2027-01-30"),
-    ("2027-01-31", "2026-12-31  UNCOVERED  M1 took reports only through 2027-01-30"),
-    ("2027-02-15", "2026-12-31  covered  M1, purchased tail with no deadline"),
-  )
-
-  with_tool(() => {
-    expect Case { history: tail_planned_for("2027-02-15"), today }.rows() == ["2020-01-01 to {row}"]
-  })
-}
-
-test "neither a renewal nor another policy's tail counts toward the deadline" with scenarios {
-  history = with_policy(
-    each(
-      `"id": "M2", "issuer": "mutual", "from": "2027-01-01", "through": "2027-12-31", `
-        + `"earliest_covered": "2020-01-01"`,
-      `"id": "N1", "issuer": "other", "from": "2020-01-01", "through": "2026-06-30", `
-        + `"earliest_covered": "2020-01-01", `
-        + `"tails": [{"bought": "2026-06-30", "reporting": "unlimited"}]`,
-    )
-  )
-
-  with_tool(() => {
-    expect Case { history }.rows() == in_force_row("2026-12-08", "; report by 2027-01-30")
-  })
-}
-
-test "an incident shows its real deadline, and has none once a report holds it" with scenarios {
-  (notices, reason, deadline) = each(
-    ("[]", "in force through 2026-12-31; report by 2027-01-30", `{"through":"2027-01-30"}`),
-    (
-      `[{"policy": "M1", "received": "2026-12-08"}]`,
-      "held by an advance report with no deadline",
-      `"unlimited"`,
-    ),
-  )
-
-  case = Case { history: renewal_resets.replace("[]", notices) }
-  with_tool(() => {
-    expect case.run("").stdout.contains("\n  2025-03-10  covered  M1, {reason}\n")
-    printed = json.parse(case.run("--json").stdout)
-    expect printed.at("incidents").item(0).at("answer").at("deadline").json() == deadline
-  })
-}
-
-test "each row has its own policy's deadline, and an uncovered one has none" with scenarios {
-  last_day = Case { history: with_no_fall(), today: "2027-01-30" }
-  too_late = Case { ..last_day, today: "2027-01-31" }
-  with_tool(() => {
-    expect last_day.rows() == [
-      "2020-01-01 to 2026-12-31  covered  M1, grace period through 2027-01-30",
-      "2027-01-01 to 2027-01-30  covered  M2, in force through 2027-12-31; report by 2028-01-30",
-    ]
-    expect too_late.rows()[0]
-      == "2020-01-01 to 2026-12-31  UNCOVERED  M1 took reports only through 2027-01-30"
-    expect too_late.answer_json()
-      == `{"status":"too_late","policy":"M1","last_report_day":"2027-01-30"}`
-  })
 }
 
 test "an incident is due before a break in cover, though a planned tail follows it" with scenarios {
@@ -585,43 +433,5 @@ test "an offer that closes with the policy is warned of, if the tail is needed" 
 
       """
     expect Case { ..case, history: safe }.section() == "Nothing is at risk through 2027-01-15\n"
-  })
-}
-
-test "a tail that was bought before its policy began is still honored" with scenarios {
-  history = with_tail(one_policy(), "2017-01-01", `"unlimited"`)
-  with_tool(() => {
-    expect Case { history }.rows() == in_force_row("2026-12-08", "; report at any time")
-  })
-}
-
-// The cases for a tie. M1's grace ends on 2027-01-30, and its free tail on the eve of the locum.
-fn returning_on(day: Str) -> Text {
-  retired_after("2026-06-30").replace(
-    `"from": "2020-01-01"}`,
-    `"from": "2020-01-01"}, {"id": "locum", "from": ` + json.quote(day) + "}",
-  )
-}
-
-test "the free tail is shown before grace that ends on the same day" with scenarios {
-  rival = each(
-    "",
-    `{"id": "A1", "issuer": "other", "from": "2020-01-01", "through": "2026-09-30", `
-      + `"earliest_covered": "2020-01-01", `
-      + `"tails": [{"bought": "2026-09-30", "reporting": {"through": "2027-01-30"}}]},`,
-  )
-
-  history = returning_on("2027-01-31").replace(`"policies": [`, `"policies": [` + rival)
-  case = Case { history, today: "2027-01-10" }
-  with_tool(() => {
-    expect case.rows() == ["2020-01-01 to 2026-06-30  covered  M1, free tail through 2027-01-30"]
-    expect case.answer_json().contains(`"policy":"M1","basis":"free_tail"`)
-  })
-}
-
-test "grace is shown if it outlasts the free tail by a day" with scenarios {
-  with_tool(() => {
-    expect Case { history: returning_on("2027-01-30"), today: "2027-01-10" }.rows()
-      == ["2020-01-01 to 2026-06-30  covered  M1, grace period through 2027-01-30"]
   })
 }
