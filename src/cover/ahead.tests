@@ -112,6 +112,44 @@ test "a late renewal restores cover, and the work before it needs a new policy" 
       + `"lost":"as_done","restored":"2027-03-01"}`
 }
 
+test "rows that differ only in being restored aren't joined" with scenarios {
+  late = policy("M2", "2027-03-01", "2027-12-31", earliest: "2023-01-01")
+  history = History { ..member, jobs: [closing_clinic], policies: [m1, late] }
+  expect section(Case { history }, "2027-06-30") == """
+    At risk through 2027-06-30:
+      clinic, 2020-01-01 to 2022-12-31: uncovered from 2027-01-31
+        Buy a tail on M1 by 2027-01-30
+      clinic, 2023-01-01 to 2026-12-31: uncovered from 2027-01-31, restored on 2027-03-01
+        Buy a tail on M1 by 2027-01-30
+
+    """
+}
+
+test "a row names the remedies for its first loss only" with scenarios {
+  m2 = renewal(earliest: "2020-01-01")
+  history = History {
+    ..member,
+    jobs: [job("clinic", "2020-01-01", "2025-12-31")],
+    policies: [
+      Policy { ..m1, through: date("2025-12-31") },
+      with_tail(m2, :through(date("2028-12-31")), bought: "2027-12-01"),
+    ],
+  }
+
+  expect section(Case { history }, "2028-06-30") == """
+    At risk through 2028-06-30:
+      clinic, 2020-01-01 to 2025-12-31: uncovered now, restored on 2027-01-01
+        Find a new policy to cover work from 2020-01-01
+
+    """
+  expect section(Case { history, today: "2027-01-01" }, "2028-06-30") == """
+    At risk through 2028-06-30:
+      clinic, 2020-01-01 to 2025-12-31: uncovered from 2029-01-01
+        Buy a tail on M2 by 2028-02-29
+
+    """
+}
+
 test "a planned locum puts the free tail at risk, unless it survives a return" with scenarios {
   history = History {
     ..member,
@@ -204,7 +242,36 @@ test "work that's lost later is listed if its tail's offer closes by the last da
       + `"lost":{"on":"2028-01-01"},"tail":{"policy":"M1","buy_by":"2027-03-01"}}]`
 }
 
-test "it isn't listed if the offer closes after the last day, or has closed" with scenarios {
+test "a loss after the last day has both remedies" with scenarios {
+  m2 = policy("M2", "2027-01-01", "2028-12-31", earliest: "2027-01-01")
+  history = History { ..a_years_tail, policies: a_years_tail.policies + [m2] }
+  expect section(Case { history }, "2027-03-01") == """
+    At risk through 2027-03-01:
+      clinic, 2020-01-01 to 2026-12-31: uncovered from 2028-01-01
+        Buy a tail on M1 by 2027-03-01
+        Ask M2 to cover work from 2020-01-01
+
+    """
+}
+
+test "an offer that outlasts the calendar is no last chance, and runs to its end" with scenarios {
+  case = Case { history: a_years_tail, terms: Terms { ..usual_terms, tail_offer_days: 3_000_000 } }
+  expect_nothing_at_risk(case, "2027-12-31")
+  expect section(case, "9999-12-31") == """
+    At risk through 9999-12-31:
+      clinic, 2020-01-01 to 2026-12-31: uncovered from 2028-01-01
+        Buy a tail on M1 by 2027-12-31
+
+    """
+  expect section(Case { ..case, today: "2028-01-01" }, "9999-12-31") == """
+    At risk through 9999-12-31:
+      clinic, 2020-01-01 to 2026-12-31: uncovered now
+        Buy a tail on M1 by 9999-12-31
+
+    """
+}
+
+test "work isn't listed if its offer closes after the last day, or has closed" with scenarios {
   expect_nothing_at_risk(Case { history: a_years_tail }, "2027-02-28")
   expect_nothing_at_risk(Case { history: a_years_tail, today: "2027-03-02" }, "2027-12-08")
 }
@@ -270,7 +337,7 @@ test "an incident is due by its real deadline, though the next insurer reaches i
   )
 }
 
-test "it isn't due if its deadline is later, if it has none, or if it's held" with scenarios {
+test "an incident isn't due if its deadline is later, it has none, or it's held" with scenarios {
   held = incident("fall", "clinic", "2022-05-01", [notice("M1", "2026-12-08")])
   (history, until) = each(
     (fall_before_a_move, "2027-01-29"),

@@ -42,3 +42,8 @@ pub fn Case.text(self, options: Str = "") -> Text {
 }
 
 pub fn Case.json(self, options: Str = "") -> json.Doc { json.parse(@text("--json {options}")) }
+
+// How a run ends if the history is refused.
+pub fn refusal(message: Str) -> CommandResult {
+  CommandResult { exit_code: 1, stderr: "cover: history: {message}\n" }
+}

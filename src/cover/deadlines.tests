@@ -137,6 +137,18 @@ test "each row has its own policy's deadline, and an uncovered one has none" wit
     == `{"status":"too_late","policy":"M1","last_report_day":"2027-01-30"}`
 }
 
+test "a purchased tail is shown before the free tail, once it's bought" with scenarios {
+  (today, basis) = each(("2027-01-14", "free tail"), ("2027-01-15", "purchased tail"))
+  history = History {
+    ..member,
+    policies: [with_tail(m1, :unlimited, bought: "2027-01-15")],
+    retired_after: date("2026-12-31"),
+  }
+
+  expect rows(Case { history, today })
+    == ["2020-01-01 to 2026-12-31  covered  M1, {basis} with no deadline"]
+}
+
 // The free tail ends on the eve of this day.
 fn returning_on(day: Str) -> History {
   History { ..member, jobs: [clinic, job("locum", day)], retired_after: date("2026-06-30") }

@@ -1,7 +1,7 @@
 // What the command says of the free tail: what a retirement did for it, and when it will be earned.
 import json
 import server/scenarios
-import ./cases { Case, m1, member, usual_terms }
+import ./cases { Case, m1, member, refusal, usual_terms }
 import ../history { History, Leave }
 import ../samples { date, five_years, incident, job, leave, notice, policy }
 import ../terms { FreeTailTerms, Terms }
@@ -110,6 +110,16 @@ test "the forecast counts leave that's booked, whatever retirement is planned" w
     """)
 }
 
+test "the forecast counts the days of a locum during leave from another job" with scenarios {
+  history = History {
+    ..joined_in_2022,
+    jobs: joined_in_2022.jobs + [job("locum", "2027-02-01", "2027-02-28")],
+    leave: [Leave { ..booked_leave, job: "clinic" }],
+  }
+
+  expect_forecast(Case { history }, "2027-08-01")
+}
+
 test "leave doesn't put the forecast off if the terms count it" with scenarios {
   history = History { ..joined_in_2022, leave: [booked_leave], retired_after: date("2027-05-31") }
   terms = Terms { ..usual_terms, free_tail: FreeTailTerms { ..five_years, leave_counts: true } }
@@ -131,4 +141,11 @@ test "a lapse on record restarts the forecast, unless the terms allow it" with s
 
   terms = Terms { ..usual_terms, free_tail: FreeTailTerms { ..five_years, max_lapse_days: 31 } }
   expect_forecast(Case { history, terms }, "2027-06-01")
+}
+
+test "the forecast doesn't wait for a first job, though that retirement is refused" with scenarios {
+  history = History { ..member, born: date("1972-06-01"), jobs: [job("clinic", "2028-01-01")] }
+  expect_forecast(Case { history }, "2027-06-01")
+  expect Case { history: History { ..history, retired_after: date("2027-06-01") } }.run()
+    == refusal("the retirement after 2027-06-01 comes before every job")
 }

@@ -1,14 +1,10 @@
 // The terms and histories that the command refuses, and those just inside its limits.
 import json
 import server/scenarios { CommandResult }
-import ./cases { Case, clinic, m1, member, usual_terms }
+import ./cases { Case, clinic, m1, member, refusal, usual_terms }
 import ./main { run_main }
 import ../history { History, Policy }
 import ../samples { date, incident, job, leave, notice }
-
-fn refusal(message: Str) -> CommandResult {
-  CommandResult { exit_code: 1, stderr: "cover: history: {message}\n" }
-}
 
 fn begins_in_leave(id: Str) -> CommandResult {
   refusal(
@@ -139,4 +135,30 @@ test "with no jobs, any birth or retirement is accepted" with scenarios {
   )
 
   expect Case { history }.run().exit_code == 0
+}
+
+test "of several problems, the one that's named comes first in a fixed order" with scenarios {
+  var history = History {
+    ..member,
+    born: date("1080-01-01"),
+    jobs: [job("ward", "2020-01-01"), clinic],
+    retired_after: date("2016-12-31"),
+  }
+
+  expect Case { history }.run()
+    == refusal("a member born on 1080-01-01 is under 18 or over 100 on the first day of job 'ward'")
+
+  history.retired_again_after.push(date("2017-12-31"))
+  expect Case { history }.run()
+    == refusal("the retirement after 2017-12-31 follows another, with no new job between them")
+
+  history.incidents.push(incident("fall", "clinic", "2019-05-01"))
+  expect Case { history }.run()
+    == refusal("incident 'fall' is on a day that isn't recorded as practiced in its job")
+
+  history.leave.push(leave("2020-01-01"))
+  expect Case { history }.run() == begins_in_leave("ward")
+
+  history.policies.push(m1)
+  expect Case { history }.run() == refusal("the id 'M1' is used twice")
 }
