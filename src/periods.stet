@@ -2,22 +2,23 @@
 import time { Date }
 import ./answers { Answer, answer, answers_agree, ranked_windows }
 import ./history { History, Job }
-import ./spans { Span }
+import ./rows { Row }
+import ./spans { Dated, Span, are_in_order }
 import ./windows { Benefits }
 
 pub data Period { days: Span, answer: Answer }
+
+Period is Dated, Row {
+  fn span(self) -> Span { @days }
+  fn reads_like(self, other: Period) -> Bool { @answer == other.answer }
+  fn extend_through(edit self, last_day: Date) { @days.through = last_day }
+}
 
 // Whether the periods hold each day practiced up to today exactly once, and no other day.
 pub spec fn list_each_day_once(periods: [Period], history: History, job: Job, today: Date) -> Bool {
   (every day: Date {
     periods.any(period => period.days.has(day)) == (day <= today and history.practices(job, day))
   }) and are_in_order(periods)
-}
-
-spec fn are_in_order(periods: [Period]) -> Bool {
-  every i in 0..periods.size {
-    every j in 0..i { periods[j].days.through < periods[i].days.from }
-  }
 }
 
 pub spec fn are_answered_right(
@@ -75,37 +76,8 @@ pub fn periods_of(history: History, benefits: Benefits, job: Job, today: Date) -
     }
 
     if not history.practices(job, piece.from) { continue }
-    append(edit periods, Period { days: piece, answer: answer(windows, piece.from, today) })
+    rows.append(edit periods, Period { days: piece, answer: answer(windows, piece.from, today) })
   }
 
   periods
-}
-
-// Lengthens the last period if the next one only continues it.
-fn append(edit periods: List<Period>, take next: Period) {
-  proved require are_in_order(periods),
-    every period in periods { period.days.through < next.days.from }
-  claim are_in_order(periods)
-  claim every period in periods { period.days.through <= (old next).days.through }
-  claim every day: Date {
-    periods.any(period => period.days.has(day))
-      == ((old next).days.has(day) or (old periods).any(period => period.days.has(day)))
-  }
-
-  claim every period in periods {
-    every day: Date {
-      if period.days.has(day) {
-        ((old next).days.has(day) and period.answer == (old next).answer)
-          or (old periods).any(earlier => earlier.days.has(day) and earlier.answer == period.answer)
-      }
-    }
-  }
-
-  if edit periods.last() is some(last)
-      and last.answer == next.answer
-      and last.days.through.plus_days(1) == next.days.from {
-    last.days.through = next.days.through
-  } else {
-    periods.push(next)
-  }
 }

@@ -10,7 +10,8 @@ import ./remedies {
   TailOffer, is_best_tail, is_best_to_ask, is_last_chance, offer_closes_in, policy_to_ask,
   tail_to_buy,
 }
-import ./spans { Span, end_of_time }
+import ./rows { Row }
+import ./spans { Dated, Span, are_in_order, end_of_time }
 import ./terms { Terms }
 import ./windows { Benefits, Window, is_in_time, windows_of }
 
@@ -21,6 +22,12 @@ pub data Risk {
   restored: Date? = none,  // From this day on it's covered again, to the end of the horizon.
   tail: TailOffer? = none,
   backdate: Text? = none,  // The policy to ask to cover work from the first of these days.
+}
+
+Risk is Dated, Row {
+  fn span(self) -> Span { @days }
+  fn reads_like(self, other: Risk) -> Bool { Risk { ..self, days: other.days } == other }
+  fn extend_through(edit self, last_day: Date) { @days.through = last_day }
 }
 
 // The first day, from today or from the work's own, on which a claim would be uncovered.
@@ -150,12 +157,6 @@ pub spec fn are_right(
   }
 }
 
-spec fn are_in_order(risks: [Risk]) -> Bool {
-  every i in 0..risks.size {
-    every j in 0..i { risks[j].days.through < risks[i].days.from }
-  }
-}
-
 pub fn risks_of(
   history: History,
   terms: Terms,
@@ -212,7 +213,7 @@ pub fn risks_of(
     if not history.practices(job, piece.from) { continue }
     found = risk_in(piece, job.id, policies, windows, terms, horizon)
     proof holds_throughout(found, piece, history, terms, benefits, job.id, windows, horizon)
-    if found is some(risk) { append(edit risks, risk) }
+    if found is some(risk) { rows.append(edit risks, risk) }
   }
 
   risks
@@ -282,7 +283,7 @@ fn risk_in(
 // The day after the last uncovered one through `until`. It's none if that's `until`, or there's
 // none.
 fn restored_by(until: Date, gaps: [Span]) -> Date? {
-  proved require spans.are_in_order(gaps)
+  proved require are_in_order(gaps)
   claim if result is some(first) {
     first <= until
       and gaps.any(gap => time.days_between(gap.through, first) == 1)
@@ -308,33 +309,3 @@ fn reporting_days(windows: [Window], worked: Date) -> List<Span> {
 
   windows.filter_map(window => if window.work.has(worked) { window.reporting } else { none })
 }
-
-// Lengthens the last row if the next one only continues it.
-fn append(edit risks: List<Risk>, take next: Risk) {
-  proved require are_in_order(risks), every risk in risks { risk.days.through < next.days.from }
-  claim are_in_order(risks)
-  claim every risk in risks { risk.days.through <= (old next).days.through }
-  claim every day: Date {
-    risks.any(risk => risk.days.has(day))
-      == ((old next).days.has(day) or (old risks).any(risk => risk.days.has(day)))
-  }
-
-  claim every risk in risks {
-    every day: Date {
-      if risk.days.has(day) {
-        ((old next).days.has(day) and risk.reads_like(old next))
-          or (old risks).any(earlier => earlier.days.has(day) and risk.reads_like(earlier))
-      }
-    }
-  }
-
-  if edit risks.last() is some(last)
-      and last.days.through.plus_days(1) == next.days.from
-      and last.reads_like(next) {
-    last.days.through = next.days.through
-  } else {
-    risks.push(next)
-  }
-}
-
-fn Risk.reads_like(self, other: Risk) -> Bool { Risk { ..self, days: other.days } == other }

@@ -23,10 +23,17 @@ pub spec fn Span.is_uncut_by(self, other: Span) -> Bool {
     or @through < other.from
 }
 
-// Whether each span ends before all the later ones begin.
-pub spec fn are_in_order(spans: [Span]) -> Bool {
-  every i in 0..spans.size {
-    every j in 0..i { spans[j].through < spans[i].from }
+// Anything that's about one span of days.
+pub trait Dated { span(self) -> Span }
+
+pub Span is Dated {
+  fn span(self) -> Span { self }
+}
+
+// Whether each one ends before all the later ones begin.
+pub spec fn are_in_order<T: Dated>(items: [T]) -> Bool {
+  every i in 0..items.size {
+    every j in 0..i { items[j].span().through < items[i].span().from }
   }
 }
 
