@@ -113,7 +113,7 @@ pub proof fn job_ids_are_distinct(history: History) {
   }
 }
 
-// Fails with the first Problem that it finds.
+// Fails with the first Problem that it finds, so the order of the checks decides which is named.
 pub fn check(history: History) {
   claim if fails problem { problem.is_in(history) }
   claim if succeeds {
@@ -135,35 +135,111 @@ pub fn check(history: History) {
     }
   }
 
-  jobs = distinct(history.jobs.map(job => job.id))
-  policies = distinct(history.policies.map(policy => policy.id))
-  _ = distinct(history.incidents.map(incident => incident.id))
+  check_ids(history)
+  check_named_jobs(history)
+  check_leave(history)
+  check_incidents(history)
+  check_jobs_end_by_retirement(history)
+  check_return_between_retirements(history)
+  check_age_at_first_job(history)
+  check_job_before_retirement(history)
+}
+
+fn check_ids(history: History) {
+  claim if fails problem { problem.is_in(history) }
+  claim if succeeds {
+    every id: Text { not Problem.repeated_id(id).is_in(history) }
+  }
+
+  claim if succeeds { has_distinct_policy_ids(history) }
+  claim if succeeds {
+    every i in 0..history.incidents.size {
+      every j in 0..i { history.incidents[i].id != history.incidents[j].id }
+    }
+  }
+
+  check_distinct(history.jobs.map(job => job.id))
+  check_distinct(history.policies.map(policy => policy.id))
+  check_distinct(history.incidents.map(incident => incident.id))
+}
+
+fn check_distinct(ids: [Id]) {
+  claim if fails problem { problem is :repeated_id(id) and is_repeated(id, ids) }
+  claim if succeeds {
+    every i in 0..ids.size {
+      every j in 0..i { ids[i] != ids[j] }
+    }
+  }
+
+  var seen = Set<Text>()
+  for at, id in ids {
+    invariant every known: Text { seen.has(known) == ids[..at].any(done => done == known) }
+
+    if seen.has(id) { fail Problem.repeated_id(id) }
+    seen.add(id)
+  }
+}
+
+// Each job that a policy or leave names has to be on record.
+fn check_named_jobs(history: History) {
+  claim if fails problem { problem.is_in(history) }
+  claim if succeeds {
+    every policy in history.policies {
+      if policy.only_jobs is some(ids) {
+        every id in ids { history.jobs.any(job => job.id == id) }
+      }
+    }
+  }
+
+  claim if succeeds {
+    every leave in history.leave {
+      if leave.job is some(id) { history.jobs.any(job => job.id == id) }
+    }
+  }
+
+  jobs = Set.of(history.jobs.map(job => job.id))
   named_jobs = history.policies.flat_map(policy => policy.only_jobs else [])
     + history.leave.filter_map(leave => leave.job)
   for id in named_jobs {
     if not jobs.has(id) { fail Problem.unknown_job(id) }
   }
+}
 
-  prove every id: Text { not Problem.repeated_id(id).is_in(history) }
-  prove every policy in history.policies {
-    if policy.only_jobs is some(ids) {
-      every id in ids { jobs.has(id) }
-    }
+// Leave from all jobs may have been meant for one, and would then hide a job that begins during it.
+fn check_leave(history: History) {
+  claim if fails problem { problem.is_in(history) }
+  claim if succeeds {
+    every id: Text { not Problem.job_begins_in_leave(id).is_in(history) }
   }
 
-  prove every leave in history.leave {
-    if leave.job is some(id) { jobs.has(id) }
-  }
-
-  // Such leave may have been meant for another job, and then it would hide days of this one.
   for leave in history.leave.filter(leave => leave.job is none) {
     if history.jobs.first_where(job => leave.span().has(job.from)) is some(job) {
       fail Problem.job_begins_in_leave(job.id)
     }
   }
+}
 
-  prove every id: Text { not Problem.job_begins_in_leave(id).is_in(history) }
+// Each incident is on a practiced day of a known job, and is reported only to known policies.
+fn check_incidents(history: History) {
+  proved require every id: Text { not Problem.repeated_id(id).is_in(history) }
+  claim if fails problem { problem.is_in(history) }
+  claim if succeeds {
+    every incident in history.incidents { history.jobs.any(job => job.id == incident.job) }
+  }
 
+  claim if succeeds {
+    every id: Text { not Problem.incident_outside_practice(id).is_in(history) }
+  }
+
+  claim if succeeds {
+    every incident in history.incidents {
+      every notice in incident.notices {
+        history.policies.any(policy => policy.id == notice.policy)
+      }
+    }
+  }
+
+  policies = Set.of(history.policies.map(policy => policy.id))
   for incident in history.incidents {
     job = history.jobs.first_where(job => job.id == incident.job)
       else fail Problem.unknown_job(incident.job)
@@ -175,20 +251,12 @@ pub fn check(history: History) {
       if not policies.has(notice.policy) { fail Problem.unknown_policy(notice.policy) }
     }
   }
-
-  prove every id: Text { not Problem.unknown_job(id).is_in(history) }
-  prove every id: Text { not Problem.unknown_policy(id).is_in(history) }
-  prove every id: Text { not Problem.incident_outside_practice(id).is_in(history) }
-
-  check_retirements(history)
-  check_first_job(history)
 }
 
-fn check_retirements(history: History) {
+fn check_jobs_end_by_retirement(history: History) {
   claim if fails problem { problem.is_in(history) }
   claim if succeeds {
-    (every id: Text { not Problem.job_outlasts_retirement(id).is_in(history) })
-      and every day: Date { not Problem.retirement_without_return(day).is_in(history) }
+    every id: Text { not Problem.job_outlasts_retirement(id).is_in(history) }
   }
 
   retirements = history.retirements()
@@ -197,8 +265,16 @@ fn check_retirements(history: History) {
       fail Problem.job_outlasts_retirement(job.id)
     }
   }
+}
 
-  // Otherwise someone who retired too young could earn the free tail just by adding a later date.
+// Without this, someone who retired too young could earn the free tail just by adding a later date.
+fn check_return_between_retirements(history: History) {
+  claim if fails problem { problem.is_in(history) }
+  claim if succeeds {
+    every day: Date { not Problem.retirement_without_return(day).is_in(history) }
+  }
+
+  retirements = history.retirements()
   for retired in retirements {
     if retirements.any(
       earlier => earlier < retired and not history.jobs.any(job => earlier < job.from <= retired)
@@ -208,39 +284,27 @@ fn check_retirements(history: History) {
   }
 }
 
-// A slip in the year of a birth or a retirement could promise a free tail, or deny one.
-fn check_first_job(history: History) {
+// A slip in the year of birth could promise a free tail, or deny one.
+fn check_age_at_first_job(history: History) {
   claim if fails problem { problem.is_in(history) }
   claim if succeeds {
-    (every day: Date { not Problem.retirement_before_any_job(day).is_in(history) })
-      and every id: Text { not Problem.impossible_age(id, history.born).is_in(history) }
+    every id: Text { not Problem.impossible_age(id, history.born).is_in(history) }
   }
 
   first = history.jobs.min_by(job => job.from) else return
   age = history.age_on(first.from)
   if age < 18 or age > 100 { fail Problem.impossible_age(first.id, history.born) }
+}
+
+// A retirement before every job is likely a slip in its year, which could cost the free tail.
+fn check_job_before_retirement(history: History) {
+  claim if fails problem { problem.is_in(history) }
+  claim if succeeds {
+    every day: Date { not Problem.retirement_before_any_job(day).is_in(history) }
+  }
+
+  first = history.jobs.min_by(job => job.from) else return
   if history.retirements().first_where(retired => retired < first.from) is some(retired) {
     fail Problem.retirement_before_any_job(retired)
   }
-}
-
-fn distinct(ids: [Id]) -> Set<Text> {
-  claim if fails problem { problem is :repeated_id(id) and is_repeated(id, ids) }
-  claim if succeeds {
-    every id: Text { result.has(id) == ids.any(known => known == id) }
-  }
-
-  claim if succeeds {
-    every i in 0..ids.size {
-      every j in 0..i { ids[i] != ids[j] }
-    }
-  }
-
-  var seen = Set<Text>()
-  for id in ids {
-    if seen.has(id) { fail Problem.repeated_id(id) }
-    seen.add(id)
-  }
-
-  seen
 }
