@@ -3,11 +3,12 @@ part proofs/free_tail
 
 import json { Json }
 import time { Date }
+import ./calendar { days_in_years, whole_years }
 import ./growth { adds_tail, agree_through, is_member_if_renewed, keeps_to_and_renews }
 import ./history { History, Policy, Tail }
 import ./membership {
-  Membership, days_agree, days_in_years, first_day_with_years, matches_tally, membership_on,
-  tallies_agree, tallies_follow_days, tally_ignores_tail, tally_on, whole_years,
+  Membership, days_agree, first_day_with_years, matches_tally, membership_on, tallies_agree,
+  tallies_follow_days, tally_ignores_tail, tally_on,
 }
 import ./spans { Span, end_of_time }
 import ./terms { FreeTailTerms }

@@ -1,7 +1,7 @@
 // Finds the places where a history contradicts itself. Guessing past one could hide a gap.
 import time { Date }
+import ./calendar { whole_years }
 import ./history { History, Id }
-import ./membership { whole_years }
 
 pub type Problem =
   | repeated_id(Text)

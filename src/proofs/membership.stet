@@ -1,4 +1,5 @@
-// Why counting a whole piece at once gives the same tally as going one day at a time.
+// Why counting a whole piece at once gives the same tally as going one day at a time, and why two
+// histories have the same tally if they differ only in later days, or in a purchased tail.
 part of membership
 
 // Whether this is the tally at the end of the day with this `epoch_day`.
@@ -83,34 +84,6 @@ proof fn tally_over(history: History, terms: FreeTailTerms, piece: Span, number:
 proof fn counts_unless_away(history: History, terms: FreeTailTerms, day: Date) {
   claim is_counted(history, terms, day)
     == (history.is_member(day) and (terms.leave_counts or not history.is_away(day)))
-}
-
-proof fn calendar_repeats(early: Date, late: Date) {
-  require early.year == late.year % 400, early.month == late.month, early.day == late.day
-
-  claim epoch_day(late) == epoch_day(early) + late.year / 400 * days_in_400_years
-}
-
-// `early` is the anniversary, moved into the calendar's first 400 years.
-proof fn counts_to_anniversary(start: Date, years: u16, early: Date) {
-  spec year = start.year + years
-
-  require early.year == year % 400
-  require if start.day <= time.month_length(year % 400, start.month) {
-    early.month == start.month and early.day == start.day
-  } else {
-    early.month == 3 and early.day == 1
-  }
-
-  claim every day: Date {
-    (epoch_day(day) >= epoch_day(early) + year / 400 * days_in_400_years)
-      == (whole_years(start, day) >= years)
-  }
-
-  if year <= 9999 {
-    anniversary = Date { year, month: early.month, day: early.day }
-    calendar_repeats(early, anniversary)
-  }
 }
 
 pub proof fn tallies_agree(day: Date, a: History, b: History, terms: FreeTailTerms, number: Int) {
