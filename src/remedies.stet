@@ -91,10 +91,16 @@ pub fn tail_to_buy(
   best = try policies
     .filter(policy => is_on_offer(policy, terms, worked, lost_on, today))
     .min_by(policy => (-offer_close(policy, terms), policy.earliest_covered, policy.id[..]))
-  close = last_day_to_buy(best, terms)
-  if lost_on <= today { return TailOffer { policy: best.id, buy_by: close } }
-  eve = lost_on.plus_days(-1) else panic("today is earlier")
-  TailOffer { policy: best.id, buy_by: min(close, eve) }
+
+  // It's to be bought by the eve of the loss, unless the work is uncovered already.
+  latest = if lost_on <= today {
+    end_of_time
+  } else {
+    lost_on.plus_days(-1) else panic("today is earlier")
+  }
+
+  buy_by = min(offer_close(best, terms), i128(latest.day_number()))
+  TailOffer { policy: best.id, buy_by: Date.from_day_number(Int(buy_by)) }
 }
 
 // Whether the offer of the tail to buy closes within the horizon, which begins today.
@@ -121,7 +127,7 @@ fn is_on_offer(policy: Policy, terms: Terms, worked: Date, lost_on: Date, today:
 
   policy.earliest_covered <= worked <= policy.through
     and policy.from <= lost_on
-    and today <= last_day_to_buy(policy, terms)
+    and today.day_number() <= offer_close(policy, terms)
 }
 
 // The id of the policy to ask for an earlier covered date.
@@ -134,18 +140,12 @@ pub fn policy_to_ask(policies: [Policy], lost_on: Date) -> Text? {
     .map(policy => policy.id)
 }
 
-// We don't know another issuer's offer, so we count on none after its policy ends.
-fn offer_days(policy: Policy, terms: Terms) -> Int {
-  if policy.issuer is :mutual { terms.tail_offer_days } else { 0 }
-}
-
-fn last_day_to_buy(policy: Policy, terms: Terms) -> Date {
-  claim time.epoch_day(result) == min(closes_on(policy, terms), time.epoch_day(end_of_time))
-
-  policy.through.plus_days(offer_days(policy, terms)) else end_of_time
-}
-
-// This is a day's number, so that offers that outlast the calendar are still ranked.
+// The day number of the last day on which the policy's tail is sold. It isn't a Date, since an
+// offer may outlast the calendar, and still has to be ranked by its true close.
 fn offer_close(policy: Policy, terms: Terms) -> i128 {
-  i128(policy.through.day_number()) + offer_days(policy, terms)
+  claim result == closes_on(policy, terms)
+
+  // We don't know another issuer's offer, so we count on none after its policy ends.
+  offer_days = if policy.issuer is :mutual { terms.tail_offer_days } else { 0 }
+  i128(policy.through.day_number()) + offer_days
 }
