@@ -291,40 +291,8 @@ pub proof fn the_named_tail_saves_the_work(
         }
       }
     }
-  }
-
-  if look_ahead(history, terms, today, until) returns before
-      and before.ahead is some(found)
-      and found.risks.has(risk)
-      and assess(with_tail, terms, later) returns after {
-    horizon = Span { from: today, through: until }
-    prove risk.is_right_for(risk.days.from, history, terms, benefits_of(history, terms), horizon)
-    prove today <= offer.buy_by
-
-    prove every worked: Date {
-      if risk.days.has(worked) and worked <= later {
-        not is_refused(with_tail, benefits_of(with_tail, terms), risk.job, worked, later)
-      }
-    } by {
-      saves_one_day(history, with_tail, terms, horizon, risk, offer, worked, bought, later)
-    }
-
-    prove every at, listed in after.jobs {
-      every period in listed.periods {
-        every worked: Date {
-          if period.days.has(worked) {
-            worked <= later
-              and period.answer.is_right(
-                with_tail,
-                benefits_of(with_tail, terms),
-                listed.job,
-                worked,
-                later,
-              )
-          }
-        }
-      }
-    }
+  } by {
+    saves_the_row(history, with_tail, terms, today, until, risk, offer, bought, later)
   }
 }
 
@@ -349,16 +317,8 @@ pub proof fn no_offer_closes_in_silence(
     shorter.ahead is some(found) and any row in found.risks {
       row.job == risk.job and row.days.has(worked) and row.lost == risk.lost and row.tail == offer
     }
-  }
-
-  if look_ahead(history, terms, today, far) returns longer
-      and longer.ahead is some(all)
-      and all.risks.has(risk)
-      and look_ahead(history, terms, today, until) returns shorter
-      and shorter.ahead is some(found) {
-    long = Span { from: today, through: far }
-    short = Span { from: today, through: until }
-    is_listed_sooner(history, terms, all.risks, found.risks, long, short, risk, offer, worked)
+  } by {
+    is_listed_sooner(history, terms, today, far, until, risk, offer, worked)
   }
 }
 
@@ -380,24 +340,8 @@ pub proof fn a_report_that_is_due_is_proper(
       incident.id == due.incident
         and is_proper(notice, incident, history, benefits_of(history, terms))
     }
-  }
-
-  if look_ahead(history, terms, today, until) returns before
-      and before.ahead is some(found)
-      and found.reports.has(due) {
-    known = history.incidents.filter(incident => incident.occurred <= today)
-    at = before.incidents.find_where(outcome => due.is_for(outcome, until)) else never
-    outcome = before.incidents[at]
-    prove outcome.is_right(known[at], history, benefits_of(history, terms), today)
-    prove outcome.answer.keeps_its_deadline(
-      history,
-      benefits_of(history, terms),
-      outcome.job,
-      outcome.occurred,
-      today,
-    )
-    prove is_proper(notice, known[at], history, benefits_of(history, terms))
-    prove history.incidents.has(known[at])
+  } by {
+    is_proper_when_due(history, terms, today, until, due, notice)
   }
 }
 
@@ -423,23 +367,8 @@ pub proof fn no_deadline_passes_in_silence(
       policy.id == cover.policy
         and takes_claim(policy, benefits_of(history, terms), outcome.job, outcome.occurred, day)
     }
-  }
-
-  if look_ahead(history, terms, today, until) returns before
-      and before.incidents.has(outcome)
-      and outcome.answer is :covered(cover)
-      and cover.basis is not :advance_report
-      and before.ahead is some(found)
-      and not found.reports.any(due => due.incident == outcome.incident) {
-    prove found.has_right_reports(before.incidents) and found.until == until
-    prove day <= cover.deadline.last_day()
-    prove outcome.answer.keeps_its_deadline(
-      history,
-      benefits_of(history, terms),
-      outcome.job,
-      outcome.occurred,
-      today,
-    )
+  } by {
+    is_taken_unless_due(history, terms, today, until, outcome, day)
   }
 }
 
@@ -451,13 +380,8 @@ pub proof fn no_job_vanishes(history: History, terms: Terms, today: Date, at: Si
   claim if assess(history, terms, today) returns found and job.from <= today {
     found.jobs[at].periods.any(period => period.days.has(job.from))
       or history.leave.any(leave => leave.job == job.id and leave.span().has(job.from))
-  }
-
-  if assess(history, terms, today) returns found {
-    prove not Problem.job_begins_in_leave(job.id).is_in(history)
-    prove list_each_day_once(found.jobs[at].periods, history, job, today)
-    prove history.practices(job, job.from)
-      or history.leave.any(leave => leave.job == job.id and leave.span().has(job.from))
+  } by {
+    begins_practiced_or_on_leave(history, job)
   }
 }
 
@@ -485,24 +409,8 @@ pub proof fn stays_as_the_record_grows(
         and cover.basis is :advance_report
         and after.incidents.any(kept => kept.incident == incident.id and kept.answer == held.answer)
     }
-  }
-
-  if assess(history, terms, today) returns before and assess(grown, terms, later) returns after {
-    twin = grown.incidents.first_where(twin => is_same_incident(notice.received, incident, twin))
-      else never
-    has_outcome(incident, history, benefits_of(history, terms), today, before.incidents)
-    has_outcome(twin, grown, benefits_of(grown, terms), later, after.incidents)
-    held = before.incidents.first_where(
-      held => held.is_right(incident, history, benefits_of(history, terms), today)
-    ) else never
-    kept = after.incidents.first_where(
-      kept => kept.is_right(twin, grown, benefits_of(grown, terms), later)
-    ) else never
-    has_begun(incident, history)
-    has_begun(twin, grown)
-    same_holder(
-      notice, history, grown, terms, incident, twin, held.answer, kept.answer, today, later,
-    )
+  } by {
+    stays_held(history, grown, terms, incident, notice, today, later)
   }
 }
 
@@ -527,10 +435,8 @@ pub proof fn stays_covered_under_any_terms(
         and cover.reporting is :unlimited
         and cover.deadline is :unlimited
     }
-  }
-
-  if assess(history, new_terms, today) returns after {
-    has_outcome(incident, history, benefits_of(history, new_terms), today, after.incidents)
+  } by {
+    has_outcome(incident, history, new_terms, today)
   }
 }
 

@@ -154,22 +154,6 @@ fn answer_for(incident: Incident, history: History, benefits: Benefits, today: D
   answer(ranked_windows(history, benefits, incident.job, today), incident.occurred, today)
 }
 
-// Once an incident is properly reported, its answer is the same on every later day.
-pub proof fn stays_with_its_policy(
-  incident: Incident,
-  history: History,
-  benefits: Benefits,
-  notice: Notice,
-  today: Date,
-  later: Date,
-) {
-  require incident.notices.has(notice), is_proper(notice, incident, history, benefits)
-  require notice.received <= today <= later
-
-  claim answer_for(incident, history, benefits, later)
-    == answer_for(incident, history, benefits, today)
-}
-
 // Of two that were received on the same day, this is the one to the lower id.
 fn first_taken(incident: Incident, history: History, benefits: Benefits) -> Notice? {
   claim match result {

@@ -1,5 +1,110 @@
-// Why nothing that's recorded about later days can undo a proper report.
+// The working behind the library's promises: that no job vanishes, that a report is in time and
+// then stays with its policy, and that the tail which a look ahead names is the one that's needed.
 part of cover
+
+// Jobs.
+
+proof fn begins_practiced_or_on_leave(history: History, job: Job) {
+  require history.jobs.has(job), not Problem.job_begins_in_leave(job.id).is_in(history)
+
+  claim history.practices(job, job.from)
+    or history.leave.any(leave => leave.job == job.id and leave.span().has(job.from))
+}
+
+// Reports.
+
+proof fn is_proper_when_due(
+  history: History,
+  terms: Terms,
+  today: Date,
+  until: Date,
+  due: ReportDue,
+  notice: Notice,
+) {
+  spec benefits = benefits_of(history, terms)
+  spec known = history.incidents.filter(incident => incident.occurred <= today)
+
+  require assess(history, terms, today) returns found
+    and found.incidents.any(outcome => due.is_for(outcome, until))
+  require notice.policy == due.policy, today <= notice.received <= due.report_by
+
+  claim any incident in history.incidents {
+    incident.id == due.incident and is_proper(notice, incident, history, benefits)
+  }
+
+  outcomes = assess(history, terms, today).incidents
+  at = outcomes.find_where(outcome => due.is_for(outcome, until)) else never
+  outcome = outcomes[at]
+  prove outcome.is_right(known[at], history, benefits, today)
+  prove outcome.answer.keeps_its_deadline(history, benefits, outcome.job, outcome.occurred, today)
+  prove is_proper(notice, known[at], history, benefits)
+  prove history.incidents.has(known[at])
+}
+
+proof fn is_taken_unless_due(
+  history: History,
+  terms: Terms,
+  today: Date,
+  until: Date,
+  outcome: Outcome,
+  day: Date,
+) {
+  require look_ahead(history, terms, today, until) returns before
+    and before.incidents.has(outcome)
+    and before.ahead is some(found)
+    and not found.reports.any(due => due.incident == outcome.incident)
+  require time.days_between(until, day) <= 1
+
+  claim outcome.answer.keeps_its_deadline(
+    history,
+    benefits_of(history, terms),
+    outcome.job,
+    outcome.occurred,
+    today,
+  )
+  claim if outcome.answer is :covered(cover) and cover.basis is not :advance_report {
+    day <= cover.deadline.last_day()
+  }
+}
+
+proof fn stays_held(
+  history: History,
+  grown: History,
+  terms: Terms,
+  incident: Incident,
+  notice: Notice,
+  today: Date,
+  later: Date,
+) {
+  require history.incidents.has(incident), incident.notices.has(notice)
+  require is_proper(notice, incident, history, benefits_of(history, terms))
+  require agree_through(notice.received, history, grown), notice.received <= today <= later
+  require grown.incidents.any(twin => is_same_incident(notice.received, incident, twin))
+  require assess(history, terms, today) returns _, assess(grown, terms, later) returns _
+
+  spec before = assess(history, terms, today)
+  spec after = assess(grown, terms, later)
+  claim any held in before.incidents {
+    held.incident == incident.id
+      and held.answer is :covered(cover)
+      and cover.basis is :advance_report
+      and after.incidents.any(kept => kept.incident == incident.id and kept.answer == held.answer)
+  }
+
+  twin = grown.incidents.first_where(twin => is_same_incident(notice.received, incident, twin))
+    else never
+  has_outcome(incident, history, terms, today)
+  has_outcome(twin, grown, terms, later)
+  held = before.incidents.first_where(
+    held => held.is_right(incident, history, benefits_of(history, terms), today)
+  ) else never
+  kept = after.incidents.first_where(
+    kept => kept.is_right(twin, grown, benefits_of(grown, terms), later)
+  ) else never
+  has_begun(incident, history)
+  has_begun(twin, grown)
+  same_holder(notice, history, grown, terms, incident, twin, held.answer, kept.answer, today, later)
+}
 
 proof fn stays_proper(
   day: Date,
@@ -21,20 +126,14 @@ proof fn stays_proper(
   if terms.free_tail is some(offer) { free_tail.stays_open(day, a, b, offer, notice.received) }
 }
 
-proof fn has_outcome(
-  incident: Incident,
-  history: History,
-  benefits: Benefits,
-  today: Date,
-  outcomes: [Outcome],
-) {
-  spec known = history.incidents.filter(each => each.occurred <= today)
-
+proof fn has_outcome(incident: Incident, history: History, terms: Terms, today: Date) {
   require history.incidents.has(incident), incident.occurred <= today
-  require outcomes.size == known.size,
-    every at, each in known { outcomes[at].is_right(each, history, benefits, today) }
 
-  claim outcomes.any(outcome => outcome.is_right(incident, history, benefits, today))
+  claim if assess(history, terms, today) returns found {
+    found.incidents.any(
+      outcome => outcome.is_right(incident, history, benefits_of(history, terms), today)
+    )
+  }
 }
 
 proof fn has_begun(incident: Incident, history: History) {
@@ -75,6 +174,62 @@ proof fn same_holder(
   } by {
     stays_proper(notice.received, a, b, terms, incident, twin, other)
     stays_proper(notice.received, b, a, terms, twin, incident, other)
+  }
+}
+
+// Tails.
+
+proof fn saves_the_row(
+  history: History,
+  with_tail: History,
+  terms: Terms,
+  today: Date,
+  until: Date,
+  risk: Risk,
+  offer: TailOffer,
+  bought: Date,
+  later: Date,
+) {
+  require look_ahead(history, terms, today, until) returns before
+    and before.ahead is some(found)
+    and found.risks.has(risk)
+  require adds_tail(history, with_tail, offer.policy, Tail { bought, reporting: :unlimited })
+  require risk.tail == offer, today <= later, bought <= later
+  require assess(with_tail, terms, later) returns _
+
+  spec jobs = assess(with_tail, terms, later).jobs
+  claim today <= offer.buy_by
+  claim every listed in jobs {
+    every period in listed.periods {
+      every worked: Date {
+        if listed.job == risk.job and risk.days.has(worked) and period.days.has(worked) {
+          period.answer is :covered(_)
+        }
+      }
+    }
+  }
+
+  horizon = Span { from: today, through: until }
+  benefits = benefits_of(with_tail, terms)
+  prove risk.is_right_for(risk.days.from, history, terms, benefits_of(history, terms), horizon)
+  prove today <= offer.buy_by
+
+  prove every worked: Date {
+    if risk.days.has(worked) and worked <= later {
+      not is_refused(with_tail, benefits, risk.job, worked, later)
+    }
+  } by {
+    saves_one_day(history, with_tail, terms, horizon, risk, offer, worked, bought, later)
+  }
+
+  prove every listed in jobs {
+    every period in listed.periods {
+      every worked: Date {
+        if period.days.has(worked) {
+          worked <= later and period.answer.is_right(with_tail, benefits, listed.job, worked, later)
+        }
+      }
+    }
   }
 }
 
@@ -144,27 +299,28 @@ proof fn saves_one_day(
 proof fn is_listed_sooner(
   history: History,
   terms: Terms,
-  all: [Risk],
-  found: [Risk],
-  long: Span,
-  short: Span,
+  today: Date,
+  far: Date,
+  until: Date,
   risk: Risk,
   offer: TailOffer,
   worked: Date,
 ) {
-  spec benefits = benefits_of(history, terms)
+  require look_ahead(history, terms, today, far) returns _
+  require look_ahead(history, terms, today, until) returns _
 
-  require list_each_risk_once(all, history, terms, benefits, long)
-  require list_each_risk_once(found, history, terms, benefits, short)
-  require are_right(all, history, terms, benefits, long)
-  require are_right(found, history, terms, benefits, short)
-  require all.has(risk), risk.tail == offer, risk.days.has(worked)
-  require long.from == short.from, offer.buy_by < short.through
+  spec all = look_ahead(history, terms, today, far).ahead?.risks else []
+  spec found = look_ahead(history, terms, today, until).ahead?.risks else []
+
+  require all.has(risk), risk.tail == offer, risk.days.has(worked), offer.buy_by < until
 
   claim any row in found {
     row.job == risk.job and row.days.has(worked) and row.lost == risk.lost and row.tail == offer
   }
 
+  benefits = benefits_of(history, terms)
+  long = Span { from: today, through: far }
+  short = Span { from: today, through: until }
   job = history.jobs.first_where(job => job.id == risk.job) else never
   prove is_listed(all, job.id, worked)
   is_at_risk_sooner(risk, offer, worked, history, terms, benefits, long, short)
