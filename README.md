@@ -105,7 +105,7 @@ Terms have no dates. Unmarked reports and free tails are judged under the terms 
 
 ## What's proved
 
-The proofs begin at the history and terms given to `assess` or `look_ahead`, and end at the assessment. Reading the files and printing the result are only tested. The proofs take the record at its word, so a wrong date gives a wrong answer, and what they say of later days holds for the same record and terms, unless a rule says otherwise. They follow the rules in [NOTES.md](NOTES.md), where cover depends only on the dates and the job, and not on a policy's exclusions or limits. They don't cover running out of time or memory. The main claims are in cover.stet.
+The proofs begin at the history and terms given to `assess` or `look_ahead`, and end at the assessment. Reading the files and printing the result are only tested. The proofs take the record at its word, so a wrong date gives a wrong answer, and what they say of later days holds for the same record and terms, unless a rule says otherwise. They follow the rules in [NOTES.md](NOTES.md), where cover depends only on the dates and the job, and not on a policy's exclusions or limits. They don't cover running out of time or memory. The main claims are in cover.stet and src/promises.stet.
 
 `assess` never panics, and never loops forever. It refuses a history exactly when it has a repeated id, an unknown job or policy, an incident on a day that wasn't practiced, a job that runs past a retirement, two retirements with no new job between them, a job that begins during leave from all jobs, an age under 18 or over 100 on the first day of the earliest job, or jobs that all begin after a retirement. The problem that it names is really there.
 
