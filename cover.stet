@@ -167,8 +167,13 @@ pub fn assess(history: History, terms: Terms, today: Date) -> Assessment fails P
 
 pub data UntilBeforeToday { until: Date, today: Date }
 
-// Assesses today, and also warns of the cover that would be lost by `until` if what's on record
-// happens and nothing else does, not even a renewal.
+// Assesses today, and also fills in `ahead`, supposing that what's on record happens and nothing
+// else does, not even a renewal. That warns of:
+// - work that's uncovered on any day from today through `until`;
+// - work that's lost later, if the offer of the tail that would save it closes by `until`;
+// - incidents whose real deadline for a report comes by `until`;
+// - retirements planned through `until` that won't earn the free tail.
+// Fails as `assess` does, or with UntilBeforeToday.
 pub fn look_ahead(history: History, terms: Terms, today: Date, until: Date) -> Assessment
     fails Problem | UntilBeforeToday {
   claim never panics

@@ -253,12 +253,14 @@ fn basis_to_show(ranked: [Window], open: Window, worked: Date, today: Date) -> B
 fn last_day_to_report(ranked: [Window], open: Window, worked: Date) -> Date {
   claim open.reporting.through <= result
   claim every day: Date {
-    if open.reporting.through < day <= result { is_open(ranked, open.policy, worked, day) }
+    if open.reporting.through < day <= result { policy_admits(ranked, open.policy, worked, day) }
   }
 
   claim if longer_ones_descend(ranked, open, worked) {
     every next: Date {
-      if time.days_between(result, next) == 1 { not is_open(ranked, open.policy, worked, next) }
+      if time.days_between(result, next) == 1 {
+        not policy_admits(ranked, open.policy, worked, next)
+      }
     }
   }
 
@@ -268,7 +270,9 @@ fn last_day_to_report(ranked: [Window], open: Window, worked: Date) -> Date {
   for at, window in reverse ranked {
     invariant open.reporting.through <= last_day
     invariant every day: Date {
-      if open.reporting.through < day <= last_day { is_open(ranked, open.policy, worked, day) }
+      if open.reporting.through < day <= last_day {
+        policy_admits(ranked, open.policy, worked, day)
+      }
     }
 
     invariant if longer_ones_descend(ranked, open, worked) {

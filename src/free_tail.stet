@@ -46,7 +46,7 @@ pub fn earned(history: History, terms: FreeTailTerms) -> List<Span> {
 
   claim every days in result { ends_right(days, history, terms) }
 
-  history.retirements().filter_map(retired => reporting_days(history, terms, retired))
+  history.retirements().filter_map(retired => tail_earned_by(history, terms, retired))
 }
 
 // Unless the terms allow it, nobody keeps a free tail after starting a new job. Nothing else ever
@@ -60,7 +60,7 @@ spec fn ends_right(days: Span, history: History, terms: FreeTailTerms) -> Bool {
 
 // The days on which the free tail takes reports, if this retirement earns it. They begin with the
 // last day of practice.
-fn reporting_days(history: History, terms: FreeTailTerms, retired: Date) -> Span? {
+fn tail_earned_by(history: History, terms: FreeTailTerms, retired: Date) -> Span? {
   claim (result is not none) == qualifies(history, terms, retired)
   claim if result is some(days) { days.from == retired and ends_right(days, history, terms) }
 
@@ -192,11 +192,13 @@ fn first_day_to_qualify(history: History, terms: FreeTailTerms, today: Date) -> 
   }
 
   tomorrow = try today.plus_days(1)
-  is_old_enough = try history.born.plus_days(days_in_years(history.born, terms.min_age))
-  first_day_with_years(history, terms, max(tomorrow, is_old_enough))
+  old_enough_on = try history.born.plus_days(days_in_years(history.born, terms.min_age))
+  first_day_with_years(history, terms, max(tomorrow, old_enough_on))
 }
 
 // The record as it would be if the member never retired, and renewed the last policy for good.
+// The renewal repeats that policy's id, so `assess` would refuse this history. That's safe, since
+// it's only used to count membership, which reads a policy's issuer and dates and never its id.
 fn carried_on(history: History) -> History {
   claim if history.policies.any(policy => policy.issuer is :mutual) {
     is_carried_on(history, result)

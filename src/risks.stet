@@ -235,7 +235,7 @@ fn windows_by_opening(policies: [Policy], benefits: Benefits) -> List<Window> {
   windows.sort_by(window => window.reporting.from)
   prove every worked: Date {
     every day: Date {
-      is_open(windows, worked, day) == is_open(unsorted, worked, day)
+      any_admits(windows, worked, day) == any_admits(unsorted, worked, day)
     }
   }
 
@@ -257,12 +257,12 @@ fn risk_in(
   worked = days.from
   today = horizon.from
   onward = Span { from: max(today, worked), through: end_of_time }
-  gaps = onward.without(reporting_days(windows, worked))
+  gaps = onward.without(days_admitted(windows, worked))
   lost_on = (try gaps.first()).from
   prove every gap in gaps { lost_on <= gap.from }
-  prove onward.has(lost_on) and not is_open(windows, worked, lost_on)
+  prove onward.has(lost_on) and not any_admits(windows, worked, lost_on)
   prove every day: Date {
-    if onward.has(day) and not is_open(windows, worked, day) { lost_on <= day }
+    if onward.has(day) and not any_admits(windows, worked, day) { lost_on <= day }
   }
 
   if horizon.through < lost_on and not offer_closes_in(policies, terms, worked, lost_on, horizon) {
@@ -297,14 +297,14 @@ fn restored_by(until: Date, gaps: [Span]) -> Date? {
 }
 
 // The days on which each window takes a report of this work.
-fn reporting_days(windows: [Window], worked: Date) -> List<Span> {
+fn days_admitted(windows: [Window], worked: Date) -> List<Span> {
   proved require are_by_opening(windows)
   claim every i in 0..result.size {
     every j in 0..i { result[j].from <= result[i].from }
   }
 
   claim every day: Date {
-    result.any(days => days.has(day)) == is_open(windows, worked, day)
+    result.any(days => days.has(day)) == any_admits(windows, worked, day)
   }
 
   windows.filter_map(window => if window.work.has(worked) { window.reporting } else { none })

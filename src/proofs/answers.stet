@@ -20,7 +20,7 @@ spec fn is_in_force(window: Window, today: Date) -> Bool {
 }
 
 // Whether one of this policy's windows takes the report.
-spec fn is_open(windows: [Window], policy: Str, worked: Date, reported: Date) -> Bool {
+spec fn policy_admits(windows: [Window], policy: Str, worked: Date, reported: Date) -> Bool {
   windows.any(window => window.policy == policy and window.admits(worked, reported))
 }
 
@@ -72,7 +72,7 @@ proof fn answer_is_right(
       and cover.has_first_basis(history, benefits, job, worked, today)
     prove longer_ones_descend(ranked, open, worked)
     prove every day: Date {
-      is_open(ranked, open.policy, worked, day) == history.policies.any(
+      policy_admits(ranked, open.policy, worked, day) == history.policies.any(
         policy => policy.id == open.policy and takes_claim(policy, benefits, job, worked, day)
       )
     }
@@ -109,7 +109,7 @@ pub proof fn answers_agree(ranked: [Window], a: Date, b: Date, today: Date) {
     open = ranked[at]
     prove longer_ones_descend(ranked, open, a) and longer_ones_descend(ranked, open, b)
     prove every day: Date {
-      is_open(ranked, open.policy, a, day) == is_open(ranked, open.policy, b, day)
+      policy_admits(ranked, open.policy, a, day) == policy_admits(ranked, open.policy, b, day)
     }
 
     prove every window in ranked {
@@ -122,7 +122,8 @@ pub proof fn answers_agree(ranked: [Window], a: Date, b: Date, today: Date) {
     if for_a != for_b {
       next = min(for_a, for_b).plus_days(1) else never
       prove open.reporting.through < next <= max(for_a, for_b)
-      prove is_open(ranked, open.policy, a, next) != is_open(ranked, open.policy, b, next)
+      prove policy_admits(ranked, open.policy, a, next)
+        != policy_admits(ranked, open.policy, b, next)
     }
 
     prove for_a == for_b

@@ -7,7 +7,8 @@ spec fn are_by_opening(windows: [Window]) -> Bool {
   }
 }
 
-spec fn is_open(windows: [Window], worked: Date, day: Date) -> Bool {
+// Whether a window of any policy takes the report.
+spec fn any_admits(windows: [Window], worked: Date, day: Date) -> Bool {
   windows.any(window => window.admits(worked, day))
 }
 
@@ -15,7 +16,7 @@ spec fn is_open(windows: [Window], worked: Date, day: Date) -> Bool {
 spec fn are_windows_of(windows: [Window], policies: [Policy], benefits: Benefits) -> Bool {
   (every worked: Date {
     every day: Date {
-      is_open(windows, worked, day)
+      any_admits(windows, worked, day)
         == policies.any(policy => is_in_time(policy, benefits, worked, day))
     }
   })
@@ -29,8 +30,8 @@ spec fn are_windows_of(windows: [Window], policies: [Policy], benefits: Benefits
 
 // Whether this is the first day, from today or from the work's own, that no window takes.
 spec fn first_closed(lost_on: Date, windows: [Window], worked: Date, today: Date) -> Bool {
-  max(today, worked) <= lost_on and not is_open(windows, worked, lost_on) and every day: Date {
-    if max(today, worked) <= day < lost_on { is_open(windows, worked, day) }
+  max(today, worked) <= lost_on and not any_admits(windows, worked, lost_on) and every day: Date {
+    if max(today, worked) <= day < lost_on { any_admits(windows, worked, day) }
   }
 }
 
@@ -53,7 +54,7 @@ spec fn is_found_right(
       }
     })
       and every day: Date {
-        if is_watched(day, worked, horizon) { is_open(windows, worked, day) }
+        if is_watched(day, worked, horizon) { any_admits(windows, worked, day) }
       }
 
   lost_on = risk.lost.day(worked, today)
@@ -64,13 +65,13 @@ spec fn is_found_right(
     and (risk.lost is :now) == (lost_on == today)
     and (risk.lost is :as_done) == (today < lost_on and lost_on == worked)
     and (match risk.restored {
-      none => horizon.through < lost_on or not is_open(windows, worked, horizon.through)
+      none => horizon.through < lost_on or not any_admits(windows, worked, horizon.through)
       some(first) => lost_on < first <= horizon.through
         and (every eve: Date {
-          if time.days_between(eve, first) == 1 { not is_open(windows, worked, eve) }
+          if time.days_between(eve, first) == 1 { not any_admits(windows, worked, eve) }
         })
         and every day: Date {
-          if first <= day <= horizon.through { is_open(windows, worked, day) }
+          if first <= day <= horizon.through { any_admits(windows, worked, day) }
         }
     })
     and is_best_tail(risk.tail, policies, terms, worked, lost_on, today)
@@ -133,11 +134,11 @@ proof fn holds_on(
   claim if found is some(risk) { risk.is_right_for(worked, history, terms, benefits, horizon) }
 
   prove every day: Date {
-    is_open(windows, worked, day) == is_open(windows, piece.from, day)
+    any_admits(windows, worked, day) == any_admits(windows, piece.from, day)
   }
 
   prove every day: Date {
-    is_refused(history, benefits, job, worked, day) == not is_open(windows, worked, day)
+    is_refused(history, benefits, job, worked, day) == not any_admits(windows, worked, day)
   }
 
   prove every policy in policies {
@@ -148,7 +149,7 @@ proof fn holds_on(
   // Only a policy in force takes a report of the piece's work within the piece.
   prove every day: Date {
     if piece.has(day) {
-      is_open(windows, piece.from, day) == is_open(windows, piece.from, piece.from)
+      any_admits(windows, piece.from, day) == any_admits(windows, piece.from, piece.from)
     }
   }
 
