@@ -202,8 +202,6 @@ pub fn risks_of(
     prove every window in windows { piece.is_uncut_by(window.work) }
     prove every leave in history.leave { piece.is_uncut_by(leave.span()) }
     prove every policy in policies { piece.is_uncut_by(policy.term()) }
-    prove piece.is_uncut_by(Span { from: today, through: today })
-    prove work.has(piece.through)
     prove every day: Date {
       if piece.has(day) {
         history.practices(job, day) == history.practices(job, piece.from)

@@ -103,6 +103,8 @@ pub fn Span.without(self, others: [Span]) -> List<Span> {
   var gaps = List<Span>(), rest = self
   for at, other in others {
     invariant @from <= rest.from and rest.through == @through
+
+    // Each new gap is cut from the rest, so it comes after all that have been found.
     invariant are_in_order(gaps) and every gap in gaps { gap.through < rest.from }
     invariant every done in others[..at] { done.through < rest.from or rest.through < done.from }
     invariant every day: Date {
@@ -123,8 +125,6 @@ pub fn Span.without(self, others: [Span]) -> List<Span> {
       eve = other.from.plus_days(-1) else panic("an earlier day is left")
       prove time.days_between(rest.from, other.from) >= 1
         and time.days_between(eve, other.from) == 1
-      prove time.days_between(rest.from, eve) >= 0
-      prove rest.from <= eve
       gaps.push(Span { from: rest.from, through: eve })
     }
 
@@ -132,8 +132,6 @@ pub fn Span.without(self, others: [Span]) -> List<Span> {
     next = other.through.plus_days(1) else panic("a later day is left")
     prove time.days_between(other.through, rest.through) >= 1
       and time.days_between(other.through, next) == 1
-    prove time.days_between(next, rest.through) >= 0
-    prove next <= rest.through
     rest.from = next
   }
 

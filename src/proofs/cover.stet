@@ -212,7 +212,6 @@ proof fn saves_the_row(
   horizon = Span { from: today, through: until }
   benefits = benefits_of(with_tail, terms)
   prove risk.is_right_for(risk.days.from, history, terms, benefits_of(history, terms), horizon)
-  prove today <= offer.buy_by
 
   prove every worked: Date {
     if risk.days.has(worked) and worked <= later {
