@@ -161,6 +161,7 @@ pub fn assess(history: History, terms: Terms, today: Date) -> Assessment fails P
   incidents = history.incidents
     .filter(incident => incident.occurred <= today)
     .map(incident => outcome_of(incident, history, benefits, today))
+  proof known_ids_are_distinct(history, today)  // So no incident is listed twice.
   progress = terms.free_tail.map(offer => free_tail.progress(history, offer, today))
   Assessment { member: history.member, today, jobs, incidents, free_tail: progress }
 }

@@ -13,6 +13,18 @@ proof fn begins_practiced_or_on_leave(history: History, job: Job) {
 
 // Reports.
 
+proof fn known_ids_are_distinct(history: History, today: Date) {
+  spec known = history.incidents.filter(incident => incident.occurred <= today)
+
+  require every i in 0..history.incidents.size {
+    every j in 0..i { history.incidents[i].id != history.incidents[j].id }
+  }
+
+  claim every i in 0..known.size {
+    every j in 0..i { known[i].id != known[j].id }
+  }
+}
+
 proof fn is_proper_when_due(
   history: History,
   terms: Terms,
