@@ -1,62 +1,144 @@
 # Gaps in Liability Cover
 
-A library, with a small command, that shows which periods of a doctor's past practice would be covered if a claim arrived today. Claims-made insurance answers only if both the work and the report fall within the right dates. Given the mutual's terms and one member's history, this names the policy that would answer for each period of each job and for each known incident, exposes the gaps, and shows progress toward the free tail. It can also look ahead, to warn of cover that's about to be lost and say what would save it.
+This program tells a doctor which periods of her past practice would be covered if a claim arrived today. Her kind of insurance answers a claim only if both the work and the report fall within the right dates, so a change of job or insurer can leave a gap that nobody notices. The program can also look ahead, to warn of cover that's about to be lost.
 
-## The command
+It's a Stet library with a small command, written for a doctors' mutual. It takes the **terms** that the mutual gives to all of its members, and a **history**, which is one member's record of jobs, policies, leave, incidents and retirements.
 
-    stet build src/cover/main.stet -o tmp/cover
-    tmp/cover examples/terms.json examples/rao.json --today 2027-01-08
+## How cover works
 
-Here's part of [what it prints](examples/rao.txt):
+- A policy takes reports while it's **in force**, from its first day through its last.
+- Its **earliest covered date** is how far back it reaches. It never answers for work before that date, or for work after it ended.
+- The **grace period** is a number of days after one of the mutual's policies ends, in which it still takes reports.
+- A **tail** gives a policy more time to take reports, and adds no days of work. A member can buy one until its offer closes. She earns the **free tail** by retiring old enough, with enough years of membership.
+- An **incident** is something in a day's work that may lead to a claim. A report of it is **proper** if the policy that received it would have taken a claim for that work on the day that it arrived. That policy then holds the incident, with no deadline.
 
-    Job clinic: 2,930 days practiced, 915 uncovered
-      2018-07-01 to 2020-12-31  UNCOVERED  M-18 took reports only through 2025-06-30
-      2021-01-01 to 2024-02-29  covered    M-23, in force through 2027-12-31; report by 2028-01-30
-      2024-09-01 to 2027-01-08  covered    M-23, in force through 2027-12-31; report by 2028-01-30
+## Assessing a member
 
-    Free tail: not yet earned; with no more leave or lapses, retiring on 2028-07-02 would earn it
-      1,285 days counted since 2023-01-01, of 1,826 needed
+From this folder, build the command, and give it the terms and a history:
 
-`--json` prints the same assessment as JSON. Without `--today`, it uses today's date in UTC. It exits with 0 whether or not there are gaps, 1 for invalid terms or history, 2 for a wrong option or an unreadable file, and 3 if output was lost.
+```sh
+stet build src/cover/main.stet -o tmp/cover
+tmp/cover examples/terms.json examples/rao.json --today 2027-01-08
+```
 
-## The forecast
+The second line prints this:
 
-The day that's forecast for the free tail is the first after today on which retiring would earn it. It counts the leave, jobs and lapses on record for later days, so "no more leave or lapses" means none beyond those. It supposes that the mutual's policy that ends last is renewed without a break, and sets aside any planned retirement. A later day needn't earn it too, since a lapse may follow. The forecast doesn't wait for a first job, so if every job is still to come, it can name a day on which a retirement would be refused.
+```text
+Dr. Asha Rao, if a claim arrived on 2027-01-08
 
-## The real deadline
+Job hospital: 2,191 days practiced, 0 uncovered
+  2012-07-01 to 2018-06-30  covered  H-12, purchased tail with no deadline
 
-A covered row shows the basis on which its policy answers today, and that basis's last day. The real deadline for a claim to reach that policy can be later, since it counts the policy's term, its grace period, its purchased tails and the free tail. Tails and retirements that are on record for a later day count too. No other policy does, not even a renewal.
+Job clinic: 2,930 days practiced, 915 uncovered
+  2018-07-01 to 2020-12-31  UNCOVERED  M-18 took reports only through 2025-06-30
+  2021-01-01 to 2024-02-29  covered    M-23, in force through 2027-12-31; report by 2028-01-30
+  2024-09-01 to 2027-01-08  covered    M-23, in force through 2027-12-31; report by 2028-01-30
 
-Where it's later, the row adds "; report by DATE", or "; report at any time". In the JSON and the library, every covered answer has it as `deadline`, beside the basis's own `reporting`. Both are `"unlimited"` or `{"through": DATE}`. An incident that a report holds has no deadline.
+Job urgent-care: 1,095 days practiced, 1,095 uncovered
+  2017-01-01 to 2018-06-30  UNCOVERED  no policy reaches this work
+  2018-07-01 to 2019-12-31  UNCOVERED  M-18 took reports only through 2025-06-30
 
-The deadline never runs past a day on which the policy would refuse the claim. A tail takes no report before it's bought, so one that's planned for after such a day doesn't count yet.
+Incident late-referral, in job clinic
+  2019-11-04  covered  M-18, held by an advance report with no deadline
+
+Incident missed-fracture, in job urgent-care
+  2019-05-20  UNCOVERED  M-18 took reports only through 2025-06-30
+  The report to M-18 on 2025-09-01 doesn't count: that policy wasn't taking reports of it then
+
+Free tail: not yet earned; with no more leave or lapses, retiring on 2028-07-02 would earn it
+  1,285 days counted since 2023-01-01, of 1,826 needed
+  Missing: the years of membership
+```
+
+A covered row names the policy that would answer, its **basis** for doing so today, such as being in force, and that basis's last day.
+
+The **real deadline** for a claim to reach that policy can be later, and then the row adds "report by" a date, or "report at any time". It counts the policy's term, grace period and tails, including tails and retirements that are on record for a later day. No other policy counts, not even a renewal. It never runs past a day on which the policy would refuse the claim, so a tail that's planned for after such a day doesn't count yet.
+
+The **forecast** is the first day after today on which retiring would earn the free tail. It counts the leave, jobs and lapses on record, so "no more leave or lapses" means none beyond those. It supposes that the mutual's policy that ends last is renewed without a break, and sets aside any planned retirement. There's none if no day would do, or if none of the mutual's policies is in force today.
+
+Without `--today`, the command uses today's date in UTC. With `--json`, it prints JSON, in which a covered answer has the basis's last day as `reporting` and the real one as `deadline`, each written like a tail's `reporting` below. It exits with 0 whatever gaps or risks it finds, 1 for invalid terms or history, 2 for a wrong option or an unreadable file, and 3 if output was lost.
 
 ## Looking ahead
 
-`--until DATE` adds a last section, or `ahead` in the JSON. It supposes that the policies, tails, jobs, leave and retirements on record happen, and nothing else, not even a renewal. DATE may be any day from today through 9999-12-31, and an earlier one exits with 2. With `--until 2028-06-30`, the example's section includes:
+`--until DATE` asks what would be lost if what's on record happens and nothing else does, not even a renewal. DATE may be any day from today through 9999-12-31, and an earlier one exits with 2.
 
-    At risk through 2028-06-30:
-      clinic, 2018-07-01 to 2020-12-31: uncovered now
-        Ask M-23 to cover work from 2018-07-01
-      clinic, 2021-01-01 to 2024-02-29: uncovered from 2028-01-31
-        Buy a tail on M-23 by 2027-12-31
-      clinic, 2028-01-01 to 2028-06-30: uncovered as it's done
-        Find a new policy to cover work from 2028-01-01
+```sh
+tmp/cover examples/terms.json examples/rao.json --today 2027-01-08 --until 2028-06-30
+```
 
-Each day's work through DATE is watched from today, or from its own day if that's later, through DATE. It's at risk if a claim would be uncovered on any of those days, and the first of them is its loss. Work that would be lost after DATE is listed too, if the offer of its tail closes on or before DATE. It has the loss and the remedies that a look through 9999-12-31 gives it, and is never shown as restored.
+That prints the same report, followed by this section, which is `ahead` in the JSON:
 
-After the risks come the incidents to report, and the planned retirements that won't earn the free tail. An incident is to be reported if its real deadline is on or before DATE, even if a later policy reaches its work, since a new policy usually excludes an incident that's already known. The exit code is 0 whatever is at risk.
+```text
+At risk through 2028-06-30:
+  clinic, 2018-07-01 to 2020-12-31: uncovered now
+    Ask M-23 to cover work from 2018-07-01
+  clinic, 2021-01-01 to 2024-02-29: uncovered from 2028-01-31
+    Buy a tail on M-23 by 2027-12-31
+  clinic, 2024-09-01 to 2027-12-31: uncovered from 2028-01-31
+    Buy a tail on M-23 by 2027-12-31
+  clinic, 2028-01-01 to 2028-06-30: uncovered as it's done
+    Find a new policy to cover work from 2028-01-01
+  urgent-care, 2017-01-01 to 2019-12-31: uncovered now
+    Ask M-23 to cover work from 2017-01-01
+```
 
-The remedies have limits:
+Each day's work is watched from today, or from its own day if that's later, through DATE. It's at risk if a claim would be uncovered on any of those days, and the first of them is its **loss**. Work that would be lost after DATE is listed too, if the offer of its tail closes on or before DATE.
 
+After the risks come the incidents to report, and the planned retirements that won't earn the free tail. A covered incident that no report holds is to be reported if its real deadline is on or before DATE. That's so even if a later policy reaches its work, since a new policy usually excludes a known incident.
+
+## The input
+
+Both files are JSON, and [examples/](examples) has one of each. Dates are written YYYY-MM-DD, and a range includes both ends. Lists may be in any order. A field with `?` is optional, and an unknown field is an error.
+
+| Terms | |
+|-|-|
+| `grace_days?` | This is the length of the grace period. The default is 0. |
+| `tail_offer_days?` | A tail is still sold for this many days after one of the mutual's policies ends. The default is 0, and only the look ahead uses it. |
+| `free_tail?` | This has the `years` of continuous membership, and the `min_age` at retirement. `max_lapse_days?` (0) is the longest lapse that doesn't restart the count. `leave_counts?` (false) counts leave as membership. `survives_return?` (false) keeps the tail after a return to practice. |
+
+| History | |
+|-|-|
+| `member`, `born` | These are a name and a date. |
+| `jobs` | Each has `id`, `from` and `through?`. Jobs may overlap. |
+| `policies` | Each has `id`, `issuer` (`"mutual"` or `"other"`), `from`, `through`, `earliest_covered`, `only_jobs?` (a list of ids; by default it insures all) and `tails?`. |
+| a policy's `tails?` | Each has `bought`, and `reporting`, which is `"unlimited"` or `{"through": DATE}`. |
+| `leave?` | Each has `from`, `through?` and `job?`. By default it's leave from every job. |
+| `incidents?` | Each has `id`, `job`, `occurred` and `notices?`, which are its reports. Each of those has `policy`, `received` and `accepted?` (false). An accepted report is never too late. |
+| `retired_after?` | This is the last day of practice before the first retirement. Keep it if the member returns, since reports made under its free tail depend on it. |
+| `retired_again_after?` | This lists the last day of practice before each later retirement. |
+
+A history is refused if it has any of these problems:
+
+- It repeats an id within its jobs, policies or incidents, or names an unknown job or policy.
+- A job begins during leave from all jobs. If it really did, enter that leave once for each job that it's from.
+- An incident is on a day that wasn't practiced in its job.
+- A job runs past a retirement, or two retirements have no new job between them.
+- It has jobs, and the member is under 18 or over 100 on the first day of the earliest, or retires before that day.
+
+## Limits
+
+The program takes the record at its word, so a wrong date gives a wrong answer.
+
+- Cover depends only on the dates and the job. Exclusions, limits of liability and "other insurance" clauses aren't modelled.
+- Small slips aren't caught, such as a birth in 1970 for 1980.
+- Leave that was never closed hides the work after it, since none of those days is listed. Leave that names a job by mistake hides that job's days too, even its first.
+- A tail on record is honored whenever it was bought, even before its policy began or after its offer closed, and there's no warning. Enter one only once its sale is agreed.
+- Terms have no dates, so new terms can take back a free tail, or a report that isn't marked as accepted. Deleting a tail, backdating a job or overwriting a retirement can undo such a report too. Mark each report that was accepted, and assess retired members under the terms that they retired under.
+- A day after the forecast needn't earn the free tail, since a lapse may follow. To check a planned retirement, look ahead.
+- The forecast doesn't wait for a first job. If every job is still to come, it can name a day on which a retirement would be refused.
+
+The look ahead's remedies have limits too.
+
+- A row names the remedies for its first loss only. If its work is restored and lost again, the tail for that second loss isn't named.
 - The tail to buy is one with no deadline. Work that's uncovered now stays so until it's bought.
-- We don't know other issuers' offers. We suppose that each sells such a tail through its policy's last day and no later, so ask them.
-- A row's remedies are for its first loss. If its work is restored and later lost again, the tail for that second loss isn't named.
-- An earlier covered date helps only while that policy takes reports. Once it stops, the work is at risk again.
+- We suppose that another issuer sells such a tail through its policy's last day and no later, so ask them.
+- An earlier covered date helps only while that policy takes reports.
+
+[NOTES.md](NOTES.md) has the finer rules, such as how ties are settled.
 
 ## The library
 
-Add it to a Stet project with `stet add DIR mutual/cover`, where DIR is this folder. The entry point is `assess` in cover.stet. It reads no files and no clock, and fails with a `Problem` if the history contradicts itself. `look_ahead(history, terms, today, until)` returns the same assessment with its `ahead` filled in, and also fails with `UntilBeforeToday`.
+Add it to a Stet project with `stet add DIR mutual/cover`, where DIR is this folder. `assess(history, terms, today)` returns the assessment, or fails with a `Problem`. `look_ahead(history, terms, today, until)` also fills in `ahead`, and can also fail with `UntilBeforeToday`. Neither reads a file or the clock.
 
 ```stet
 import time { Date }
@@ -72,98 +154,34 @@ pub fn print_gaps(history: History, terms: Terms, today: Date) {
 }
 ```
 
-## The input
-
-Dates are written YYYY-MM-DD, and a range includes both ends. Lists may be in any order. A field with `?` is optional, and an unknown field is an error. [examples/](examples) has one file of each kind.
-
-| Terms | |
-|-|-|
-| `grace_days?` | Days after one of the mutual's policies ends in which it still takes reports. The default is 0. |
-| `tail_offer_days?` | Days after one of the mutual's policies ends in which a tail on it is still sold. The default is 0. Only the look ahead uses it, and a tail on record is honored whenever it was bought. |
-| `free_tail?` | `years` of continuous membership, and `min_age` at retirement. `max_lapse_days?` (0) is the longest lapse that doesn't restart the count. `leave_counts?` (false) counts leave as membership. `survives_return?` (false) keeps the tail after a return to practice. |
-
-| History | |
-|-|-|
-| `member`, `born` | A name, and a date. |
-| `jobs` | Each has `id`, `from` and `through?`. Jobs may overlap. |
-| `policies` | Each has `id`, `issuer` (`"mutual"` or `"other"`), `from`, `through`, `earliest_covered`, `only_jobs?` (a list of ids; by default it insures all) and `tails?`. |
-| a policy's `tails?` | Each has `bought`, and `reporting`, which is `"unlimited"` or `{"through": DATE}`. |
-| `leave?` | Each has `from`, `through?` and `job?`. By default it's leave from every job. |
-| `incidents?` | Each has `id`, `job`, `occurred` and `notices?`, which are its advance reports, each with `policy`, `received` and `accepted?` (false). An accepted report is never too late. It's proper if the policy had begun when it was received, insures the job, and reaches the day of the work. |
-| `retired_after?` | The last day of practice before the first retirement. Keep it if the member returns, since reports made under its free tail depend on it. |
-| `retired_again_after?` | A list, with the last day of practice before each later retirement. |
-
-A history is refused if any job begins during leave from all jobs, since that leave may have been meant for just one. To enter a contract that really began during leave, name the job in the leave, with one entry for each job that it's from. Leave that names a job is taken at its word, even on that job's first day.
-
-A history that has jobs is also refused if the member is under 18 or over 100 on the first day of the earliest one, or if a retirement comes before the first day of every job. Smaller slips in a date aren't caught, so a birth in 1970 for 1980 is taken at its word. A tail that was bought before its policy began is still honored.
-
-Enter a tail only once its sale is agreed. A tail on record is counted on, and there's no warning if it's planned for after its offer closes.
-
-Terms have no dates. Unmarked reports and free tails are judged under the terms supplied, so new terms can take either back. Mark each report that was accepted, and assess retired members under the terms that they retired under.
-
-[NOTES.md](NOTES.md) has the rules that were decided where the spec is silent.
-
 ## What's proved
 
-The proofs begin at the history and terms given to `assess` or `look_ahead`, and end at the assessment. Reading the files and printing the result are only tested. The proofs take the record at its word, so a wrong date gives a wrong answer, and what they say of later days holds for the same record and terms, unless a rule says otherwise. They follow the rules in [NOTES.md](NOTES.md), where cover depends only on the dates and the job, and not on a policy's exclusions or limits. They don't cover running out of time or memory. The main claims are in cover.stet and src/promises.stet.
+The proofs begin at the history and terms given to `assess` or `look_ahead`, and end at the assessment. What they say of later days supposes the same record and terms, unless a rule says otherwise. They don't cover running out of time or memory. The exact claims are in [cover.stet](cover.stet) and [src/promises.stet](src/promises.stet).
 
-`assess` never panics, and never loops forever. It refuses a history exactly when it has a repeated id, an unknown job or policy, an incident on a day that wasn't practiced, a job that runs past a retirement, two retirements with no new job between them, a job that begins during leave from all jobs, an age under 18 or over 100 on the first day of the earliest job, or jobs that all begin after a retirement. The problem that it names is really there.
-
-These hold for every assessment that it returns.
-
-**Periods**
-
-- No period or incident is given to a policy if the work was before that policy's earliest covered date, or after it ended.
-- Every day practiced up to today is in exactly one of its job's periods, and no other day is in any. A day on leave from that job isn't practiced.
-- Once a job has begun, its first day is listed, unless that day is in leave that names the job.
-- A day is called covered only by a policy that insures the job and takes a report of that work today: in force, under a tail, or in grace. It's called uncovered only if no policy does.
-- The basis that's shown is one on which that policy takes the report today, and `reporting` is that basis's last day. Of that policy's bases that end on the same day, a purchased tail is shown before the free tail, and either before grace.
-- That policy takes the report on every day from today through the real deadline, and not on the next day. The real deadline is never earlier than the basis's last day.
-- A policy in force answers first, and then the one whose basis today leaves the longest to report.
-- Uncovered work shows the last day so far on which it could have been reported, and a policy that would have taken it then. It shows none only if there has been no such day.
-
-**Incidents**
-
-- Each incident that has occurred is listed once, and no other is.
-- One that was properly reported is held, with no deadline, by the policy that received the first proper report. Nothing else has the basis "advance report". Any other incident is answered by the rules for periods.
-- It stays with that policy whatever is recorded about other incidents, or about the days after the report: a renewal, a new tail, a tail that's cut short, a retirement or a return to practice. This supposes the same terms, and a history that isn't refused.
-- That doesn't cover a change to the record of the report's own day or earlier ones. Deleting a tail, backdating a job or overwriting a retirement can undo a report that isn't marked as accepted.
-- Once a report is accepted and proper, its incident is covered with no deadline under any terms.
-- Marking a report as accepted never gives an incident to a policy that doesn't insure its job, or doesn't reach the day of the work.
-- Each improper report received so far is listed, with its true reason.
-
-**The free tail**
-
-- Each retirement earns one exactly when the member retired old enough, with one of the mutual's policies in force, and with enough days of membership. Unless the terms allow a return, it ends on the eve of a new job, and nothing else ends it.
-- The days counted are the days with one of the mutual's policies in force, since the last lapse that was too long. Days that leave pauses are left out, unless the terms count them.
-- The days needed run from the start of that membership to its anniversary. If that's after the year 9999, it's only proved that they reach past the end of the calendar.
-- Leave from a job never costs a day of membership on which the member didn't hold that job.
-- The progress shown is that of the latest retirement so far, or of retiring today if there's been none. It says truly whether the tail is earned, which conditions are missing, and when it was forfeited. It says "granted" on just the days when that retirement's tail takes reports.
-- If the member keeps to the leave, jobs and lapses on record, renews the mutual's last policy without a break and doesn't retire sooner, retiring on the forecast date earns it. No earlier day after today would. There's no forecast only if no such day would, or none of the mutual's policies is in force today. Nothing is promised of a later day, so to check a planned retirement, look ahead.
-
-**Looking ahead**
-
-- `look_ahead` never panics, and never loops forever. It refuses only a DATE before today, or a history that `assess` refuses. It changes none of today's answers.
-- Work that isn't listed as at risk is covered on every day that's watched. Work that's covered on all those days is at risk exactly when it would be lost later, and the offer of the tail to buy for that loss closes on or before DATE. Each day's work that's at risk is in exactly one row, no other day is in any, and a job's rows go by date.
-- A row's loss is the first day on which its work is uncovered, from today or from its own day. If that work is lost by DATE and covered again on DATE, and only then, it's shown as restored on the day after its last uncovered one.
-- If one look says to buy a tail by some date, every look from the same day that goes past that date lists that work, with the same loss, tail and date.
-- The tail to buy, the date to buy it by and the policy to ask are chosen as NOTES.md says, and each is left out only if no policy fits. That an earlier covered date would cover the work is only tested.
-- The date to buy a tail by is never past. If that tail is bought by then, with no deadline, no assessment from that day on calls the row's work uncovered.
-- An incident is to be reported exactly when it's covered today, though not by a report, and its real deadline is on or before DATE. The policy and the real deadline are today's, and a report to that policy on any day from today through that deadline is proper. If such an incident isn't to be reported, its policy still takes the report on the day after DATE.
-- If the terms offer a free tail, each retirement after today, through DATE, that won't earn it is listed once, by date, with just what would be missing. No other is.
+- Neither function panics or loops forever. A history is refused exactly when it has one of the problems above, and the one that's named is really there.
+- No period or incident is given to a policy that doesn't insure its job or reach the day of its work, even by an accepted report.
+- Every day practiced up to today is in exactly one of its job's periods, and no other day is in any. It's called covered exactly when some policy would take a report of it today.
+- The policy and basis that are shown are chosen as NOTES.md says, except that a tie between two policies is only tested. That policy takes the report on every day through the real deadline, and not on the next.
+- Uncovered work shows the last day so far on which it could have been reported, if there was one.
+- Each incident that has occurred is listed once, with the true reason for refusing each improper report so far. The policy that received the first proper report holds it, and otherwise it's answered like any other work.
+- A held incident stays with its policy whatever is recorded about other incidents or about the days after the report, unless the history is then refused. Once a report is accepted and proper, its incident is covered under any terms.
+- A retirement earns the free tail exactly when the member retired old enough, with one of the mutual's policies in force, and with enough days of membership. Only a return to practice ends it.
+- The progress toward it, with its days counted and what's missing, follows NOTES.md. If the years would be complete after 9999, it's only proved that the days needed reach past the end of the calendar.
+- If the member keeps to her record and renews, retiring on the forecast day earns the free tail, and no earlier day after today would.
+- Looking ahead changes none of today's answers. Each day's work that's at risk is in exactly one row, with its true loss, any day on which it's restored, and the remedies that NOTES.md calls for, and no other day is in any.
+- The date to buy a tail by is never past, and every look from the same day that goes beyond that date names the same tail. If it's bought in time, no assessment from then on calls the row's work uncovered.
+- The incidents to report and the retirements that fall short are exactly those described above. A report that's made as told is proper.
 
 ## What's only tested
 
-A slow model that goes one day at a time is compared with the library on 12,000 random careers, including those that are refused, and on births near both limits of age. Besides much of what's proved, it covers which policy answers when the last days of two tie, the joining of days into the longest periods, and each job's totals. Random careers also test that marking the proper reports as accepted keeps an incident with the same policy once grace and the free tail are withdrawn.
+Reading the files, the words of the report and of each problem, the names in the JSON and the exit codes are tested by examples. So is which problem is named when there are several.
 
-A second model asks about each day's work on each day that's watched, and is compared with the look ahead on 12,000 random careers of a few weeks, of which over 5,000 aren't refused. It covers the joining of days into the longest rows, and the order of jobs and incidents. Random careers also test that an earlier covered date, given as asked, covers the row from today through that policy's last day.
+Two slow models that go one day at a time, one for today and one for looking ahead, are each compared with the library on 12,000 random careers, of which over 5,000 aren't refused. Besides much of what's proved, they cover ties between policies, the joining of days into the longest periods and rows, each job's totals, and the order of jobs and incidents in a look ahead. Random careers also test that an earlier covered date, given as asked, covers the row through that policy's last day, and that accepted reports keep an incident with the same policy once grace and the free tail are withdrawn.
 
-Examples cover reading the JSON, with its defaults and unknown fields, the words of the text report and of each problem, when a row adds its real deadline, every field, status, basis, reason, loss and condition in the JSON output, and the exit codes.
+Some rules are checked as the program runs. Dates that run backward, a blank id and a negative number of days are refused as the input is read, and a caller that builds such a value in code gets a panic there. A job's totals are checked for overflow.
 
-## What's checked at run time
-
-Dates that run backward, a blank id and a negative number of days are refused as the input is read. A caller that builds such a value in code gets a panic there, before `assess` is called. Overflow in a job's totals is checked as they're added up.
+To run the proofs and the tests, use `stet prove` and `stet test --scripts`.
 
 ## Speed
 
-Time grows with the square of the number of policies and spells of leave, for each job. The example takes about a millisecond, and 4,160 policies with 10 jobs, 1,000 spells of leave and 1,000 incidents take about 5 seconds. 1,000 jobs held at once, with 1,000 spells of leave, take about 7. The forecast adds up to about a second. Looking ahead adds up to about 8 seconds to histories of those sizes, even through 9999-12-31, since it never goes day by day.
+The example takes about a millisecond. For each job, time grows with the square of the number of policies and spells of leave. 4,160 policies with 10 jobs, 1,000 spells of leave and 1,000 incidents take about 5 seconds, and 1,000 jobs held at once with as many spells of leave take about 7. At those sizes the forecast adds up to about a second, and looking ahead up to about 8, even through 9999-12-31.

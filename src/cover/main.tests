@@ -6,6 +6,7 @@ import server/scenarios { CommandResult, run_command }
 const example_terms: [u8] = embed "../../examples/terms.json"
 const example_history: [u8] = embed "../../examples/rao.json"
 const example_report: [u8] = embed "../../examples/rao.txt"
+const readme: [u8] = embed "../../README.md"
 
 // Runs the command on a machine that has just two files, named terms and history.
 pub fn run_main(arguments: Str, terms: [u8], history: [u8]) -> CommandResult {
@@ -22,6 +23,18 @@ fn run_example(arguments: Str) -> CommandResult {
 test "the example's report" with scenarios {
   expect run_example("terms history --today 2027-01-08")
     == CommandResult { stdout: example_report.utf8_lossy() }
+}
+
+test "README.md shows all that its two commands print" with scenarios {
+  today = "--today 2027-01-08"
+  looking_ahead = "{today} --until 2028-06-30"
+  printed = run_example("terms history {today}").stdout
+  added = run_example("terms history {looking_ahead}").stdout.strip_prefix(printed + "\n")
+    else panic("today's answers changed")
+  for (options, output) in [(Text(today), printed), (looking_ahead, Text(added))] {
+    expect readme.contains("tmp/cover examples/terms.json examples/rao.json {options}\n")
+    expect readme.contains("```text\n{output}```\n")
+  }
 }
 
 test "the JSON names each period's status" with scenarios {
